@@ -1,0 +1,17 @@
+# Notes
+
+## Open questions
+SPEC.md is silent on these. Each line gives the choice that was made.
+
+- **Should readiness survive a restart of the server?** It doesn't. While the server is down, nobody can tell it that they're no longer ready, so a restart ends the run, and an operator starts the next. Settings and the count of runs are saved.
+- **When the group steps back, do declarations for later phases go too?** Only if they relied on what was lost, since a change withdraws "exactly" those. So once the gap is filled, the group may pass several phases at once.
+- **May a subsystem declare for a phase that the group hasn't reached?** No. It may renew one that it made before the group stepped back.
+- **Who decides what a declaration relies on?** The subsystem alone. A setting that it doesn't name, directly or through others, can change without withdrawing it.
+
+## Rules that must always hold
+1. A phase is open only when everyone who is required for it, and for each phase before it, is ready under the current settings. When they all are, it's open.
+2. A change withdraws exactly the declarations that relied on it, directly or through others.
+3. Readiness from an aborted run never counts toward the next, even if it arrives late or the server has restarted.
+4. Readiness that has expired never counts, and what was withdrawn never comes back.
+5. Nobody can declare or renew readiness for someone else, or change a setting or a run that the plan doesn't give them.
+6. A confirmed change to a setting is never lost, and one revision of a setting never means two values.
