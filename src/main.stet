@@ -1,40 +1,60 @@
-// barrier --listen HOST:PORT [--data DIR]
+// TOKENS=name:token,… barrier --listen HOST:PORT --plan FILE [--data DIR]
 //
 // A barrier server that takes a facility's subsystems through the phases of an experiment.
 // README.md describes its protocol.
 import cli
 import net
+import settings
 import system
 import tasks
+import server/config
 import server/listener
 import server/saved_state
+import ./plan { Plan }
 import ./state { database }
 import ./talk
+import ./terms { Name }
 
 data Options is cli.Cli {
   listen: net.Address,  // where clients connect
+  plan: cli.File,       // the JSON file that lists the phases, settings and operators
   data: cli.File?,      // the folder for saved data (data by default)
 }
 
-fn serve(address: net.Address) {
+// Someone in the plan who has no token could never sign in, and would hold their phase forever.
+fn check_tokens(tokens: config.Tokens, plan: Plan) {
+  if tokens.names().first_where(name => Name.of(name) is none) is some(name) {
+    fail config.exit_error(2, "TOKENS has an entry for {name}, which isn't a valid name")
+  }
+
+  if plan.callers().first_where(name => not tokens.has(name)) is some(name) {
+    fail config.exit_error(2, "the plan names {name}, who has no token in TOKENS")
+  }
+}
+
+fn serve(address: net.Address, plan: Plan, tokens: config.Tokens) {
   has_listened = listener.serve(
     address.host,
     address.port,
     talk.options,
     port => Console.line("listening on {address.line_with_port(port)}"),
-    connection => talk.handle_connection(edit connection),
+    connection => talk.handle_connection(edit connection, plan, tokens),
     talk.send_goodbye,
   )
   if not has_listened { tasks.quit(1) }
 }
 
-// The exit code is 2 for a bad option, 3 if the data is in use, 4 if it's damaged, and 1 for any
-// other failure.
+// The exit code is 2 for a bad option or plan, 3 if the data is in use, 4 if it's damaged, and 1
+// for any other failure.
 fn main() {
   system.private_file_modes()  // so that this machine's other users can't read what it saves
   options = cli.read<Options>("barrier")
+  plan = settings.json_file<Plan>(options.plan.path())
+  tokens = config.tokens_from_env("TOKENS")
+  check_tokens(tokens, plan)
+
   data: Path = options.data?.path() else "data"
   with saved_state.Store = database.open_in(data) {
-    database.upkeep().run(() => serve(options.listen))
+    database.upkeep().run(() => serve(options.listen, plan, tokens))
   }
 }

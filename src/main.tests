@@ -1,17 +1,76 @@
 // These tests run the real main on a simulated network, disk and clock.
 import tasks
-import server/scenarios { checkpoint, power_loss, send_sigterm, start, write_bytes }
+import server/scenarios { checkpoint, close, power_loss, send_sigterm, start, write_bytes }
 
 with scenarios
 
+const example_plan: [u8] = embed "../example-plan.json"
+
+// The plan names all of these but the visitor.
+const callers: List<Text> = ["director", "cooling", "timing", "alignment", "instruments", "visitor"]
+
+fn token_of(name: Str) -> Text { "{name}-0123456789abcdef" }
+
+fn tokens_setting(names: [Text]) -> Text {
+  "TOKENS={names.map(name => "{name}:{token_of(name)}").join(",")}"
+}
+
+// Starts the server with the example plan. Each caller is signed in on a connection of that name.
 fn with_server(scenario: fn()) {
-  scenarios.run(main, settings: ["--listen", "127.0.0.1:8090"], scenario)
+  scenarios.run(
+    main,
+    settings: [tokens_setting(callers), "--listen", "127.0.0.1:8090", "--plan", "plan.json"],
+    files: [("plan.json", example_plan)],
+    () => {
+      sign_in_everyone()
+      scenario()
+    },
+  )
+}
+
+fn sign_in(connection: Str, name: Str) {
+  expect send(connection, "AUTH {token_of(name)}") == "OK name={name}"
+}
+
+fn sign_in_everyone() {
+  for name in callers { sign_in(name, name) }
+}
+
+// Starts the server after it has stopped, and signs each caller in on a new connection.
+fn start_again() {
+  start([])
+  for name in callers { close(name) }
+  sign_in_everyone()
 }
 
 // Sends a request on the named connection, which stays open. Returns the reply, which is empty if
 // there wasn't one.
 fn send(connection: Str, request: Str) -> Text {
   write_bytes(connection, "{request}\n", 10s).bytes().utf8_lossy().trim_end()
+}
+
+// ## Signing in
+
+test "nothing is run for a client that hasn't given a valid token" {
+  with_server(() => {
+    (first_line, answer) = each(
+      ("GET energy", "ERR sign_in_first\n"),
+      ("AUTH director", "ERR bad_token\n"),
+      ("AUTH ", "ERR bad_token\n"),
+    )
+    reply = write_bytes("stranger", "{first_line}\nSET energy 5J\n", 1s)
+    expect reply.bytes() == answer and reply.is_closed()
+    expect send("visitor", "GET energy") == "ERR unset energy"
+  })
+}
+
+test "the server doesn't start unless everyone in the plan has a token, under a valid name" {
+  with_server(() => {
+    send_sigterm()
+    since = checkpoint()
+    start([tokens_setting(each(callers.filter(name => name != "timing"), callers + ["Big Ben"]))])
+    expect since.exit_codes() == [2]
+  })
 }
 
 // ## Settings
@@ -27,17 +86,30 @@ test "each new value of a setting gets a new revision, even one that it had befo
   })
 }
 
+test "only an operator or a setting's owner changes it, and it has to be in the plan" {
+  with_server(() => {
+    expect send("cooling", "SET coolant 18C") == "OK revision=1"
+    expect send("director", "SET coolant 16C") == "OK revision=2"
+    expect send("cooling", "SET energy 5J") == "ERR forbidden"
+    expect send(each("timing", "visitor"), "SET coolant 20C") == "ERR forbidden"
+    expect send("director", "SET enrgy 5J") == "ERR no_such_setting enrgy"
+    expect send("visitor", "GET enrgy") == "ERR no_such_setting enrgy"
+    expect send("visitor", "GET coolant") == "OK revision=2 value=16C"
+  })
+}
+
 test "a confirmed setting survives a power failure" {
   with_server(() => {
     expect send("director", "SET energy 5J") == "OK revision=1"
     power_loss()
-    start([])
+    start_again()
     expect send("cooling", "GET energy") == "OK revision=1 value=5J"
   })
 }
 
 test "clients that set a value at once each get a different revision" {
   with_server(() => {
+    for i in 0..3 { sign_in("c{i}", "director") }
     replies = simulate(only: [], () => tasks.map_index(3, i => send("c{i}", "SET energy {i}J")))
     expect replies.sorted() == ["OK revision=1", "OK revision=2", "OK revision=3"]
   })

@@ -4,6 +4,9 @@ import ./terms { Name, Value }
 
 pub type Request = get(Name) | set(Name, Value)
 
+// Returns the token in a connection's first line.
+pub fn parse_sign_in(line: [u8]) -> Str? { (try line.utf8()).strip_prefix("AUTH ") }
+
 pub fn parse(line: [u8]) -> Request fails Refusal {
   words = (line.utf8() else fail Refusal.unknown_command).words().list()
   match words {

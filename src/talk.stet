@@ -2,11 +2,15 @@
 import error
 import net
 import tasks
+import server/auth_throttle
+import server/config
 import server/listener
 import server/rules
+import ./plan { Plan }
 import ./protocol
 import ./refusal { Refusal }
 import ./state { database }
+import ./terms { Name }
 
 const max_line_size = 8_192
 
@@ -16,11 +20,15 @@ pub const options: listener.Options = listener.Options {
   limits: tasks.Limits { cpu: :per_slice(10s), memory: 64 << 20 },
 }
 
-pub fn handle_connection(edit connection: listener.Connection) {
+pub fn handle_connection(edit connection: listener.Connection, plan: Plan, tokens: config.Tokens) {
+  caller = sign_in(edit connection, tokens) else return
+
+  // A subsystem may be quiet for a long time. TCP keepalive drops a dead one.
+  connection.idle_timeout = forever
   loop {
     connection.mark_idle()  // A shutdown doesn't wait for a connection that is between requests.
     line = connection.read_line(max_line_size)
-    reply = respond(line) catch e {
+    reply = respond(plan, caller, line) catch e {
       match e {
         // The client may be speaking another protocol, so its later lines mustn't run as commands.
         Refusal(:unknown_command) => return connection.send("ERR unknown_command\n")
@@ -36,13 +44,37 @@ pub fn handle_connection(edit connection: listener.Connection) {
   }
 }
 
-fn respond(line: [u8]) -> Text {
+// Reads the first line and answers it. Returns the caller's name, or none if they're turned away.
+fn sign_in(edit connection: listener.Connection, tokens: config.Tokens) -> Name? {
+  connection.mark_idle()
+  line = connection.read_line(max_line_size)
+  token = protocol.parse_sign_in(line) else {
+    connection.send("ERR sign_in_first\n")
+    return none
+  }
+
+  match auth_throttle.verify_token_text(connection.socket, token, tokens) {
+    :valid(name) => {
+      connection.send("OK name={name}\n")
+      return Name.of(name) else panic("main checked the names in TOKENS")
+    }
+    :invalid => connection.send("ERR bad_token\n")
+    :try_later => connection.send("ERR try_later\n")
+  }
+
+  none
+}
+
+fn respond(plan: Plan, caller: Name, line: [u8]) -> Text {
   match protocol.parse(line) {
     :get(name) => {
+      if not plan.has_setting(name) { fail Refusal.no_such_setting(name) }
       setting = database.state().setting(name) else fail Refusal.unset(name)
       "OK revision={setting.revision} value={setting.value}"
     }
     :set(name, value) => {
+      if not plan.has_setting(name) { fail Refusal.no_such_setting(name) }
+      if not plan.may_set(caller, name) { fail Refusal.forbidden }
       revision = database.change(rules.no_caller(), (state, _) => state.set(name, value))
       "OK revision={revision}"
     }
