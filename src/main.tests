@@ -1,6 +1,8 @@
 // These tests run the real main on a simulated network, disk and clock.
 import tasks
-import server/scenarios { checkpoint, close, power_loss, send_sigterm, start, write_bytes }
+import server/scenarios {
+  checkpoint, close, power_loss, send_sigterm, set_disk_fault, start, write_bytes,
+}
 
 with scenarios
 
@@ -112,6 +114,41 @@ test "clients that set a value at once each get a different revision" {
     for i in 0..3 { sign_in("c{i}", "director") }
     replies = simulate(only: [], () => tasks.map_index(3, i => send("c{i}", "SET energy {i}J")))
     expect replies.sorted() == ["OK revision=1", "OK revision=2", "OK revision=3"]
+  })
+}
+
+// ## Runs
+
+test "an operator starts and aborts one run at a time" {
+  with_server(() => {
+    expect send("visitor", "STATUS") == "OK run=0 state=idle"
+    expect send("cooling", "START") == "ERR forbidden"
+    expect send("director", "START") == "OK run=1 state=running"
+    expect send("director", "START") == "ERR running 1"
+    expect send("cooling", "ABORT 1") == "ERR forbidden"
+    expect send("director", "ABORT 1") == "OK run=1 state=aborted"
+    expect send("director", "START") == "OK run=2 state=running"
+    expect send("director", "ABORT 1") == "ERR wrong_run"
+  })
+}
+
+test "a restart ends the run, and its number isn't used again" {
+  with_server(() => {
+    expect send("director", "START") == "OK run=1 state=running"
+    power_loss()
+    start_again()
+    expect send("visitor", "STATUS") == "OK run=1 state=idle"
+    expect send("director", "START") == "OK run=2 state=running"
+  })
+}
+
+test "a run can be aborted when the disk is full, though a setting can't be changed" {
+  with_server(() => {
+    expect send("director", "START") == "OK run=1 state=running"
+    set_disk_fault(:full)
+    expect send("cooling", "SET coolant 18C") == "ERR down"
+    expect send("visitor", "GET coolant") == "ERR unset coolant"
+    expect send("director", "ABORT 1") == "OK run=1 state=aborted"
   })
 }
 

@@ -2,7 +2,12 @@
 import ./refusal { Refusal }
 import ./terms { Name, Value }
 
-pub type Request = get(Name) | set(Name, Value)
+const verbs: List<Text> = ["STATUS", "GET", "START", "ABORT", "SET"]
+
+// A query only reads, and a command may change the barrier.
+pub type Request = query(Query) | command(Command)
+pub type Query = status | get(Name)
+pub type Command = start | abort(run: Int) | set(Name, Value)
 
 // Returns the token in a connection's first line.
 pub fn parse_sign_in(line: [u8]) -> Str? { (try line.utf8()).strip_prefix("AUTH ") }
@@ -10,9 +15,12 @@ pub fn parse_sign_in(line: [u8]) -> Str? { (try line.utf8()).strip_prefix("AUTH 
 pub fn parse(line: [u8]) -> Request fails Refusal {
   words = (line.utf8() else fail Refusal.unknown_command).words().list()
   match words {
-    ["GET", name] => :get(parse_name(name))
-    ["SET", name, value] => :set(parse_name(name), parse_value(value))
-    ["GET" | "SET", ..] => fail Refusal.bad_arguments
+    ["STATUS"] => :query(:status)
+    ["GET", name] => :query(:get(parse_name(name)))
+    ["START"] => :command(:start)
+    ["ABORT", run] => :command(:abort(parse_number(run)))
+    ["SET", name, value] => :command(:set(parse_name(name), parse_value(value)))
+    [word, ..] if verbs.has(word) => fail Refusal.bad_arguments
     else => fail Refusal.unknown_command
   }
 }
@@ -20,3 +28,7 @@ pub fn parse(line: [u8]) -> Request fails Refusal {
 fn parse_name(word: Str) -> Name { Name.of(word) else fail Refusal.bad_arguments }
 
 fn parse_value(word: Str) -> Value { Value.of(word) else fail Refusal.bad_arguments }
+
+fn parse_number(word: Str) -> Int {
+  Int.of(word.to_u64() else fail Refusal.bad_arguments) else fail Refusal.bad_arguments
+}

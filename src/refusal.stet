@@ -2,7 +2,9 @@
 pub type Refusal =
   | unknown_command
   | bad_arguments
-  | forbidden  // The plan doesn't let this caller do that.
+  | forbidden     // The plan doesn't let this caller do that.
+  | running(Int)  // A run can't start until this one ends.
+  | wrong_run     // The run that it names isn't under way.
   | no_such_setting(Text)
   | unset(Text)  // This setting has no value yet.
 
@@ -11,6 +13,8 @@ pub fn Refusal.words(self) -> Text {
     :unknown_command => "unknown_command"
     :bad_arguments => "bad_arguments"
     :forbidden => "forbidden"
+    :running(run) => "running {run}"
+    :wrong_run => "wrong_run"
     :no_such_setting(name) => "no_such_setting {name}"
     :unset(name) => "unset {name}"
   }

@@ -1,9 +1,21 @@
 // The state that all connections share, and the rules that every save has to follow.
+import server/rules
 import server/saved_state
 import server/store
-import ./terms { Name, Setting, Value }
+import ./barrier { Barrier }
+import ./refusal { Refusal }
+import ./terms { Name, Setting }
 
-pub type State { settings: store.Table<Name, Setting> = store.Table() }
+// Only the settings and the number of the latest run are saved, so a restart ends the run. The
+// barrier is in the store all the same, so that nobody sees a change to it before those are on
+// disk.
+pub type State {
+  last_run: Int = 0,
+  settings: store.Table<Name, Setting> = store.Table(),
+  live: store.Table<Int, Frozen<Barrier>, store.Unsaved> = store.Table(),
+}
+
+const only_row = 0
 
 pub State is store.Tables
 
@@ -12,6 +24,8 @@ pub const database = saved_state.Database<State>.new()
 pub State is saved_state.Stored {
   // This runs after every change, and nothing is saved if a rule is broken.
   fn rules(before: State, after: State, edit tx: saved_state.Tx) {
+    tx.guard_rule("the number of the run never goes back", after.last_run >= before.last_run)
+
     revisions_rise = after.settings.all_changes(before.settings, (_, was, now) => {
       now is some(setting) and setting.revision > (was?.revision else 0)
     })
@@ -20,13 +34,28 @@ pub State is saved_state.Stored {
   }
 }
 
-pub fn State.setting(self, name: Name) -> Setting? { @settings.get(name) }
+fn State.barrier(self) -> Frozen<Barrier> {
+  @live.get(only_row) else Frozen.of(Barrier(@last_run, @settings.all().to_map()))
+}
 
-// Returns the setting's revision.
-pub fn State.set(edit self, name: Name, value: Value) -> Int {
-  current = @settings.get(name)
-  if current is some(setting) and setting.value == value { return setting.revision }
-  revision = (current?.revision else 0) + 1
-  @settings.put(name, Setting { value, revision })
-  revision
+fn State.keep(edit self, take barrier: Barrier) {
+  @last_run = barrier.run
+  for name, setting in barrier.settings {
+    if @settings.get(name) != setting { @settings.put(name, setting) }
+  }
+
+  @live.put(only_row, Frozen.of(barrier))
+}
+
+pub fn current() -> Frozen<Barrier> { database.state().barrier() }
+
+// Runs `apply` on a copy of the barrier, and returns its reply once the result has been saved. If
+// it fails, nothing changes.
+pub fn change(apply: pure fn(edit Barrier) -> Text fails Refusal uses nothing) -> Text {
+  database.change(rules.no_caller(), (state, _) => {
+    var barrier = state.barrier().into_owned()
+    reply = apply(edit barrier)
+    state.keep(barrier)
+    reply
+  })
 }

@@ -5,11 +5,11 @@ import tasks
 import server/auth_throttle
 import server/config
 import server/listener
-import server/rules
+import ./commands
 import ./plan { Plan }
 import ./protocol
 import ./refusal { Refusal }
-import ./state { database }
+import ./state
 import ./terms { Name }
 
 const max_line_size = 8_192
@@ -67,17 +67,8 @@ fn sign_in(edit connection: listener.Connection, tokens: config.Tokens) -> Name?
 
 fn respond(plan: Plan, caller: Name, line: [u8]) -> Text {
   match protocol.parse(line) {
-    :get(name) => {
-      if not plan.has_setting(name) { fail Refusal.no_such_setting(name) }
-      setting = database.state().setting(name) else fail Refusal.unset(name)
-      "OK revision={setting.revision} value={setting.value}"
-    }
-    :set(name, value) => {
-      if not plan.has_setting(name) { fail Refusal.no_such_setting(name) }
-      if not plan.may_set(caller, name) { fail Refusal.forbidden }
-      revision = database.change(rules.no_caller(), (state, _) => state.set(name, value))
-      "OK revision={revision}"
-    }
+    :query(query) => commands.answer(state.current(), plan, query)
+    :command(command) => state.change(barrier => commands.run(edit barrier, plan, caller, command))
   }
 }
 
