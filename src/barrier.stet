@@ -1,5 +1,6 @@
 // The barrier and its rules. Nothing here waits or reads a clock, and other modules can change a
 // Barrier only through these methods.
+import ./declarations { Declaration, Id, Lease, Seat }
 import ./plan { Plan }
 import ./refusal { Refusal }
 import ./terms { Name, Setting, Value }
@@ -11,10 +12,29 @@ pub type Barrier {
   pub readonly run: Int,  // the number of the latest run, which may have ended
   pub readonly stage: Stage = :idle,
   pub readonly settings: Map<Name, Setting>,
+  pub readonly standing: List<Declaration> = [],  // oldest first
+  pub readonly issued: Int = 0,                   // the number of declarations made in this run
+  pub readonly now: MonotonicTime = MonotonicTime.distant_past(),
 }
+
+// The first `open` phases are open, and `holding` is who isn't ready for the one after them.
+pub data Progress { open: Size, holding: List<Name> }
 
 pub fn Barrier.new(last_run: Int, take settings: Map<Name, Setting>) -> Barrier {
   Barrier { run: last_run, settings }
+}
+
+// This is worked out from the declarations each time, so the group steps back to the first phase
+// that has lost someone.
+pub fn Barrier.progress(self, plan: Plan) -> Progress {
+  ready = Set.of(@standing.map(declaration => declaration.seat))
+  for position, phase in plan.phases {
+    holding =
+      phase.required.filter(participant => not ready.has(Seat { phase: phase.name, participant }))
+    if not holding.is_empty() { return Progress { open: position, holding } }
+  }
+
+  Progress { open: plan.phases.size, holding: [] }
 }
 
 // ## Runs
@@ -24,12 +44,14 @@ pub fn Barrier.start(edit self, plan: Plan, caller: Name) {
   if @stage is :running { fail Refusal.running(@run) }
   @run += 1
   @stage = :running
+  @issued = 0
 }
 
 pub fn Barrier.abort(edit self, plan: Plan, caller: Name, run: Int) {
   if not plan.operators.has(caller) { fail Refusal.forbidden }
   @check_run(run)
   @stage = :aborted
+  @standing.clear()
 }
 
 // A request names its run, so that one that arrives late can't act on the next.
@@ -52,4 +74,41 @@ pub fn Barrier.set(edit self, plan: Plan, caller: Name, name: Name, value: Value
 
   revision = (@settings.get(name)?.revision else 0) + 1
   @settings[name] = Setting { value, revision }
+}
+
+// ## Declarations
+
+pub fn Barrier.declare(edit self, plan: Plan, run: Int, seat: Seat, lease: Lease) -> Id {
+  @check_run(run)
+  @check_seat(plan, seat)
+
+  @issued += 1
+  id = Id { run, serial: @issued }
+  @standing.push(Declaration { id, seat, lease, expires: @now + lease })
+  id
+}
+
+fn Barrier.check_seat(self, plan: Plan, seat: Seat) {
+  position = plan.phases.find_where(phase => phase.name == seat.phase)
+    else fail Refusal.no_such_phase(seat.phase)
+  if not plan.phases[position].includes(seat.participant) { fail Refusal.forbidden }
+  if @standing.first_where(declaration => declaration.seat == seat) is some(earlier) {
+    fail Refusal.already(earlier.id)
+  }
+
+  open = @progress(plan).open
+  if position > open { fail Refusal.early(plan.phases[open].name) }
+}
+
+// ## Time
+
+// None if nothing is standing.
+pub fn Barrier.next_expiry(self) -> MonotonicTime? {
+  @standing.map(declaration => declaration.expires).min()
+}
+
+// Withdraws what has expired by `now`.
+pub fn Barrier.advance_to(edit self, now: MonotonicTime) {
+  @standing.retain(declaration => now < declaration.expires)
+  @now = now
 }

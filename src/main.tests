@@ -1,15 +1,17 @@
 // These tests run the real main on a simulated network, disk and clock.
 import tasks
 import server/scenarios {
-  checkpoint, close, power_loss, send_sigterm, set_disk_fault, start, write_bytes,
+  checkpoint, close, move_clock, power_loss, send_sigterm, set_disk_fault, start, wait, write_bytes,
 }
+import ./helpers
 
 with scenarios
 
-const example_plan: [u8] = embed "../example-plan.json"
-
 // The plan names all of these but the visitor.
 const callers: List<Text> = ["director", "cooling", "timing", "alignment", "instruments", "visitor"]
+
+const at_start = "phase=cool holding=cooling open=-"
+const cooled = "phase=align holding=timing,alignment open=cool"
 
 fn token_of(name: Str) -> Text { "{name}-0123456789abcdef" }
 
@@ -22,7 +24,7 @@ fn with_server(scenario: fn()) {
   scenarios.run(
     main,
     settings: [tokens_setting(callers), "--listen", "127.0.0.1:8090", "--plan", "plan.json"],
-    files: [("plan.json", example_plan)],
+    files: [("plan.json", helpers.example_plan_json)],
     () => {
       sign_in_everyone()
       scenario()
@@ -123,32 +125,50 @@ test "an operator starts and aborts one run at a time" {
   with_server(() => {
     expect send("visitor", "STATUS") == "OK run=0 state=idle"
     expect send("cooling", "START") == "ERR forbidden"
-    expect send("director", "START") == "OK run=1 state=running"
+    expect send("director", "START") == "OK run=1 state=running {at_start}"
     expect send("director", "START") == "ERR running 1"
     expect send("cooling", "ABORT 1") == "ERR forbidden"
     expect send("director", "ABORT 1") == "OK run=1 state=aborted"
-    expect send("director", "START") == "OK run=2 state=running"
+    expect send("director", "START") == "OK run=2 state=running {at_start}"
     expect send("director", "ABORT 1") == "ERR wrong_run"
   })
 }
 
 test "a restart ends the run, and its number isn't used again" {
   with_server(() => {
-    expect send("director", "START") == "OK run=1 state=running"
+    expect send("director", "START") == "OK run=1 state=running {at_start}"
+    expect send("cooling", "READY 1 cool 60000") == "OK id=1.1 run=1 state=running {cooled}"
     power_loss()
     start_again()
     expect send("visitor", "STATUS") == "OK run=1 state=idle"
-    expect send("director", "START") == "OK run=2 state=running"
+    expect send("director", "START") == "OK run=2 state=running {at_start}"
+    expect send("cooling", "READY 1 cool 60000") == "ERR wrong_run"
   })
 }
 
 test "a run can be aborted when the disk is full, though a setting can't be changed" {
   with_server(() => {
-    expect send("director", "START") == "OK run=1 state=running"
+    expect send("director", "START") == "OK run=1 state=running {at_start}"
     set_disk_fault(:full)
     expect send("cooling", "SET coolant 18C") == "ERR down"
     expect send("visitor", "GET coolant") == "ERR unset coolant"
     expect send("director", "ABORT 1") == "OK run=1 state=aborted"
+  })
+}
+
+// ## Leases
+
+test "a lease outlasts its connection, and ends on time whatever the date or the disk does" {
+  with_server(() => {
+    expect send("director", "START") == "OK run=1 state=running {at_start}"
+    expect send("cooling", "READY 1 cool 10000") == "OK id=1.1 run=1 state=running {cooled}"
+    close("cooling")
+    move_clock(each(-1h, -30s, 0s, 1h))
+    set_disk_fault(each(:ok, :full), optional: true)  // An expiry needn't write anything.
+    wait(9s)
+    expect send("visitor", "STATUS") == "OK run=1 state=running {cooled}"
+    wait(1s)
+    expect send("visitor", "STATUS") == "OK run=1 state=running {at_start}"
   })
 }
 

@@ -22,6 +22,8 @@ pub data Plan is Json {
 
 fn are_distinct(names: [Name]) -> Bool { Set.of(names).size == names.size }
 
+pub fn Phase.includes(self, name: Name) -> Bool { @required.has(name) or @optional.has(name) }
+
 pub fn Plan.has_setting(self, name: Name) -> Bool { @settings.any(setting => setting.name == name) }
 
 pub fn Plan.may_set(self, caller: Name, name: Name) -> Bool {

@@ -1,13 +1,19 @@
 // Parses a line into a request. README.md describes each one.
+import ./declarations { Lease }
 import ./refusal { Refusal }
 import ./terms { Name, Value }
 
-const verbs: List<Text> = ["STATUS", "GET", "START", "ABORT", "SET"]
+const verbs: List<Text> = ["STATUS", "GET", "START", "ABORT", "SET", "READY"]
 
 // A query only reads, and a command may change the barrier.
 pub type Request = query(Query) | command(Command)
 pub type Query = status | get(Name)
-pub type Command = start | abort(run: Int) | set(Name, Value)
+
+pub type Command =
+  | start
+  | abort(run: Int)
+  | set(Name, Value)
+  | ready(run: Int, phase: Name, lease: Lease)
 
 // Returns the token in a connection's first line.
 pub fn parse_sign_in(line: [u8]) -> Str? { (try line.utf8()).strip_prefix("AUTH ") }
@@ -20,6 +26,9 @@ pub fn parse(line: [u8]) -> Request fails Refusal {
     ["START"] => :command(:start)
     ["ABORT", run] => :command(:abort(parse_number(run)))
     ["SET", name, value] => :command(:set(parse_name(name), parse_value(value)))
+    ["READY", run, phase, lease] => {
+      :command(:ready(parse_number(run), parse_name(phase), parse_lease(lease)))
+    }
     [word, ..] if verbs.has(word) => fail Refusal.bad_arguments
     else => fail Refusal.unknown_command
   }
@@ -31,4 +40,8 @@ fn parse_value(word: Str) -> Value { Value.of(word) else fail Refusal.bad_argume
 
 fn parse_number(word: Str) -> Int {
   Int.of(word.to_u64() else fail Refusal.bad_arguments) else fail Refusal.bad_arguments
+}
+
+fn parse_lease(word: Str) -> Lease {
+  Lease.of(Duration.from_ms(parse_number(word))) else fail Refusal.bad_arguments
 }

@@ -1,10 +1,15 @@
 // Why a request was refused. The client gets "ERR" and then the text below.
+import ./declarations { Id }
+
 pub type Refusal =
   | unknown_command
   | bad_arguments
   | forbidden     // The plan doesn't let this caller do that.
   | running(Int)  // A run can't start until this one ends.
   | wrong_run     // The run that it names isn't under way.
+  | no_such_phase(Text)
+  | early(Text)  // The group is still at this earlier phase.
+  | already(Id)  // The caller has this declaration for the phase.
   | no_such_setting(Text)
   | unset(Text)  // This setting has no value yet.
 
@@ -15,6 +20,9 @@ pub fn Refusal.words(self) -> Text {
     :forbidden => "forbidden"
     :running(run) => "running {run}"
     :wrong_run => "wrong_run"
+    :no_such_phase(name) => "no_such_phase {name}"
+    :early(name) => "early {name}"
+    :already(id) => "already {id}"
     :no_such_setting(name) => "no_such_setting {name}"
     :unset(name) => "unset {name}"
   }

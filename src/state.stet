@@ -47,13 +47,23 @@ fn State.keep(edit self, take barrier: Barrier) {
   @live.put(only_row, Frozen.of(barrier))
 }
 
-pub fn current() -> Frozen<Barrier> { database.state().barrier() }
+// Returns the barrier as of now. If a lease has ended, that goes through a change, which waits
+// behind any renewal that came in time. So nobody is told of an expiry that's then undone.
+pub fn current() -> Frozen<Barrier> {
+  loop {
+    barrier = database.state().barrier()
+    expiry = barrier.next_expiry() else return barrier
+    if Clock.monotonic() < expiry { return barrier }
+    _ = change(_ => "")
+  }
+}
 
 // Runs `apply` on a copy of the barrier, and returns its reply once the result has been saved. If
 // it fails, nothing changes.
 pub fn change(apply: pure fn(edit Barrier) -> Text fails Refusal uses nothing) -> Text {
   database.change(rules.no_caller(), (state, _) => {
     var barrier = state.barrier().into_owned()
+    barrier.advance_to(Clock.monotonic())
     reply = apply(edit barrier)
     state.keep(barrier)
     reply
