@@ -1,6 +1,6 @@
 // The barrier and its rules. Nothing here waits or reads a clock, and other modules can change a
 // Barrier only through these methods.
-import ./declarations { Declaration, Id, Lease, Seat }
+import ./declarations { Basis, Declaration, Id, Lease, Loss, Seat }
 import ./plan { Plan }
 import ./refusal { Refusal }
 import ./terms { Name, Setting, Value }
@@ -66,25 +66,35 @@ pub fn Barrier.setting(self, plan: Plan, name: Name) -> Setting {
   @settings.get(name) else fail Refusal.unset(name)
 }
 
-// Giving a setting the value that it already has isn't a change.
-pub fn Barrier.set(edit self, plan: Plan, caller: Name, name: Name, value: Value) {
+// Returns what was withdrawn. Giving a setting the value that it already has isn't a change.
+pub fn Barrier.set(edit self, plan: Plan, caller: Name, name: Name, value: Value) -> Set<Id> {
   if not plan.has_setting(name) { fail Refusal.no_such_setting(name) }
   if not plan.may_set(caller, name) { fail Refusal.forbidden }
-  if @settings.get(name)?.value == value { return }
+  if @settings.get(name)?.value == value { return Set() }
 
+  withdrawn = @withdraw(:setting(name))
   revision = (@settings.get(name)?.revision else 0) + 1
   @settings[name] = Setting { value, revision }
+  withdrawn
 }
 
 // ## Declarations
 
-pub fn Barrier.declare(edit self, plan: Plan, run: Int, seat: Seat, lease: Lease) -> Id {
+pub fn Barrier.declare(
+  edit self,
+  plan: Plan,
+  run: Int,
+  seat: Seat,
+  lease: Lease,
+  basis: Basis,
+) -> Id {
   @check_run(run)
   @check_seat(plan, seat)
+  @check_basis(plan, basis)
 
   @issued += 1
   id = Id { run, serial: @issued }
-  @standing.push(Declaration { id, seat, lease, expires: @now + lease })
+  @standing.push(Declaration { id, seat, basis, lease, expires: @now + lease })
   id
 }
 
@@ -100,6 +110,25 @@ fn Barrier.check_seat(self, plan: Plan, seat: Seat) {
   if position > open { fail Refusal.early(plan.phases[open].name) }
 }
 
+// The basis may have been lost while the participant was getting ready.
+fn Barrier.check_basis(self, plan: Plan, basis: Basis) {
+  for reading in basis.readings {
+    if @setting(plan, reading.name).revision != reading.revision {
+      fail Refusal.stale(reading.name)
+    }
+  }
+
+  for id in basis.supports {
+    if not @standing.any(declaration => declaration.id == id) { fail Refusal.not_standing(id) }
+  }
+}
+
+fn Barrier.withdraw(edit self, loss: Loss) -> Set<Id> {
+  ids = declarations.fallen(@standing, loss)
+  @standing.retain(declaration => not ids.has(declaration.id))
+  ids
+}
+
 // ## Time
 
 // None if nothing is standing.
@@ -107,8 +136,8 @@ pub fn Barrier.next_expiry(self) -> MonotonicTime? {
   @standing.map(declaration => declaration.expires).min()
 }
 
-// Withdraws what has expired by `now`.
+// Withdraws what has expired by `now`, and whatever relied on it.
 pub fn Barrier.advance_to(edit self, now: MonotonicTime) {
-  @standing.retain(declaration => now < declaration.expires)
+  _ = @withdraw(:expiry(now))
   @now = now
 }

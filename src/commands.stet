@@ -1,29 +1,30 @@
 // Carries out each request on a Barrier, and words the reply.
 import ./barrier { Barrier }
-import ./declarations { Seat }
+import ./declarations { Id, Seat }
 import ./plan { Plan }
 import ./protocol { Command, Query }
 import ./terms { Name }
 
+// Every command's reply ends with the status that it left.
 pub fn run(edit barrier: Barrier, plan: Plan, caller: Name, command: Command) -> Text {
+  var fields = List<Text>()
   match command {
-    :start => {
-      barrier.start(plan, caller)
-      "OK {status(barrier, plan)}"
-    }
-    :abort(run) => {
-      barrier.abort(plan, caller, run)
-      "OK {status(barrier, plan)}"
-    }
+    :start => barrier.start(plan, caller)
+    :abort(run) => barrier.abort(plan, caller, run)
     :set(name, value) => {
-      barrier.set(plan, caller, name, value)
-      "OK revision={barrier.setting(plan, name).revision}"
+      was_open = barrier.progress(plan).open
+      withdrawn = barrier.set(plan, caller, name, value)
+      fields.push("revision={barrier.setting(plan, name).revision}")
+      fields.push(setback(withdrawn, was_open, barrier.progress(plan).open))
     }
-    :ready(run, phase, lease) => {
-      id = barrier.declare(plan, run, Seat { phase, participant: caller }, lease)
-      "OK id={id} {status(barrier, plan)}"
+    :ready(run, phase, lease, basis) => {
+      id = barrier.declare(plan, run, Seat { phase, participant: caller }, lease, basis)
+      fields.push("id={id}")
     }
   }
+
+  fields.push(status(barrier, plan))
+  "OK {fields.join(" ")}"
 }
 
 pub fn answer(barrier: Barrier, plan: Plan, query: Query) -> Text {
@@ -34,6 +35,10 @@ pub fn answer(barrier: Barrier, plan: Plan, query: Query) -> Text {
       "OK revision={setting.revision} value={setting.value}"
     }
   }
+}
+
+fn setback(withdrawn: Set<Id>, was_open: Size, now_open: Size) -> Text {
+  "withdrawn={list(withdrawn.keys())} back={was_open - now_open}"
 }
 
 fn status(barrier: Barrier, plan: Plan) -> Text {

@@ -30,6 +30,20 @@ fn Rehearsal.must(edit self, caller: Name, line: Str) {
   if not reply.starts_with("OK") { panic("{line} got {reply}") }
 }
 
+// Every phase is open, and each lease is a minute except cooling's.
+fn all_ready(cooling_lease_ms: Int = 60_000) -> Rehearsal {
+  var it = Rehearsal()
+  for line in ["SET energy 5J", "SET target foil", "SET coolant 18C"] { it.must("director", line) }
+  it.must("cooling", "READY 1 cool {cooling_lease_ms} coolant@1")  // 1.1
+  it.must("timing", "READY 1 align 60000 energy@1")                // 1.2
+  it.must("alignment", "READY 1 align 60000 target@1 1.1")         // 1.3
+  it.must("timing", "READY 1 arm 60000 1.2")                       // 1.4
+  it.must("instruments", "READY 1 arm 60000 1.3")                  // 1.5
+  it
+}
+
+fn Rehearsal.standing(self) -> Text { list(@barrier.standing.map(declaration => declaration.id)) }
+
 // The part of the status that says where the group is.
 fn Rehearsal.position(edit self) -> Text {
   words = @send("visitor", "STATUS")
@@ -80,7 +94,74 @@ test "readiness from an aborted run doesn't count, whether it came before the ab
   expect it.position() == "phase=cool holding=cooling"
 }
 
+// ## Changes
+
+test "a change withdraws what relied on it, directly or through others, and nothing else" {
+  var it = all_ready()
+  (line, setback, standing, position) = each(
+    ("SET coolant 16C", "1.1,1.3,1.5 back=3", "1.2,1.4", "phase=cool holding=cooling"),
+    ("SET energy 7J", "1.2,1.4 back=2", "1.1,1.3,1.5", "phase=align holding=timing"),
+    ("SET target gas", "1.3,1.5 back=2", "1.1,1.2,1.4", "phase=align holding=alignment"),
+  )
+  expect it.send("director", line).starts_with("OK revision=2 withdrawn={setback} run=1")
+  expect it.standing() == standing
+  expect it.position() == position
+}
+
+test "setting the same value again withdraws nothing" {
+  var it = all_ready()
+  expect it.send("director", "SET energy 5J").starts_with("OK revision=1 withdrawn=- back=0 ")
+  expect it.position() == "phase=arm holding=-"
+}
+
+test "changing a setting back doesn't bring back the readiness for its old value" {
+  var it = all_ready()
+  it.must("director", "SET energy 7J")
+  it.must("director", "SET energy 5J")
+  expect it.position() == "phase=align holding=timing"
+  expect it.send("timing", "READY 1 align 60000 energy@1") == "ERR stale energy"
+  it.must("timing", "READY 1 align 60000 energy@3")
+}
+
+test "declarations for later phases that didn't rely on the change count again once it's made good" {
+  var it = Rehearsal()
+  it.must("cooling", "SET coolant 18C")
+  it.must("cooling", "READY 1 cool 60000 coolant@1")
+  for name in ["timing", "alignment"] { it.must(name, "READY 1 align 60000") }
+  it.must("cooling", "SET coolant 16C")
+  expect it.position() == "phase=cool holding=cooling"
+  it.must("cooling", "READY 1 cool 60000 coolant@2")
+  expect it.position() == "phase=arm holding=timing,instruments"
+}
+
+test "a declaration is refused if any of its basis isn't current" {
+  var it = Rehearsal()
+  it.must("cooling", "READY 1 cool 60000")
+  for line in ["ABORT 1", "START", "SET energy 5J"] { it.must("director", line) }
+  it.must("cooling", "READY 2 cool 60000")
+  (basis, refusal) = each(
+    ("energy@2", "stale energy"),
+    ("energy@0", "stale energy"),
+    ("target@0", "unset target"),
+    ("color@1", "no_such_setting color"),
+    ("1.1", "not_standing 1.1"),  // from the aborted run
+    ("2.2", "not_standing 2.2"),  // the id that this declaration would get
+    ("energy", "bad_arguments"),
+    ("energy@", "bad_arguments"),
+    ("2.1.1", "bad_arguments"),
+  )
+  expect it.send("timing", "READY 2 align 60000 energy@1 2.1 {basis}") == "ERR {refusal}"
+  expect it.standing() == "2.1"
+}
+
 // ## Leases
+
+test "an expiry withdraws what relied on the declaration" {
+  var it = all_ready(cooling_lease_ms: 500)
+  it.now += 500ms
+  expect it.position() == "phase=cool holding=cooling"
+  expect it.standing() == "1.2,1.4"
+}
 
 test "a declaration counts until the moment that its lease ends" {
   var it = Rehearsal()

@@ -1,4 +1,5 @@
-// A declaration is one participant's word that it's ready for one phase.
+// A declaration is one participant's word that it's ready for one phase. This module works out
+// which declarations a loss takes with it.
 import ./terms { Name }
 
 // Serial numbers start again in each run. With the run's number, an id is never used twice.
@@ -14,4 +15,34 @@ pub data Seat { phase: Name, participant: Name }
 // How long a declaration lasts.
 pub type Lease = Duration where 1ms <= it <= 24h
 
-pub data Declaration { id: Id, seat: Seat, lease: Lease, expires: MonotonicTime }
+// A setting, as a participant saw it.
+pub data Reading { name: Name, revision: Int }
+
+// What a declaration relies on. Its supports are other declarations.
+pub data Basis { readings: List<Reading> = [], supports: List<Id> = [] }
+
+pub data Declaration { id: Id, seat: Seat, basis: Basis, lease: Lease, expires: MonotonicTime }
+
+// Something that withdraws declarations: time reaches this point, or this setting changes.
+pub type Loss = expiry(MonotonicTime) | setting(Name)
+
+// Whether the loss withdraws this declaration directly, and not through its supports.
+pub fn Loss.hits(self, declaration: Declaration) -> Bool {
+  match self {
+    :expiry(now) => declaration.expires <= now
+    :setting(name) => declaration.basis.readings.any(reading => reading.name == name)
+  }
+}
+
+// Returns the declarations that the loss withdraws, oldest first. One pass finds them all, because
+// a declaration always comes after its supports.
+pub fn fallen(standing: [Declaration], loss: Loss) -> Set<Id> {
+  var ids = Set<Id>()
+  for declaration in standing {
+    if loss.hits(declaration) or declaration.basis.supports.any(id => ids.has(id)) {
+      ids.add(declaration.id)
+    }
+  }
+
+  ids
+}

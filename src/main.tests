@@ -10,6 +10,7 @@ with scenarios
 // The plan names all of these but the visitor.
 const callers: List<Text> = ["director", "cooling", "timing", "alignment", "instruments", "visitor"]
 
+const before_any_run = "withdrawn=- back=0 run=0 state=idle"
 const at_start = "phase=cool holding=cooling open=-"
 const cooled = "phase=align holding=timing,alignment open=cool"
 
@@ -82,18 +83,18 @@ test "the server doesn't start unless everyone in the plan has a token, under a 
 test "each new value of a setting gets a new revision, even one that it had before" {
   with_server(() => {
     expect send("cooling", "GET energy") == "ERR unset energy"
-    expect send("director", "SET energy 5J") == "OK revision=1"
-    expect send("director", "SET energy 5J") == "OK revision=1"
-    expect send("director", "SET energy 7J") == "OK revision=2"
-    expect send("director", "SET energy 5J") == "OK revision=3"
+    expect send("director", "SET energy 5J") == "OK revision=1 {before_any_run}"
+    expect send("director", "SET energy 5J") == "OK revision=1 {before_any_run}"
+    expect send("director", "SET energy 7J") == "OK revision=2 {before_any_run}"
+    expect send("director", "SET energy 5J") == "OK revision=3 {before_any_run}"
     expect send("cooling", "GET energy") == "OK revision=3 value=5J"
   })
 }
 
 test "only an operator or a setting's owner changes it, and it has to be in the plan" {
   with_server(() => {
-    expect send("cooling", "SET coolant 18C") == "OK revision=1"
-    expect send("director", "SET coolant 16C") == "OK revision=2"
+    expect send("cooling", "SET coolant 18C") == "OK revision=1 {before_any_run}"
+    expect send("director", "SET coolant 16C") == "OK revision=2 {before_any_run}"
     expect send("cooling", "SET energy 5J") == "ERR forbidden"
     expect send(each("timing", "visitor"), "SET coolant 20C") == "ERR forbidden"
     expect send("director", "SET enrgy 5J") == "ERR no_such_setting enrgy"
@@ -104,7 +105,7 @@ test "only an operator or a setting's owner changes it, and it has to be in the 
 
 test "a confirmed setting survives a power failure" {
   with_server(() => {
-    expect send("director", "SET energy 5J") == "OK revision=1"
+    expect send("director", "SET energy 5J") == "OK revision=1 {before_any_run}"
     power_loss()
     start_again()
     expect send("cooling", "GET energy") == "OK revision=1 value=5J"
@@ -115,7 +116,7 @@ test "clients that set a value at once each get a different revision" {
   with_server(() => {
     for i in 0..3 { sign_in("c{i}", "director") }
     replies = simulate(only: [], () => tasks.map_index(3, i => send("c{i}", "SET energy {i}J")))
-    expect replies.sorted() == ["OK revision=1", "OK revision=2", "OK revision=3"]
+    expect replies.sorted() == [1, 2, 3].map(n => "OK revision={n} {before_any_run}")
   })
 }
 
@@ -156,6 +157,39 @@ test "a run can be aborted when the disk is full, though a setting can't be chan
   })
 }
 
+// ## Races
+
+test "a declaration that races with a change to its setting is refused or withdrawn" {
+  with_server(() => {
+    simulate(only: [], () => {
+      expect send("director", "SET coolant 18C") == "OK revision=1 {before_any_run}"
+      expect send("director", "START") == "OK run=1 state=running {at_start}"
+      (declared, changed) = tasks.all(
+        () => send("cooling", "READY 1 cool 60000 coolant@1"),
+        () => send("director", "SET coolant 16C"),
+      )
+
+      was_refused = declared == "ERR stale coolant" and changed.contains("withdrawn=- back=0")
+      was_withdrawn = declared.starts_with("OK id=1.1") and changed.contains("withdrawn=1.1 back=1")
+      expect was_refused or was_withdrawn
+      expect send("visitor", "STATUS") == "OK run=1 state=running {at_start}"
+    })
+  })
+}
+
+test "a declaration that races with an abort doesn't count in the next run" {
+  with_server(() => {
+    simulate(only: [], () => {
+      expect send("director", "START") == "OK run=1 state=running {at_start}"
+      _ = tasks.all(
+        () => send("cooling", "READY 1 cool 60000"),
+        () => send("director", "ABORT 1\nSTART"),
+      )
+      expect send("visitor", "STATUS") == "OK run=2 state=running {at_start}"
+    })
+  })
+}
+
 // ## Leases
 
 test "a lease outlasts its connection, and ends on time whatever the date or the disk does" {
@@ -192,7 +226,7 @@ test "a line that's too long closes the connection" {
 
 test "a shutdown doesn't wait for an idle client" {
   with_server(() => {
-    expect send("director", "SET energy 5J") == "OK revision=1"
+    expect send("director", "SET energy 5J") == "OK revision=1 {before_any_run}"
     since = checkpoint()
     send_sigterm()
     expect since.exit_codes() == [0]

@@ -1,5 +1,5 @@
 // Parses a line into a request. README.md describes each one.
-import ./declarations { Lease }
+import ./declarations { Basis, Id, Lease, Reading }
 import ./refusal { Refusal }
 import ./terms { Name, Value }
 
@@ -13,7 +13,7 @@ pub type Command =
   | start
   | abort(run: Int)
   | set(Name, Value)
-  | ready(run: Int, phase: Name, lease: Lease)
+  | ready(run: Int, phase: Name, lease: Lease, basis: Basis)
 
 // Returns the token in a connection's first line.
 pub fn parse_sign_in(line: [u8]) -> Str? { (try line.utf8()).strip_prefix("AUTH ") }
@@ -26,8 +26,9 @@ pub fn parse(line: [u8]) -> Request fails Refusal {
     ["START"] => :command(:start)
     ["ABORT", run] => :command(:abort(parse_number(run)))
     ["SET", name, value] => :command(:set(parse_name(name), parse_value(value)))
-    ["READY", run, phase, lease] => {
-      :command(:ready(parse_number(run), parse_name(phase), parse_lease(lease)))
+    ["READY", run, phase, lease, ..] => {
+      basis = parse_basis(words[4..])
+      :command(:ready(parse_number(run), parse_name(phase), parse_lease(lease), basis))
     }
     [word, ..] if verbs.has(word) => fail Refusal.bad_arguments
     else => fail Refusal.unknown_command
@@ -44,4 +45,23 @@ fn parse_number(word: Str) -> Int {
 
 fn parse_lease(word: Str) -> Lease {
   Lease.of(Duration.from_ms(parse_number(word))) else fail Refusal.bad_arguments
+}
+
+fn parse_id(word: Str) -> Id {
+  (run, serial) = word.cut('.')
+  Id { run: parse_number(run), serial: parse_number(serial else fail Refusal.bad_arguments) }
+}
+
+// Each word is a setting at a revision, such as energy@2, or a declaration, such as 1.3.
+fn parse_basis(words: [Str]) -> Basis {
+  var basis = Basis {}
+  for word in words {
+    if word.cut('@') is (name, some(revision)) {
+      basis.readings.push(Reading { name: parse_name(name), revision: parse_number(revision) })
+    } else {
+      basis.supports.push(parse_id(word))
+    }
+  }
+
+  basis
 }

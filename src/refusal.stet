@@ -8,8 +8,10 @@ pub type Refusal =
   | running(Int)  // A run can't start until this one ends.
   | wrong_run     // The run that it names isn't under way.
   | no_such_phase(Text)
-  | early(Text)  // The group is still at this earlier phase.
-  | already(Id)  // The caller has this declaration for the phase.
+  | early(Text)       // The group is still at this earlier phase.
+  | already(Id)       // The caller has this declaration for the phase.
+  | not_standing(Id)  // This declaration has been withdrawn, or was never made.
+  | stale(Text)       // This setting isn't at the revision that was named.
   | no_such_setting(Text)
   | unset(Text)  // This setting has no value yet.
 
@@ -23,6 +25,8 @@ pub fn Refusal.words(self) -> Text {
     :no_such_phase(name) => "no_such_phase {name}"
     :early(name) => "early {name}"
     :already(id) => "already {id}"
+    :not_standing(id) => "not_standing {id}"
+    :stale(name) => "stale {name}"
     :no_such_setting(name) => "no_such_setting {name}"
     :unset(name) => "unset {name}"
   }
