@@ -6,7 +6,7 @@ import ./refusal { Refusal }
 import ./terms { Name, Setting, Value }
 
 // `idle` means that no run has begun since the server started.
-pub type Stage = idle | running | aborted
+pub type Stage = idle | running | aborted | finished
 
 pub type Barrier {
   pub readonly run: Int,  // the number of the latest run, which may have ended
@@ -51,6 +51,14 @@ pub fn Barrier.abort(edit self, plan: Plan, caller: Name, run: Int) {
   if not plan.operators.has(caller) { fail Refusal.forbidden }
   @check_run(run)
   @stage = :aborted
+  @standing.clear()
+}
+
+pub fn Barrier.finish(edit self, plan: Plan, caller: Name, run: Int) {
+  if not plan.operators.has(caller) { fail Refusal.forbidden }
+  @check_run(run)
+  if plan.phases.get(@progress(plan).open) is some(held) { fail Refusal.early(held.name) }
+  @stage = :finished
   @standing.clear()
 }
 
@@ -118,9 +126,27 @@ fn Barrier.check_basis(self, plan: Plan, basis: Basis) {
     }
   }
 
-  for id in basis.supports {
-    if not @standing.any(declaration => declaration.id == id) { fail Refusal.not_standing(id) }
-  }
+  for id in basis.supports { _ = @position_of(id) }
+}
+
+fn Barrier.position_of(self, id: Id) -> Size {
+  @standing.find_where(declaration => declaration.id == id) else fail Refusal.not_standing(id)
+}
+
+// Starts the declaration's lease again.
+pub fn Barrier.renew(edit self, caller: Name, id: Id) {
+  @check_run(id.run)
+  position = @position_of(id)
+  if @standing[position].seat.participant != caller { fail Refusal.forbidden }
+  @standing[position].expires = @now + @standing[position].lease
+}
+
+// Takes a declaration back, and returns all that was withdrawn. An operator may take back anyone's.
+pub fn Barrier.retract(edit self, plan: Plan, caller: Name, id: Id) -> Set<Id> {
+  @check_run(id.run)
+  is_own = @standing[@position_of(id)].seat.participant == caller
+  if not is_own and not plan.operators.has(caller) { fail Refusal.forbidden }
+  @withdraw(:retraction(id))
 }
 
 fn Barrier.withdraw(edit self, loss: Loss) -> Set<Id> {

@@ -11,6 +11,7 @@ pub fn run(edit barrier: Barrier, plan: Plan, caller: Name, command: Command) ->
   match command {
     :start => barrier.start(plan, caller)
     :abort(run) => barrier.abort(plan, caller, run)
+    :finish(run) => barrier.finish(plan, caller, run)
     :set(name, value) => {
       was_open = barrier.progress(plan).open
       withdrawn = barrier.set(plan, caller, name, value)
@@ -20,6 +21,12 @@ pub fn run(edit barrier: Barrier, plan: Plan, caller: Name, command: Command) ->
     :ready(run, phase, lease, basis) => {
       id = barrier.declare(plan, run, Seat { phase, participant: caller }, lease, basis)
       fields.push("id={id}")
+    }
+    :renew(id) => barrier.renew(caller, id)
+    :withdraw(id) => {
+      was_open = barrier.progress(plan).open
+      withdrawn = barrier.retract(plan, caller, id)
+      fields.push(setback(withdrawn, was_open, barrier.progress(plan).open))
     }
   }
 

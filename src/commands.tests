@@ -94,7 +94,36 @@ test "readiness from an aborted run doesn't count, whether it came before the ab
   expect it.position() == "phase=cool holding=cooling"
 }
 
+test "an operator finishes a run only while every phase is open" {
+  var it = all_ready()
+  it.must("timing", "WITHDRAW 1.4")
+  expect it.send("director", "FINISH 1") == "ERR early arm"
+  it.must("timing", "READY 1 arm 60000")
+  expect it.send("timing", "FINISH 1") == "ERR forbidden"
+  expect it.send("director", "FINISH 1") == "OK run=1 state=finished"
+  it.must("director", "START")
+  expect it.position() == "phase=cool holding=cooling"
+}
+
 // ## Changes
+
+test "a declaration is taken back by its participant or an operator, with what relied on it" {
+  var it = all_ready()
+  expect it.send(each("instruments", "visitor"), "WITHDRAW 1.3") == "ERR forbidden"
+  expect it.send(each("alignment", "director"), "WITHDRAW 1.3")
+    == "OK withdrawn=1.3,1.5 back=2 run=1 state=running phase=align holding=alignment open=cool"
+  expect it.send("alignment", "WITHDRAW 1.3") == "ERR not_standing 1.3"
+}
+
+test "losing an optional participant sets the group back only through those who relied on it" {
+  var it = Rehearsal()
+  it.must("cooling", "READY 1 cool 60000")
+  it.must("instruments", "READY 1 align 60000")
+  it.must("timing", "READY 1 align 60000")
+  (basis, setback) = each(("", "1.2 back=0"), ("1.2", "1.2,1.4 back=1"))
+  it.must("alignment", "READY 1 align 60000 {basis}")
+  expect it.send("instruments", "WITHDRAW 1.2").starts_with("OK withdrawn={setback} ")
+}
 
 test "a change withdraws what relied on it, directly or through others, and nothing else" {
   var it = all_ready()
@@ -170,6 +199,25 @@ test "a declaration counts until the moment that its lease ends" {
   expect it.position() == "phase=align holding=timing,alignment"
   it.now += 1us
   expect it.position() == "phase=cool holding=cooling"
+}
+
+test "a renewal starts the lease again, and keeps what relies on it" {
+  var it = all_ready(cooling_lease_ms: 500)
+  it.now += 499ms
+  expect it.send(each("timing", "director"), "RENEW 1.1") == "ERR forbidden"
+  it.must("cooling", "RENEW 1.1")
+  it.now += 499ms
+  expect it.position() == "phase=arm holding=-"
+  it.now += 1ms
+  expect it.send("cooling", "RENEW 1.1") == "ERR not_standing 1.1"
+  expect it.send("alignment", "RENEW 1.3") == "ERR not_standing 1.3"
+}
+
+test "an id from an earlier run can't renew or withdraw a declaration in this one" {
+  var it = all_ready()
+  for line in ["ABORT 1", "START"] { it.must("director", line) }
+  it.must("cooling", "READY 2 cool 60000")
+  expect it.send("cooling", "{each("RENEW", "WITHDRAW")} 1.1") == "ERR wrong_run"
 }
 
 test "a lease is from a millisecond to a day" {

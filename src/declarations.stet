@@ -12,7 +12,7 @@ pub Id is Shown {
 // A participant's place in a phase, which holds at most one declaration at a time.
 pub data Seat { phase: Name, participant: Name }
 
-// How long a declaration lasts.
+// How long a declaration lasts, from when it's made or renewed.
 pub type Lease = Duration where 1ms <= it <= 24h
 
 // A setting, as a participant saw it.
@@ -23,14 +23,16 @@ pub data Basis { readings: List<Reading> = [], supports: List<Id> = [] }
 
 pub data Declaration { id: Id, seat: Seat, basis: Basis, lease: Lease, expires: MonotonicTime }
 
-// Something that withdraws declarations: time reaches this point, or this setting changes.
-pub type Loss = expiry(MonotonicTime) | setting(Name)
+// Something that withdraws declarations: time reaches this point, this setting changes, or this
+// declaration is taken back.
+pub type Loss = expiry(MonotonicTime) | setting(Name) | retraction(Id)
 
 // Whether the loss withdraws this declaration directly, and not through its supports.
 pub fn Loss.hits(self, declaration: Declaration) -> Bool {
   match self {
     :expiry(now) => declaration.expires <= now
     :setting(name) => declaration.basis.readings.any(reading => reading.name == name)
+    :retraction(id) => declaration.id == id
   }
 }
 

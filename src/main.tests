@@ -206,6 +206,27 @@ test "a lease outlasts its connection, and ends on time whatever the date or the
   })
 }
 
+test "while a slow disk holds up a renewal that came in time, nobody is told that it expired" {
+  with_server(() => {
+    expect send("director", "START") == "OK run=1 state=running {at_start}"
+    expect send("cooling", "READY 1 cool 3000") == "OK id=1.1 run=1 state=running {cooled}"
+    set_disk_fault(:slow(4s))
+    (_, renewed, seen) = tasks.all(
+      () => send("director", "SET energy 5J"),
+      () => {
+        wait(2s)
+        send("cooling", "RENEW 1.1")
+      },
+      () => {
+        wait(3.5s)
+        send("visitor", "STATUS")
+      },
+    )
+    expect renewed == "OK run=1 state=running {cooled}"
+    expect seen == renewed
+  })
+}
+
 // ## Connections
 
 test "a line that isn't a command closes the connection, and the lines after it aren't run" {

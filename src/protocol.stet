@@ -3,7 +3,9 @@ import ./declarations { Basis, Id, Lease, Reading }
 import ./refusal { Refusal }
 import ./terms { Name, Value }
 
-const verbs: List<Text> = ["STATUS", "GET", "START", "ABORT", "SET", "READY"]
+const verbs: List<Text> = [
+  "STATUS", "GET", "START", "ABORT", "FINISH", "SET", "READY", "RENEW", "WITHDRAW",
+]
 
 // A query only reads, and a command may change the barrier.
 pub type Request = query(Query) | command(Command)
@@ -12,8 +14,11 @@ pub type Query = status | get(Name)
 pub type Command =
   | start
   | abort(run: Int)
+  | finish(run: Int)
   | set(Name, Value)
   | ready(run: Int, phase: Name, lease: Lease, basis: Basis)
+  | renew(Id)
+  | withdraw(Id)
 
 // Returns the token in a connection's first line.
 pub fn parse_sign_in(line: [u8]) -> Str? { (try line.utf8()).strip_prefix("AUTH ") }
@@ -25,11 +30,14 @@ pub fn parse(line: [u8]) -> Request fails Refusal {
     ["GET", name] => :query(:get(parse_name(name)))
     ["START"] => :command(:start)
     ["ABORT", run] => :command(:abort(parse_number(run)))
+    ["FINISH", run] => :command(:finish(parse_number(run)))
     ["SET", name, value] => :command(:set(parse_name(name), parse_value(value)))
     ["READY", run, phase, lease, ..] => {
       basis = parse_basis(words[4..])
       :command(:ready(parse_number(run), parse_name(phase), parse_lease(lease), basis))
     }
+    ["RENEW", id] => :command(:renew(parse_id(id)))
+    ["WITHDRAW", id] => :command(:withdraw(parse_id(id)))
     [word, ..] if verbs.has(word) => fail Refusal.bad_arguments
     else => fail Refusal.unknown_command
   }
