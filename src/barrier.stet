@@ -1,6 +1,6 @@
 // The barrier and its rules. Nothing here waits or reads a clock, and other modules can change a
 // Barrier only through these methods.
-import ./declarations { Basis, Declaration, Id, Lease, Loss, Seat }
+import ./declarations { Basis, Declaration, Id, Lease, Loss, Seat, Withdrawal }
 import ./plan { Plan }
 import ./refusal { Refusal }
 import ./terms { Name, Setting, Value }
@@ -13,7 +13,8 @@ pub type Barrier {
   pub readonly stage: Stage = :idle,
   pub readonly settings: Map<Name, Setting>,
   pub readonly standing: List<Declaration> = [],  // oldest first
-  pub readonly issued: Int = 0,                   // the number of declarations made in this run
+  pub readonly issued: Int = 0,  // the number of declarations made in this run
+  pub readonly withdrawals: Map<Seat, Withdrawal> = Map(),  // each seat's latest in this run
   pub readonly now: MonotonicTime = MonotonicTime.distant_past(),
 }
 
@@ -45,6 +46,7 @@ pub fn Barrier.start(edit self, plan: Plan, caller: Name) {
   @run += 1
   @stage = :running
   @issued = 0
+  @withdrawals.clear()
 }
 
 pub fn Barrier.abort(edit self, plan: Plan, caller: Name, run: Int) {
@@ -151,6 +153,12 @@ pub fn Barrier.retract(edit self, plan: Plan, caller: Name, id: Id) -> Set<Id> {
 
 fn Barrier.withdraw(edit self, loss: Loss) -> Set<Id> {
   ids = declarations.fallen(@standing, loss)
+  for declaration in @standing {
+    if ids.has(declaration.id) {
+      @withdrawals[declaration.seat] = declarations.explain(declaration, loss, ids)
+    }
+  }
+
   @standing.retain(declaration => not ids.has(declaration.id))
   ids
 }

@@ -1,6 +1,6 @@
 // Carries out each request on a Barrier, and words the reply.
 import ./barrier { Barrier }
-import ./declarations { Id, Seat }
+import ./declarations { Cause, Declaration, Id, Seat }
 import ./plan { Plan }
 import ./protocol { Command, Query }
 import ./terms { Name }
@@ -37,6 +37,10 @@ pub fn run(edit barrier: Barrier, plan: Plan, caller: Name, command: Command) ->
 pub fn answer(barrier: Barrier, plan: Plan, query: Query) -> Text {
   match query {
     :status => "OK {status(barrier, plan)}"
+    :board => {
+      lines = board(barrier, plan)
+      (["OK lines={lines.size} {status(barrier, plan)}"] + lines).join("\n")
+    }
     :get(name) => {
       setting = barrier.setting(plan, name)
       "OK revision={setting.revision} value={setting.value}"
@@ -58,6 +62,43 @@ fn status(barrier: Barrier, plan: Plan) -> Text {
   // Once every phase is open, the group stays at the last.
   current = plan.phases[min(progress.open, plan.phases.size - 1)]
   "{run} phase={current.name} holding={list(progress.holding)} open={list(open)}"
+}
+
+// A line for each seat in the plan, or none if no run is under way.
+fn board(barrier: Barrier, plan: Plan) -> List<Text> {
+  var lines = List<Text>()
+  if barrier.stage is not :running { return lines }
+
+  seated = Map.of(barrier.standing, declaration => (declaration.seat, describe(declaration)))
+  for phase in plan.phases {
+    for position, participant in phase.required + phase.optional {
+      seat = Seat { phase: phase.name, participant }
+      role = if position < phase.required.size { "required" } else { "optional" }
+      lines.push(
+        "{phase.name} {participant} {role} {seated.get(seat) else describe_empty(barrier, seat)}"
+      )
+    }
+  }
+
+  lines
+}
+
+fn describe(declaration: Declaration) -> Text {
+  readings = declaration.basis.readings.map(reading => "{reading.name}@{reading.revision}")
+  supports = declaration.basis.supports.map(id => "{id}")
+  "ready id={declaration.id} lease_ms={declaration.lease.ms()} basis={list(readings + supports)}"
+}
+
+fn describe_empty(barrier: Barrier, seat: Seat) -> Text {
+  withdrawal = barrier.withdrawals.get(seat) else return "waiting"
+  "withdrawn id={withdrawal.id} cause={describe_cause(withdrawal.cause)}"
+}
+
+table describe_cause(cause: Cause) -> Text {
+  :direct(:expiry(_))     => "expired"
+  :direct(:setting(name)) => "setting:{name}"
+  :direct(:retraction(_)) => "taken_back"
+  :support(id)            => "declaration:{id}"
 }
 
 fn list<T: Shown>(items: [T]) -> Text {

@@ -226,3 +226,34 @@ test "a lease is from a millisecond to a day" {
   expect it.send("cooling", "READY 1 cool {lease}") == "ERR bad_arguments"
   it.must("cooling", "READY 1 cool {each(1, 86_400_000)}")
 }
+
+// ## The board
+
+test "the board shows each seat's declaration, or why its last one was withdrawn" {
+  var it = all_ready(cooling_lease_ms: 500)
+  it.must("timing", "WITHDRAW 1.4")
+  it.must("director", "SET target gas")
+  it.must("alignment", "READY 1 align 9000 1.2 target@2")
+  it.now += 500ms
+  expect it.send("visitor", "BOARD") == """
+    OK lines=6 run=1 state=running phase=cool holding=cooling open=-
+    cool cooling required withdrawn id=1.1 cause=expired
+    align timing required ready id=1.2 lease_ms=60000 basis=energy@1
+    align alignment required ready id=1.6 lease_ms=9000 basis=target@2,1.2
+    align instruments optional waiting
+    arm timing required withdrawn id=1.4 cause=taken_back
+    arm instruments required withdrawn id=1.5 cause=declaration:1.3
+    """
+
+  it.must("director", "SET energy 7J")
+  expect it.send("visitor", "BOARD")
+    .contains("timing required withdrawn id=1.2 cause=setting:energy")
+}
+
+test "the board shows nothing of an earlier run" {
+  var it = all_ready()
+  for line in ["SET energy 7J", "ABORT 1"] { it.must("director", line) }
+  expect it.send("visitor", "BOARD") == "OK lines=0 run=1 state=aborted"
+  it.must("director", "START")
+  expect it.send("visitor", "BOARD").count(" waiting") == 6
+}

@@ -48,3 +48,19 @@ pub fn fallen(standing: [Declaration], loss: Loss) -> Set<Id> {
 
   ids
 }
+
+// Why a declaration was withdrawn: a loss hit it, or this support of it fell.
+pub type Cause = direct(Loss) | support(Id)
+
+pub data Withdrawal { id: Id, cause: Cause }
+
+// Explains one of the declarations that `fallen` returned.
+pub fn explain(declaration: Declaration, loss: Loss, fallen_ids: Set<Id>) -> Withdrawal {
+  if loss.hits(declaration) {
+    return Withdrawal { id: declaration.id, cause: :direct(loss) }
+  }
+
+  support = declaration.basis.supports.first_where(id => fallen_ids.has(id))
+    else panic("a declaration that wasn't hit falls only with a support")
+  Withdrawal { id: declaration.id, cause: :support(support) }
+}

@@ -4,12 +4,12 @@ import ./refusal { Refusal }
 import ./terms { Name, Value }
 
 const verbs: List<Text> = [
-  "STATUS", "GET", "START", "ABORT", "FINISH", "SET", "READY", "RENEW", "WITHDRAW",
+  "STATUS", "BOARD", "GET", "START", "ABORT", "FINISH", "SET", "READY", "RENEW", "WITHDRAW",
 ]
 
 // A query only reads, and a command may change the barrier.
 pub type Request = query(Query) | command(Command)
-pub type Query = status | get(Name)
+pub type Query = status | board | get(Name)
 
 pub type Command =
   | start
@@ -27,6 +27,7 @@ pub fn parse(line: [u8]) -> Request fails Refusal {
   words = (line.utf8() else fail Refusal.unknown_command).words().list()
   match words {
     ["STATUS"] => :query(:status)
+    ["BOARD"] => :query(:board)
     ["GET", name] => :query(:get(parse_name(name)))
     ["START"] => :command(:start)
     ["ABORT", run] => :command(:abort(parse_number(run)))
