@@ -48,6 +48,14 @@ pub fn answer(barrier: Barrier, plan: Plan, query: Query) -> Text {
   }
 }
 
+// The count of withdrawals shows a watcher that there was one, even if it didn't hold the group, or
+// was made good before the watcher heard of it.
+pub fn news(barrier: Barrier, plan: Plan) -> Text {
+  line = "NEWS {status(barrier, plan)}"
+  if barrier.stage is not :running { return line }
+  "{line} withdrawals={barrier.issued - barrier.standing.size}"
+}
+
 fn setback(withdrawn: Set<Id>, was_open: Size, now_open: Size) -> Text {
   "withdrawn={list(withdrawn.keys())} back={was_open - now_open}"
 }

@@ -20,6 +20,7 @@ fn Rehearsal.send(edit self, caller: Name, line: Str) -> Text {
   match protocol.parse(line) {
     :query(query) => answer(@barrier, @plan, query)
     :command(command) => run(edit @barrier, @plan, caller, command)
+    :watch => panic("WATCH needs a connection")
   } catch reason {
     "ERR {reason.words()}"
   }

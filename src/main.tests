@@ -54,6 +54,11 @@ fn send(connection: Str, request: Str) -> Text {
   write_bytes(connection, "{request}\n", 10s).bytes().utf8_lossy().trim_end()
 }
 
+// Returns what has arrived on the connection, or the first that arrives in this time.
+fn receive(connection: Str, timeout: Duration = 10ms) -> Text {
+  write_bytes(connection, "", timeout).bytes().utf8_lossy().trim_end()
+}
+
 // ## Signing in
 
 test "nothing is run for a client that hasn't given a valid token" {
@@ -227,6 +232,62 @@ test "while a slow disk holds up a renewal that came in time, nobody is told tha
   })
 }
 
+// ## Watching
+
+test "a watcher hears of each change in the status, and can still send requests" {
+  with_server(() => {
+    expect send("cooling", "WATCH") == "OK\nNEWS run=0 state=idle"
+    _ = send("director", "START")
+    expect receive("cooling") == "NEWS run=1 state=running {at_start} withdrawals=0"
+    expect send("cooling", "READY 1 cool 60000")
+      == "OK id=1.1 run=1 state=running {cooled}\nNEWS run=1 state=running {cooled} withdrawals=0"
+    expect send("cooling", "RENEW 1.1") == "OK run=1 state=running {cooled}"
+    _ = send("director", "WITHDRAW 1.1")
+    expect receive("cooling") == "NEWS run=1 state=running {at_start} withdrawals=1"
+    _ = send("director", "ABORT 1")
+    expect receive("cooling") == "NEWS run=1 state=aborted"
+  })
+}
+
+test "a watcher hears of an expiry when it happens, even partway through sending a line" {
+  with_server(() => {
+    _ = send("director", "START")
+    _ = send("visitor", "WATCH")
+    _ = write_bytes("visitor", each("", "STA"), 10ms)
+    since = checkpoint()
+    _ = send("cooling", "READY 1 cool 2000")
+    expect receive("visitor") == "NEWS run=1 state=running {cooled} withdrawals=0"
+    expect receive("visitor", 4s) == "NEWS run=1 state=running {at_start} withdrawals=1"
+    expect 2_000 <= checkpoint().at - since.at < 2_200
+  })
+}
+
+test "a quiet watcher is sent the status every five seconds, and stays connected" {
+  with_server(() => {
+    _ = send("visitor", "WATCH")
+    wait(2m)
+    expect receive("visitor").lines() == List.filled(24, "NEWS run=0 state=idle")
+  })
+}
+
+test "watchers all end up with the last status when several participants declare at once" {
+  with_server(() => {
+    for name in ["director", "visitor"] { _ = send(name, "WATCH") }
+    _ = send("director", "START")
+    _ = send("cooling", "READY 1 cool 60000")
+    simulate(only: [], () => {
+      _ = tasks.map(
+        ["timing", "alignment", "instruments"],
+        name => send(name, "READY 1 align 60000"),
+      )
+      for name in ["director", "visitor"] {
+        expect receive(name)
+          .ends_with("phase=arm holding=timing,instruments open=cool,align withdrawals=0")
+      }
+    })
+  })
+}
+
 // ## Connections
 
 test "a line that isn't a command closes the connection, and the lines after it aren't run" {
@@ -240,13 +301,15 @@ test "a line that isn't a command closes the connection, and the lines after it 
 
 test "a line that's too long closes the connection" {
   with_server(() => {
+    _ = send("director", each("STATUS", "WATCH"))
     reply = write_bytes("director", "SET energy {"5".repeat(9_000)}\n", 1s)
     expect reply.bytes() == "ERR too_long\n" and reply.is_closed()
   })
 }
 
-test "a shutdown doesn't wait for an idle client" {
+test "a shutdown doesn't wait for an idle client or a watcher" {
   with_server(() => {
+    _ = send("visitor", "WATCH")
     expect send("director", "SET energy 5J") == "OK revision=1 {before_any_run}"
     since = checkpoint()
     send_sigterm()

@@ -4,11 +4,12 @@ import ./refusal { Refusal }
 import ./terms { Name, Value }
 
 const verbs: List<Text> = [
-  "STATUS", "BOARD", "GET", "START", "ABORT", "FINISH", "SET", "READY", "RENEW", "WITHDRAW",
+  "STATUS", "WATCH", "BOARD", "GET", "START", "ABORT", "FINISH", "SET", "READY", "RENEW",
+  "WITHDRAW",
 ]
 
 // A query only reads, and a command may change the barrier.
-pub type Request = query(Query) | command(Command)
+pub type Request = query(Query) | command(Command) | watch
 pub type Query = status | board | get(Name)
 
 pub type Command =
@@ -27,6 +28,7 @@ pub fn parse(line: [u8]) -> Request fails Refusal {
   words = (line.utf8() else fail Refusal.unknown_command).words().list()
   match words {
     ["STATUS"] => :query(:status)
+    ["WATCH"] => :watch
     ["BOARD"] => :query(:board)
     ["GET", name] => :query(:get(parse_name(name)))
     ["START"] => :command(:start)

@@ -1,9 +1,9 @@
 // The state that all connections share, and the rules that every save has to follow.
+import tasks
 import server/rules
 import server/saved_state
 import server/store
 import ./barrier { Barrier }
-import ./refusal { Refusal }
 import ./terms { Name, Setting }
 
 // Only the settings and the number of the latest run are saved, so a restart ends the run. The
@@ -16,6 +16,9 @@ pub type State {
 }
 
 const only_row = 0
+
+// This is woken after each change.
+pub const changed = tasks.Notify.new()
 
 pub State is store.Tables
 
@@ -47,11 +50,15 @@ fn State.keep(edit self, take barrier: Barrier) {
   @live.put(only_row, Frozen.of(barrier))
 }
 
+// Returns the barrier as the last change left it. Leases may have ended since, so don't report this
+// to a client.
+pub fn latest() -> Frozen<Barrier> { database.state().barrier() }
+
 // Returns the barrier as of now. If a lease has ended, that goes through a change, which waits
 // behind any renewal that came in time. So nobody is told of an expiry that's then undone.
 pub fn current() -> Frozen<Barrier> {
   loop {
-    barrier = database.state().barrier()
+    barrier = latest()
     expiry = barrier.next_expiry() else return barrier
     if Clock.monotonic() < expiry { return barrier }
     _ = change(_ => "")
@@ -60,12 +67,15 @@ pub fn current() -> Frozen<Barrier> {
 
 // Runs `apply` on a copy of the barrier, and returns its reply once the result has been saved. If
 // it fails, nothing changes.
-pub fn change(apply: pure fn(edit Barrier) -> Text fails Refusal uses nothing) -> Text {
-  database.change(rules.no_caller(), (state, _) => {
+pub fn change<E: Copy + Owned>(apply: pure fn(edit Barrier) -> Text fails E uses nothing) -> Text {
+  saved_reply = database.change(rules.no_caller(), (state, _) => {
     var barrier = state.barrier().into_owned()
     barrier.advance_to(Clock.monotonic())
     reply = apply(edit barrier)
     state.keep(barrier)
     reply
   })
+
+  changed.wake_all()
+  saved_reply
 }

@@ -11,6 +11,7 @@ import ./protocol
 import ./refusal { Refusal }
 import ./state
 import ./terms { Name }
+import ./watching { Watcher }
 
 const max_line_size = 8_192
 
@@ -25,22 +26,30 @@ pub fn handle_connection(edit connection: listener.Connection, plan: Plan, token
 
   // A subsystem may be quiet for a long time. TCP keepalive drops a dead one.
   connection.idle_timeout = forever
+  answer_requests(edit connection, plan, caller) catch error.Error(failure) {
+    Log.line("can't save a change: {failure}")
+    connection.send("ERR down\n")
+  }
+}
+
+fn answer_requests(edit connection: listener.Connection, plan: Plan, caller: Name) {
+  var watcher: Watcher? = none
   loop {
-    connection.mark_idle()  // A shutdown doesn't wait for a connection that is between requests.
-    line = connection.read_line(max_line_size)
-    reply = respond(plan, caller, line) catch e {
-      match e {
-        // The client may be speaking another protocol, so its later lines mustn't run as commands.
-        Refusal(:unknown_command) => return connection.send("ERR unknown_command\n")
-        Refusal(reason) => "ERR {reason.words()}"
-        error.Error(failure) => {
-          Log.line("can't save a change: {failure}")
-          return connection.send("ERR down\n")
-        }
-      }
+    if edit watcher is some(active) {
+      active.send_news_until_line(edit connection, plan, max_line_size)
     }
 
+    connection.mark_idle()  // A shutdown doesn't wait for a connection that is between requests.
+    line = connection.read_line(max_line_size)
+    reply = respond(plan, caller, line, edit watcher) catch Refusal(reason) {
+      // The client may be speaking another protocol, so its later lines mustn't run as commands.
+      if reason is :unknown_command { return connection.send("ERR unknown_command\n") }
+      "ERR {reason.words()}"
+    }
+
+    // A status that was held back until the next request had been saved could be out of date.
     connection.send("{reply}\n")
+    connection.flush()
   }
 }
 
@@ -65,10 +74,14 @@ fn sign_in(edit connection: listener.Connection, tokens: config.Tokens) -> Name?
   none
 }
 
-fn respond(plan: Plan, caller: Name, line: [u8]) -> Text {
+fn respond(plan: Plan, caller: Name, line: [u8], edit watcher: Watcher?) -> Text {
   match protocol.parse(line) {
     :query(query) => commands.answer(state.current(), plan, query)
     :command(command) => state.change(barrier => commands.run(edit barrier, plan, caller, command))
+    :watch => {
+      watcher = Watcher()
+      "OK"
+    }
   }
 }
 
