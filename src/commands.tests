@@ -1,5 +1,7 @@
 // These tests send lines of the protocol straight to a Barrier that has the example plan.
+import random
 import ./helpers
+import ./model { Model }
 import ./protocol
 
 type Rehearsal {
@@ -257,4 +259,44 @@ test "the board shows nothing of an earlier run" {
   expect it.send("visitor", "BOARD") == "OK lines=0 run=1 state=aborted"
   it.must("director", "START")
   expect it.send("visitor", "BOARD").count(" waiting") == 6
+}
+
+// ## Against the model
+
+// Takes random steps in both, and returns the replies.
+fn compare_with_model(seed: u64) -> List<Text> {
+  var it = Rehearsal(), expected = Model(), rng = random.new(seed), replies = List<Text>()
+  started = it.now
+  for _ in 0..200 {
+    exchange = expected.step(edit rng)
+    it.now = started + Duration.from_ms(expected.now_ms)
+    reply =
+      it.send(Name.of(exchange.caller) else panic("the model's callers have names"), exchange.line)
+    if exchange.reply is some(wanted) {
+      expect reply == wanted
+    } else {
+      expect reply.starts_with("ERR ")
+    }
+
+    expect it.send("visitor", "STATUS") == "OK {expected.status()}"
+    expect it.barrier.standing.map(declaration => "{declaration.id}") == expected.standing()
+    replies.push(reply)
+  }
+
+  replies
+}
+
+test "random rehearsals agree with the model" (seed: u64) { _ = compare_with_model(seed) }
+
+test "the random rehearsals get far enough to be worth comparing" {
+  replies = List.filled_by(20, seed => compare_with_model(u64(seed))).flat_map(each => each)
+  for wanted in [
+    "finished", "aborted", "back=3", "stale", "not_standing", "wrong_run", "early", "already",
+  ] {
+    expect replies.any(reply => reply.contains(wanted))
+  }
+
+  expect replies.any(
+    reply => reply.words().any(word => word.starts_with("withdrawn=") and word.count(",") >= 3)
+  )
 }

@@ -1,0 +1,223 @@
+// A slow model of a barrier with the example plan, written from SPEC.md. It shares no code with the
+// real one. It never withdraws anything: it keeps every declaration that was ever made, and asks
+// each time whether one still stands.
+import random
+
+data Phase { name: Text, required: List<Text>, optional: List<Text> = [] }
+
+const phases: List<Phase> = [
+  Phase { name: "cool", required: ["cooling"] },
+  Phase { name: "align", required: ["timing", "alignment"], optional: ["instruments"] },
+  Phase { name: "arm", required: ["timing", "instruments"] },
+]
+
+const callers: List<Text> = ["director", "cooling", "timing", "alignment", "instruments"]
+const setting_names: List<Text> = ["energy", "target", "coolant"]
+
+data Record {
+  run: Int,
+  id: Text,
+  phase: Text,
+  who: Text,
+  readings: List<(Text, Int)>,
+  supports: List<Size>,  // positions in the history
+  lease_ms: Int,
+  renewed_ms: Int,
+  is_taken_back: Bool = false,
+}
+
+pub type Model {
+  pub readonly now_ms: Int = 0,
+  run: Int = 1,
+  state: Text = "running",
+  changes: List<(Text, Text)> = [],  // each new value that a setting has been given
+  history: List<Record> = [],
+}
+
+// A request, and the reply that it should get, which is none for any ERR.
+pub data Exchange { caller: Text, line: Text, reply: Text? }
+
+// Run 1 has just started.
+pub fn Model.new() -> Model { Model {} }
+
+fn Model.revision(self, name: Str) -> Int { @changes.count(change => change.0 == name) }
+
+fn Model.is_current(self, run: Int) -> Bool { @state == "running" and run == @run }
+
+fn Model.stands(self, record: Record) -> Bool {
+  @is_current(record.run)
+    and not record.is_taken_back
+    and @now_ms < record.renewed_ms + record.lease_ms
+    and record.readings.all(((name, revision)) => revision > 0 and revision == @revision(name))
+    and record.supports.all(at => @stands(@history[at]))
+}
+
+pub fn Model.standing(self) -> List<Text> {
+  @history.filter(record => @stands(record)).map(record => record.id)
+}
+
+fn Model.is_ready(self, phase: Str, who: Str) -> Bool {
+  @history.any(record => record.phase == phase and record.who == who and @stands(record))
+}
+
+fn Model.holding(self, phase: Phase) -> List<Text> {
+  phase.required.filter(who => not @is_ready(phase.name, who))
+}
+
+pub fn Model.open(self) -> Size {
+  phases.find_where(phase => not @holding(phase).is_empty()) else phases.size
+}
+
+fn listed(items: [Text]) -> Text {
+  if items.is_empty() { "-" } else { items.join(",") }
+}
+
+pub fn Model.status(self) -> Text {
+  if @state != "running" { return "run={@run} state={@state}" }
+  phase = phases[min(@open(), 2)]
+  open = listed(phases[..@open()].map(each => each.name))
+  "run={@run} state=running phase={phase.name} holding={listed(@holding(phase))} open={open}"
+}
+
+fn Model.setback_since(self, before: Model) -> Text {
+  withdrawn = before.standing().filter(id => not @standing().has(id))
+  "withdrawn={listed(withdrawn)} back={before.open() - @open()}"
+}
+
+// ## Random steps
+
+fn pick<T: Copy + Owned>(edit rng: random.Rng, items: [T]) -> T { items[rng.below(items.size)] }
+
+// Most requests are made valid, so that runs get far enough for a loss to matter.
+fn usually<T: Copy + Owned>(edit rng: random.Rng, likely: T, others: [T]) -> T {
+  if rng.below(12) == 0 { pick(edit rng, others) } else { likely }
+}
+
+fn Model.pick_record(self, edit rng: random.Rng) -> Size {
+  all = List.filled_by(@history.size, at => at)
+  live = all.filter(at => @stands(@history[at]))
+  if live.is_empty() { pick(edit rng, all) } else { usually(edit rng, pick(edit rng, live), all) }
+}
+
+pub fn Model.step(edit self, edit rng: random.Rng) -> Exchange {
+  @now_ms += 100 * rng.below(2)
+  if @state != "running" and rng.below(2) == 0 { return @start(edit rng) }
+  match rng.below(40) {
+    0 => @start(edit rng)
+    1 => @end(edit rng)
+    2..=6 => @set(edit rng)
+    7..=8 if not @history.is_empty() => @withdraw(edit rng)
+    9..=16 if not @history.is_empty() => @renew(edit rng)
+    else => @declare(edit rng)
+  }
+}
+
+fn Model.start(edit self, edit rng: random.Rng) -> Exchange {
+  caller = usually(edit rng, "director", callers)
+  if caller != "director" or @state == "running" {
+    return Exchange { caller, line: "START", reply: none }
+  }
+
+  @run += 1
+  @state = "running"
+  Exchange { caller, line: "START", reply: "OK {@status()}" }
+}
+
+fn Model.end(edit self, edit rng: random.Rng) -> Exchange {
+  caller = usually(edit rng, "director", callers)
+  run = usually(edit rng, @run, [@run - 1, @run + 1])
+  is_abort = rng.below(2) == 0
+  line = "{if is_abort { "ABORT" } else { "FINISH" }} {run}"
+  if caller != "director" or not @is_current(run) or not (is_abort or @open() == 3) {
+    return Exchange { caller, line, reply: none }
+  }
+
+  @state = if is_abort { "aborted" } else { "finished" }
+  Exchange { caller, line, reply: "OK {@status()}" }
+}
+
+fn Model.set(edit self, edit rng: random.Rng) -> Exchange {
+  caller = usually(edit rng, "director", callers)
+  name = pick(edit rng, setting_names)
+  value = "v{rng.below(3)}"
+  line = "SET {name} {value}"
+  if caller != "director" and not (caller == "cooling" and name == "coolant") {
+    return Exchange { caller, line, reply: none }
+  }
+
+  before = copy self
+  if @changes.last_where(change => change.0 == name) != (name, value) {
+    @changes.push((name, value))
+  }
+
+  Exchange {
+    caller,
+    line,
+    reply: "OK revision={@revision(name)} {@setback_since(before)} {@status()}",
+  }
+}
+
+fn Model.withdraw(edit self, edit rng: random.Rng) -> Exchange {
+  at = @pick_record(edit rng)
+  caller = usually(edit rng, @history[at].who, callers)
+  line = "WITHDRAW {@history[at].id}"
+  if not @stands(@history[at]) or (caller != @history[at].who and caller != "director") {
+    return Exchange { caller, line, reply: none }
+  }
+
+  before = copy self
+  @history[at].is_taken_back = true
+  Exchange { caller, line, reply: "OK {@setback_since(before)} {@status()}" }
+}
+
+fn Model.renew(edit self, edit rng: random.Rng) -> Exchange {
+  at = @pick_record(edit rng)
+  caller = usually(edit rng, @history[at].who, callers)
+  line = "RENEW {@history[at].id}"
+  if not @stands(@history[at]) or caller != @history[at].who {
+    return Exchange { caller, line, reply: none }
+  }
+
+  @history[at].renewed_ms = @now_ms
+  Exchange { caller, line, reply: "OK {@status()}" }
+}
+
+fn Model.declare(edit self, edit rng: random.Rng) -> Exchange {
+  position = usually(edit rng, min(@open(), 2), [0, 1, 2])
+  phase = phases[position]
+  members = phase.required + phase.optional
+  record = @random_record(edit rng, phase.name, usually(edit rng, pick(edit rng, members), callers))
+  basis = record.readings.map(((name, revision)) => "{name}@{revision}")
+    + record.supports.map(at => @history[at].id)
+  line = "READY {record.run} {phase.name} {record.lease_ms} {basis.join(" ")}"
+  has_seat = members.has(record.who) and not @is_ready(phase.name, record.who)
+  if not has_seat or position > @open() or not @stands(record) {
+    return Exchange { caller: record.who, line, reply: none }
+  }
+
+  @history.push(record)
+  Exchange { caller: record.who, line, reply: "OK id={record.id} {@status()}" }
+}
+
+fn Model.random_record(self, edit rng: random.Rng, phase: Str, who: Str) -> Record {
+  var readings = List<(Text, Int)>(), supports = List<Size>()
+  for name in setting_names {
+    if rng.below(4) > 0 { continue }
+    readings.push((name, usually(edit rng, @revision(name), [max(@revision(name) - 1, 0)])))
+  }
+
+  if not @standing().is_empty() {
+    for _ in 0..rng.below(3) { supports.push(@pick_record(edit rng)) }
+  }
+
+  Record {
+    run: usually(edit rng, @run, [@run - 1, @run + 1]),
+    id: "{@run}.{@history.count(record => record.run == @run) + 1}",
+    phase,
+    who,
+    readings,
+    supports,
+    lease_ms: 100 * (1 + rng.below(40)),
+    renewed_ms: @now_ms,
+  }
+}
