@@ -288,6 +288,62 @@ test "watchers all end up with the last status when several participants declare
   })
 }
 
+// ## Crashes and bad disks
+// These run many times, with a different crash, power failure or disk fault inside `simulate`.
+
+// A fault may have closed the earlier connections.
+fn send_afresh(connection: Str, request: Str) -> Text {
+  sign_in(connection, "director")
+  send(connection, request)
+}
+
+test "whatever fails, a confirmed change is kept, and readiness never outlives its setting" {
+  with_server(() => {
+    for line in ["SET coolant 18C", "START"] { _ = send("director", line) }
+    expect send("cooling", "READY 1 cool 86400000 coolant@1").ends_with(cooled)
+    reply = simulate(() => send("director", "SET coolant 16C"))
+
+    setting = send_afresh("after", "GET coolant")
+    if setting == "OK revision=2 value=16C" {
+      expect not send("after", "STATUS").contains("open=cool")
+    } else {
+      expect setting == "OK revision=1 value=18C" and not reply.starts_with("OK")
+    }
+
+    power_loss()
+    start([])
+    expect send_afresh("last", "GET coolant") == setting
+  })
+}
+
+test "whatever fails, a run's number isn't used again once anyone has seen it" {
+  with_server(() => {
+    (started, seen) = simulate(
+      () => tasks.all(() => send("director", "START"), () => send("cooling", "READY 1 cool 60000"))
+    )
+
+    power_loss()
+    start([])
+    next = send_afresh("after", "START")
+    if next != "OK run=2 state=running {at_start}" {
+      expect next == "OK run=1 state=running {at_start}"
+      expect not started.starts_with("OK") and not seen.starts_with("OK")
+    }
+  })
+}
+
+test "whatever fails, an aborted run doesn't come back" {
+  with_server(() => {
+    _ = send("director", "START")
+    expect send("cooling", "READY 1 cool 86400000").ends_with(cooled)
+    expect send("director", "ABORT 1") == "OK run=1 state=aborted"
+    _ = simulate(() => send("director", "START"))
+
+    status = send_afresh("after", "STATUS")
+    expect not status.contains("run=1 state=running") and not status.contains("open=cool")
+  })
+}
+
 // ## Connections
 
 test "a line that isn't a command closes the connection, and the lines after it aren't run" {
