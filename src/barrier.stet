@@ -104,7 +104,7 @@ pub fn Barrier.declare(
 
   @issued += 1
   id = Id { run, serial: @issued }
-  @standing.push(Declaration { id, seat, basis, lease, expires: @now + lease })
+  @standing.push(Declaration { id, seat, basis: Frozen.of(basis), lease, expires: @now + lease })
   id
 }
 
@@ -128,7 +128,10 @@ fn Barrier.check_basis(self, plan: Plan, basis: Basis) {
     }
   }
 
-  for id in basis.supports { _ = @position_of(id) }
+  ids = Set.of(@standing.map(declaration => declaration.id))
+  for id in basis.supports {
+    if not ids.has(id) { fail Refusal.not_standing(id) }
+  }
 }
 
 fn Barrier.position_of(self, id: Id) -> Size {
@@ -172,6 +175,7 @@ pub fn Barrier.next_expiry(self) -> MonotonicTime? {
 
 // Withdraws what has expired by `now`, and whatever relied on it.
 pub fn Barrier.advance_to(edit self, now: MonotonicTime) {
-  _ = @withdraw(:expiry(now))
+  // This runs before every change, so it reads the supports only if something has expired.
+  if @standing.any(declaration => declaration.expires <= now) { _ = @withdraw(:expiry(now)) }
   @now = now
 }

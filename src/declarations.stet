@@ -21,7 +21,14 @@ pub data Reading { name: Name, revision: Int }
 // What a declaration relies on. Its supports are other declarations.
 pub data Basis { readings: List<Reading> = [], supports: List<Id> = [] }
 
-pub data Declaration { id: Id, seat: Seat, basis: Basis, lease: Lease, expires: MonotonicTime }
+// Each change copies the barrier, so the basis, which can be long, is shared between the copies.
+pub data Declaration {
+  id: Id,
+  seat: Seat,
+  basis: Frozen<Basis>,
+  lease: Lease,
+  expires: MonotonicTime,
+}
 
 // Something that withdraws declarations: time reaches this point, this setting changes, or this
 // declaration is taken back.
