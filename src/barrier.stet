@@ -17,6 +17,46 @@ pub type Barrier {
   pub readonly withdrawals: Map<Seat, Withdrawal> = Map(),  // each seat's latest in this run
   pub readonly now: MonotonicTime = MonotonicTime.distant_past(),
 }
+  // **One run.** Only declarations that were made in the run that's under way are standing.
+  claim @stage is :running or @standing.is_empty()
+  claim every declaration in @standing {
+    declaration.id.run == @run and declaration.id.serial <= @issued
+  }
+
+  // **Current.** No standing declaration has expired, or names an old revision of a setting.
+  claim @now < MonotonicTime.distant_future()
+  claim every declaration in @standing { @now < declaration.expires }
+  claim every declaration in @standing {
+    every reading in declaration.basis.readings {
+      @settings.get(reading.name)?.revision == reading.revision
+    }
+  }
+
+  // **Supported.** Its supports are older declarations that are standing too, so the same is true
+  // of everything that it relies on through them.
+  claim declarations.is_oldest_first(@standing)
+  claim every declaration in @standing {
+    every id in declaration.basis.supports {
+      id.serial < declaration.id.serial and is_standing(@standing, id)
+    }
+  }
+
+spec fn is_standing(standing: [Declaration], id: Id) -> Bool {
+  any declaration in standing { declaration.id == id }
+}
+
+// Exactly the declarations that relied on what was lost are gone, and the others are as they were.
+spec fn withdrew_exactly(before: [Declaration], after: [Declaration], loss: Loss) -> Bool {
+  (every at in 0..before.size {
+    after.has(before[at]) == not declarations.relies_on(before, at, loss)
+  }) and every declaration in after { before.has(declaration) }
+}
+
+spec fn lists_the_withdrawn(ids: Set<Id>, before: [Declaration], after: [Declaration]) -> Bool {
+  every id: Id {
+    ids.has(id) == (is_standing(before, id) and not is_standing(after, id))
+  }
+}
 
 // The first `open` phases are open, and `holding` is who isn't ready for the one after them.
 pub data Progress { open: Size, holding: List<Name> }
@@ -78,6 +118,11 @@ pub fn Barrier.setting(self, plan: Plan, name: Name) -> Setting {
 
 // Returns what was withdrawn. Giving a setting the value that it already has isn't a change.
 pub fn Barrier.set(edit self, plan: Plan, caller: Name, name: Name, value: Value) -> Set<Id> {
+  spec is_change = (old @settings).get(name)?.value != value
+  claim if succeeds and is_change { withdrew_exactly(old @standing, @standing, :setting(name)) }
+  claim if succeeds { lists_the_withdrawn(result, old @standing, @standing) }
+  claim if fails or not is_change { identical(self, old self) }
+
   if not plan.has_setting(name) { fail Refusal.no_such_setting(name) }
   if not plan.may_set(caller, name) { fail Refusal.forbidden }
   if @settings.get(name)?.value == value { return Set() }
@@ -148,6 +193,9 @@ pub fn Barrier.renew(edit self, caller: Name, id: Id) {
 
 // Takes a declaration back, and returns all that was withdrawn. An operator may take back anyone's.
 pub fn Barrier.retract(edit self, plan: Plan, caller: Name, id: Id) -> Set<Id> {
+  claim if succeeds { withdrew_exactly(old @standing, @standing, :retraction(id)) }
+  claim if succeeds { lists_the_withdrawn(result, old @standing, @standing) }
+
   @check_run(id.run)
   is_own = @standing[@position_of(id)].seat.participant == caller
   if not is_own and not plan.operators.has(caller) { fail Refusal.forbidden }
@@ -155,6 +203,10 @@ pub fn Barrier.retract(edit self, plan: Plan, caller: Name, id: Id) -> Set<Id> {
 }
 
 fn Barrier.withdraw(edit self, loss: Loss) -> Set<Id> {
+  claim withdrew_exactly(old @standing, @standing, loss)
+  claim lists_the_withdrawn(result, old @standing, @standing)
+  claim every declaration in @standing { not declarations.relies_directly(declaration, loss) }
+
   ids = declarations.fallen(@standing, loss)
   for declaration in @standing {
     if ids.has(declaration.id) {
@@ -175,6 +227,10 @@ pub fn Barrier.next_expiry(self) -> MonotonicTime? {
 
 // Withdraws what has expired by `now`, and whatever relied on it.
 pub fn Barrier.advance_to(edit self, now: MonotonicTime) {
+  require now < MonotonicTime.distant_future()  // or no lease could end after it
+  claim @now == now
+  claim withdrew_exactly(old @standing, @standing, :expiry(now))
+
   // This runs before every change, so it reads the supports only if something has expired.
   if @standing.any(declaration => declaration.expires <= now) { _ = @withdraw(:expiry(now)) }
   @now = now

@@ -34,8 +34,33 @@ pub data Declaration {
 // declaration is taken back.
 pub type Loss = expiry(MonotonicTime) | setting(Name) | retraction(Id)
 
+// A declaration relies on what was lost if it names it, or has a support that relies on it.
+pub spec fn relies_on(standing: [Declaration], at: Int, loss: Loss) -> Bool {
+  decreases at
+
+  if not (0 <= at < standing.size) { return false }
+  relies_directly(standing[at], loss) or any earlier in 0..at {
+    standing[at].basis.supports.has(standing[earlier].id) and relies_on(standing, earlier, loss)
+  }
+}
+
+pub spec fn relies_directly(declaration: Declaration, loss: Loss) -> Bool {
+  (loss is :expiry(now) and not (now < declaration.expires))
+    or (loss is :setting(name)
+      and any reading in declaration.basis.readings { reading.name == name })
+    or loss == :retraction(declaration.id)
+}
+
+pub spec fn is_oldest_first(standing: [Declaration]) -> Bool {
+  every later in 0..standing.size {
+    every earlier in 0..later { standing[earlier].id.serial < standing[later].id.serial }
+  }
+}
+
 // Whether the loss withdraws this declaration directly, and not through its supports.
-pub fn Loss.hits(self, declaration: Declaration) -> Bool {
+fn Loss.hits(self, declaration: Declaration) -> Bool {
+  claim result == relies_directly(declaration, self)
+
   match self {
     :expiry(now) => declaration.expires <= now
     :setting(name) => declaration.basis.readings.any(reading => reading.name == name)
@@ -46,8 +71,22 @@ pub fn Loss.hits(self, declaration: Declaration) -> Bool {
 // Returns the declarations that the loss withdraws, oldest first. One pass finds them all, because
 // a declaration always comes after its supports.
 pub fn fallen(standing: [Declaration], loss: Loss) -> Set<Id> {
+  proved require is_oldest_first(standing)
+  claim every at in 0..standing.size {
+    result.has(standing[at].id) == relies_on(standing, at, loss)
+  }
+
+  claim every id in result {
+    any at in 0..standing.size { standing[at].id == id }
+  }
+
   var ids = Set<Id>()
-  for declaration in standing {
+  for done, declaration in standing {
+    invariant every at in 0..done { ids.has(standing[at].id) == relies_on(standing, at, loss) }
+    invariant every id in ids {
+      any at in 0..done { standing[at].id == id }
+    }
+
     if loss.hits(declaration) or declaration.basis.supports.any(id => ids.has(id)) {
       ids.add(declaration.id)
     }
