@@ -1,7 +1,9 @@
 // The barrier and its rules. Nothing here waits or reads a clock, and other modules can change a
 // Barrier only through these methods.
+part barrier_specs
+
 import ./declarations { Basis, Declaration, Id, Lease, Loss, Seat, Withdrawal }
-import ./plan { Plan }
+import ./plan { Phase, Plan }
 import ./refusal { Refusal }
 import ./terms { Name, Setting, Value }
 
@@ -41,22 +43,27 @@ pub type Barrier {
     }
   }
 
-spec fn is_standing(standing: [Declaration], id: Id) -> Bool {
-  any declaration in standing { declaration.id == id }
-}
-
-// Exactly the declarations that relied on what was lost are gone, and the others are as they were.
-spec fn withdrew_exactly(before: [Declaration], after: [Declaration], loss: Loss) -> Bool {
-  (every at in 0..before.size {
-    after.has(before[at]) == not declarations.relies_on(before, at, loss)
-  }) and every declaration in after { before.has(declaration) }
-}
-
-spec fn lists_the_withdrawn(ids: Set<Id>, before: [Declaration], after: [Declaration]) -> Bool {
-  every id: Id {
-    ids.has(id) == (is_standing(before, id) and not is_standing(after, id))
+  // **Final.** A declaration that's gone never comes back, and nor does a run that has ended.
+  claim every method {
+    every declaration in @standing {
+      is_standing(old @standing, declaration.id)
+        or @run > old @run
+        or declaration.id.serial > old @issued
+    }
   }
-}
+  claim every method {
+    @run > old @run
+      or (@run == old @run
+        and @issued >= old @issued
+        and (@stage is not :running or old @stage is :running))
+  }
+
+  // **Revisions.** A setting can't change without getting a higher revision.
+  claim every method {
+    every name, was in old @settings {
+      @settings.get(name) is some(setting) and (setting == was or setting.revision > was.revision)
+    }
+  }
 
 // The first `open` phases are open, and `holding` is who isn't ready for the one after them.
 pub data Progress { open: Size, holding: List<Name> }
@@ -68,6 +75,16 @@ pub fn Barrier.new(last_run: Int, take settings: Map<Name, Setting>) -> Barrier 
 // This is worked out from the declarations each time, so the group steps back to the first phase
 // that has lost someone.
 pub fn Barrier.progress(self, plan: Plan) -> Progress {
+  claim result.open <= plan.phases.size
+  claim every at in 0..result.open { all_are_ready(@standing, plan.phases[at]) }
+  claim result.holding.is_empty() == (result.open == plan.phases.size)
+  claim if plan.phases.get(result.open) is some(held) {
+    every name: Name {
+      result.holding.has(name)
+        == (held.required.has(name) and not is_ready(@standing, held.name, name))
+    }
+  }
+
   ready = Set.of(@standing.map(declaration => declaration.seat))
   for position, phase in plan.phases {
     holding =
@@ -81,6 +98,12 @@ pub fn Barrier.progress(self, plan: Plan) -> Progress {
 // ## Runs
 
 pub fn Barrier.start(edit self, plan: Plan, caller: Name) {
+  claim succeeds == (plan.operators.has(caller) and old @stage is not :running)
+  claim if succeeds { is_under_way(self, old @run + 1) and @standing.is_empty() }
+
+  // Whatever happened in the last run, the next one never begins with a phase open.
+  claim if succeeds { @progress(plan).open == 0 }
+
   if not plan.operators.has(caller) { fail Refusal.forbidden }
   if @stage is :running { fail Refusal.running(@run) }
   @run += 1
@@ -90,6 +113,9 @@ pub fn Barrier.start(edit self, plan: Plan, caller: Name) {
 }
 
 pub fn Barrier.abort(edit self, plan: Plan, caller: Name, run: Int) {
+  claim succeeds == (plan.operators.has(caller) and is_under_way(old self, run))
+  claim if succeeds { @stage is :aborted }
+
   if not plan.operators.has(caller) { fail Refusal.forbidden }
   @check_run(run)
   @stage = :aborted
@@ -97,6 +123,10 @@ pub fn Barrier.abort(edit self, plan: Plan, caller: Name, run: Int) {
 }
 
 pub fn Barrier.finish(edit self, plan: Plan, caller: Name, run: Int) {
+  spec is_all_open = every phase in plan.phases { all_are_ready(old @standing, phase) }
+  claim succeeds == (plan.operators.has(caller) and is_under_way(old self, run) and is_all_open)
+  claim if succeeds { @stage is :finished }
+
   if not plan.operators.has(caller) { fail Refusal.forbidden }
   @check_run(run)
   if plan.phases.get(@progress(plan).open) is some(held) { fail Refusal.early(held.name) }
@@ -118,6 +148,12 @@ pub fn Barrier.setting(self, plan: Plan, name: Name) -> Setting {
 
 // Returns what was withdrawn. Giving a setting the value that it already has isn't a change.
 pub fn Barrier.set(edit self, plan: Plan, caller: Name, name: Name, value: Value) -> Set<Id> {
+  claim succeeds == any planned in plan.settings {
+    planned.name == name and (plan.operators.has(caller) or planned.set_by.has(caller))
+  }
+
+  claim if succeeds { @settings.get(name)?.value == value }
+
   spec is_change = (old @settings).get(name)?.value != value
   claim if succeeds and is_change { withdrew_exactly(old @standing, @standing, :setting(name)) }
   claim if succeeds { lists_the_withdrawn(result, old @standing, @standing) }
@@ -143,6 +179,16 @@ pub fn Barrier.declare(
   lease: Lease,
   basis: Basis,
 ) -> Id {
+  claim succeeds
+    == (is_under_way(old self, run)
+      and can_take_seat(old self, plan, seat)
+      and is_current(old self, plan, basis))
+  claim if succeeds {
+    @standing
+      == old @standing
+        + [Declaration { id: result, seat, basis: Frozen.of(basis), lease, expires: @now + lease }]
+  }
+
   @check_run(run)
   @check_seat(plan, seat)
   @check_basis(plan, basis)
@@ -154,6 +200,8 @@ pub fn Barrier.declare(
 }
 
 fn Barrier.check_seat(self, plan: Plan, seat: Seat) {
+  claim succeeds == can_take_seat(self, plan, seat)
+
   position = plan.phases.find_where(phase => phase.name == seat.phase)
     else fail Refusal.no_such_phase(seat.phase)
   if not plan.phases[position].includes(seat.participant) { fail Refusal.forbidden }
@@ -167,6 +215,8 @@ fn Barrier.check_seat(self, plan: Plan, seat: Seat) {
 
 // The basis may have been lost while the participant was getting ready.
 fn Barrier.check_basis(self, plan: Plan, basis: Basis) {
+  claim succeeds == is_current(self, plan, basis)
+
   for reading in basis.readings {
     if @setting(plan, reading.name).revision != reading.revision {
       fail Refusal.stale(reading.name)
@@ -185,6 +235,17 @@ fn Barrier.position_of(self, id: Id) -> Size {
 
 // Starts the declaration's lease again.
 pub fn Barrier.renew(edit self, caller: Name, id: Id) {
+  claim succeeds == is_owner(old @standing, id, caller)
+  claim @standing.size == (old @standing).size
+  claim every at, was in old @standing {
+    @standing[at]
+      == if succeeds and was.id == id {
+        Declaration { ..was, expires: @now + was.lease }
+      } else {
+        was
+      }
+  }
+
   @check_run(id.run)
   position = @position_of(id)
   if @standing[position].seat.participant != caller { fail Refusal.forbidden }
@@ -193,6 +254,9 @@ pub fn Barrier.renew(edit self, caller: Name, id: Id) {
 
 // Takes a declaration back, and returns all that was withdrawn. An operator may take back anyone's.
 pub fn Barrier.retract(edit self, plan: Plan, caller: Name, id: Id) -> Set<Id> {
+  claim succeeds
+    == (is_owner(old @standing, id, caller)
+      or (plan.operators.has(caller) and is_standing(old @standing, id)))
   claim if succeeds { withdrew_exactly(old @standing, @standing, :retraction(id)) }
   claim if succeeds { lists_the_withdrawn(result, old @standing, @standing) }
 
@@ -222,6 +286,8 @@ fn Barrier.withdraw(edit self, loss: Loss) -> Set<Id> {
 
 // None if nothing is standing.
 pub fn Barrier.next_expiry(self) -> MonotonicTime? {
+  claim every declaration in @standing { result is some(first) and first <= declaration.expires }
+
   @standing.map(declaration => declaration.expires).min()
 }
 

@@ -1,0 +1,66 @@
+// The terms that the barrier's claims use. None of this runs.
+part of barrier
+
+spec fn is_standing(standing: [Declaration], id: Id) -> Bool {
+  any declaration in standing { declaration.id == id }
+}
+
+spec fn is_ready(standing: [Declaration], phase: Name, participant: Name) -> Bool {
+  any declaration in standing { declaration.seat == Seat { phase, participant } }
+}
+
+spec fn all_are_ready(standing: [Declaration], phase: Phase) -> Bool {
+  every participant in phase.required { is_ready(standing, phase.name, participant) }
+}
+
+spec fn is_under_way(barrier: Barrier, run: Int) -> Bool {
+  barrier.stage is :running and barrier.run == run
+}
+
+spec fn is_owner(standing: [Declaration], id: Id, caller: Name) -> Bool {
+  any declaration in standing {
+    declaration.id == id and declaration.seat.participant == caller
+  }
+}
+
+// Exactly the declarations that relied on what was lost are gone, and the others are as they were.
+spec fn withdrew_exactly(before: [Declaration], after: [Declaration], loss: Loss) -> Bool {
+  (every at in 0..before.size {
+    after.has(before[at]) == not declarations.relies_on(before, at, loss)
+  }) and every declaration in after { before.has(declaration) }
+}
+
+spec fn lists_the_withdrawn(ids: Set<Id>, before: [Declaration], after: [Declaration]) -> Bool {
+  every id: Id {
+    ids.has(id) == (is_standing(before, id) and not is_standing(after, id))
+  }
+}
+
+spec fn can_take_seat(barrier: Barrier, plan: Plan, seat: Seat) -> Bool {
+  position = plan.phases.find_where(phase => phase.name == seat.phase) else return false
+  phase = plan.phases[position]
+  (phase.required.has(seat.participant) or phase.optional.has(seat.participant))
+    and not is_ready(barrier.standing, seat.phase, seat.participant)
+    and every earlier in 0..position { all_are_ready(barrier.standing, plan.phases[earlier]) }
+}
+
+spec fn is_current(barrier: Barrier, plan: Plan, basis: Basis) -> Bool {
+  (every id in basis.supports { is_standing(barrier.standing, id) })
+    and every reading in basis.readings {
+      plan.has_setting(reading.name)
+        and barrier.settings.get(reading.name)?.revision == reading.revision
+    }
+}
+
+// However declarations are lost, that never moves the group forward.
+pub proof fn a_loss_opens_nothing(before: Barrier, after: Barrier, plan: Plan) {
+  require every declaration in after.standing { before.standing.has(declaration) }
+  claim after.progress(plan).open <= before.progress(plan).open
+
+  if before.progress(plan).holding.first() is some(name) {
+    held = plan.phases[before.progress(plan).open]
+    prove before.progress(plan).holding.has(name)
+    prove held.required.has(name) and not is_ready(after.standing, held.name, name)
+    prove not all_are_ready(after.standing, held)
+  }
+}
