@@ -58,9 +58,6 @@ pub proof fn a_loss_opens_nothing(before: Barrier, after: Barrier, plan: Plan) {
   claim after.progress(plan).open <= before.progress(plan).open
 
   if before.progress(plan).holding.first() is some(name) {
-    held = plan.phases[before.progress(plan).open]
     prove before.progress(plan).holding.has(name)
-    prove held.required.has(name) and not is_ready(after.standing, held.name, name)
-    prove not all_are_ready(after.standing, held)
   }
 }

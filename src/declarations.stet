@@ -82,6 +82,7 @@ pub fn fallen(standing: [Declaration], loss: Loss) -> Set<Id> {
 
   var ids = Set<Id>()
   for done, declaration in standing {
+    // The older declarations are already settled, and this one can rely only on those.
     invariant every at in 0..done { ids.has(standing[at].id) == relies_on(standing, at, loss) }
     invariant every id in ids {
       any at in 0..done { standing[at].id == id }
