@@ -15,3 +15,13 @@ SPEC.md is silent on these. Each line gives the choice that was made.
 4. Readiness that has expired never counts, and what was withdrawn never comes back.
 5. Nobody can declare or renew readiness for someone else, or change a setting or a run that the plan doesn't give them.
 6. A confirmed change to a setting is never lost, and one revision of a setting never means two values.
+
+## Other rules
+- Giving a setting the value that it already has isn't a change, and withdraws nothing. Changing it and then changing it back is two changes. Values are compared as text, so `5J` and `5.0J` differ.
+- Settings carry over from one run to the next. One that's dropped from the plan keeps its revision, in case it comes back.
+- A declaration may rely on any standing declaration, even one for a later phase.
+- A lease runs on the steady clock, so changing the date doesn't affect it. Nor does closing the connection.
+- An open phase closes again if it loses someone, until the run is finished. That includes the last.
+- A full disk stops only `SET` and `START`. Runs can still be aborted, and leases still end.
+- The server doesn't start if someone in the plan has no token. The plan and the tokens are read only at startup.
+- A name is a lower-case letter, and then at most 63 lower-case letters, digits, `_` or `-`.

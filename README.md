@@ -1,3 +1,94 @@
 # Experiment Readiness Barrier
 
-A TCP server that takes a facility's subsystems through the phases of an experiment. SPEC.md describes it, and NOTES.md has its rules.
+A TCP server that takes a facility's subsystems through the phases of an experiment. Each subsystem declares that it's ready for a phase, and names the settings and the other declarations that it relied on. A phase opens when all of its required participants are ready. When a setting changes, a lease ends or a declaration is taken back, the server withdraws whatever relied on it, and the group steps back to the first phase that has lost someone.
+
+NOTES.md has the rules, and the choices that were made where SPEC.md is silent.
+
+## Running it
+
+    stet build
+    export TOKENS=director:d-0123456789abcdef,cooling:c-0123456789abcdef,timing:t-0123456789abcdef,alignment:a-0123456789abcdef,instruments:i-0123456789abcdef
+    tmp/main --listen 127.0.0.1:7400 --plan example-plan.json --data data
+
+Then, in another bash:
+
+    exec 3<> /dev/tcp/127.0.0.1/7400
+    printf 'AUTH d-0123456789abcdef\nSTATUS\n' >&3
+    head -2 <&3
+
+- **The plan** ([example-plan.json](example-plan.json)) lists the operators, the settings and the phases in order. Operators start and end runs, and may change any setting. Others may change those that list them in `set_by`. A phase's `optional` participants may declare and be relied on, but never hold it.
+- **TOKENS** gives everyone in the plan a token. Anyone else who has one may only read. Use random tokens, and a trusted network or a tunnel, since nothing is encrypted.
+- **The data folder** keeps the settings and the number of the latest run. A restart ends the run. After the first start, set `DATA_THERE=1`, so that the server won't count runs from 1 again if the folder goes missing.
+
+## A rehearsal
+Each caller has a connection of its own, and has sent `AUTH`.
+
+    director> SET energy 5J
+    OK revision=1 withdrawn=- back=0 run=0 state=idle
+    director> START
+    OK run=1 state=running phase=cool holding=cooling open=-
+    cooling> READY 1 cool 60000
+    OK id=1.1 run=1 state=running phase=align holding=timing,alignment open=cool
+    timing> READY 1 align 60000 energy@1
+    OK id=1.2 run=1 state=running phase=align holding=alignment open=cool
+    alignment> READY 1 align 60000 1.1
+    OK id=1.3 run=1 state=running phase=arm holding=timing,instruments open=cool,align
+    instruments> READY 1 arm 60000 1.2
+    OK id=1.4 run=1 state=running phase=arm holding=timing open=cool,align
+    director> SET energy 7J
+    OK revision=2 withdrawn=1.2,1.4 back=1 run=1 state=running phase=align holding=timing open=cool
+    timing> READY 1 align 60000 energy@1
+    ERR stale energy
+
+Timing relied on the energy, and instruments relied on timing, so both were withdrawn. Cooling and alignment are still ready.
+
+## The protocol
+A request is a line of words, of at most 8,192 bytes. Its reply is `OK` with `name=value` fields, or `ERR` with a reason. Lists have commas, and an empty one is `-`.
+
+| Request | What it does | Reply |
+|-|-|-|
+| `AUTH token` | Signs in. It has to be the first line | `name` |
+| `STATUS` | Says where the group is | the status |
+| `WATCH` | Asks for news, as below | |
+| `BOARD` | Shows each participant of each phase as `waiting`, `ready` with its basis, or `withdrawn` with the cause | `lines` and the status, and then that many lines |
+| `GET setting` | Reads a setting | `revision`, `value` |
+| `SET setting value` | Changes it. A value is up to 256 printable ASCII characters, with no spaces | `revision`, `withdrawn`, `back`, the status |
+| `READY run phase lease_ms basis…` | Declares the caller ready, for up to a day. Each word of the basis is `setting@revision` or a declaration's id | `id`, the status |
+| `RENEW id` | Starts the lease of the caller's declaration again | the status |
+| `WITHDRAW id` | Takes the caller's declaration back. An operator may take back anyone's | `withdrawn`, `back`, the status |
+| `START` | Begins the next run | the status |
+| `ABORT run` | Ends the run | the status |
+| `FINISH run` | Ends the run, if every phase is open | the status |
+
+**The status** is `run` and `state`, which is `running`, `aborted`, `finished`, or `idle` if no run has begun since the server started. A running one also has `phase`, the first that isn't open, `holding`, who isn't ready for it, and `open`, the phases that are. Once they all are, `phase` is the last and `holding` is `-`. `back` is the number of phases that a request closed.
+
+**After `WATCH`,** the server sends `NEWS` and the status at once, after each change to the run or its declarations other than a renewal, and at least every 5 seconds. News comes between replies, so the connection can still be used. A slow reader skips to the latest, so during a run, news also has `withdrawals`, the number there have been. If the news stops, treat every phase as closed.
+
+| `ERR` | Why |
+|-|-|
+| `bad_arguments` | An argument is missing, malformed or out of range |
+| `forbidden` | The plan doesn't let the caller do that, or the declaration is someone else's |
+| `running RUN` | That run has to end first |
+| `wrong_run` | The run that was named isn't under way |
+| `early PHASE` | That phase isn't open yet |
+| `already ID` | The caller has that declaration for the phase. To change its basis, withdraw it first |
+| `stale SETTING` | The setting isn't at that revision |
+| `not_standing ID` | That declaration has been withdrawn, or was never made |
+| `unset SETTING`, `no_such_setting SETTING`, `no_such_phase PHASE` | It has no value yet, or isn't in the plan |
+| `sign_in_first`, `bad_token`, `try_later`, `unknown_command`, `too_long`, `full`, `down` | The server also closes the connection |
+
+After `ERR down` or no reply, a request may or may not have taken effect, so check before you go on. In particular, wait for a `SET` to get `OK` before you change the real equipment.
+
+## What's proved
+These are about the barrier itself (src/barrier.stet and src/declarations.stet), for any plan and any order of calls.
+- A phase is open exactly when everyone who is required for it, and for each phase before it, has a standing declaration. Those who are named as holding it are exactly those who don't.
+- Every standing declaration belongs to the run that's under way, hasn't expired by the time that the barrier was last given, names only current revisions, and rests only on other standing declarations.
+- A changed setting, an expiry or a `WITHDRAW` removes exactly the declarations that relied on it, directly or through others. None of these ever opens a phase.
+- A run begins with nobody ready and no phase open. A withdrawn declaration or an ended run never comes back.
+- A declaration is accepted exactly when its run is under way, the group has reached its phase, its participant belongs there and has none standing for it, and its whole basis is current.
+- Only a declaration's owner can renew it, only they or an operator can take it back, only an operator can start or end a run, and only those whom the plan allows can change a setting.
+- A setting never changes without getting a higher revision.
+
+**Checked on every save:** saved run numbers and revisions never go back.
+
+**Only tested:** everything between the barrier and the client. That's signing in and passing on the caller's name, parsing, the wording of replies, the causes on the board, news, giving the barrier the time before each answer, requests that race, and that confirmed settings and run numbers survive crashes and bad disks. Random rehearsals are also compared with a separate model, and test/ runs the built server, with 1,000 declarations and through a kill.
