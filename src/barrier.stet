@@ -58,6 +58,10 @@ pub type Barrier {
         and (@stage is not :running or old @stage is :running))
   }
 
+  // **No side doors.** Settings and runs change only in the methods that check who may change them.
+  claim every method except [set] { identical(@settings, old @settings) }
+  claim every method except [start, abort, finish] { @run == old @run and @stage == old @stage }
+
   // **Revisions.** A setting can't change without getting a higher revision.
   claim every method {
     every name, was in old @settings {
@@ -153,6 +157,9 @@ pub fn Barrier.set(edit self, plan: Plan, caller: Name, name: Name, value: Value
   }
 
   claim if succeeds { @settings.get(name)?.value == value }
+  claim every other: Name {
+    other == name or @settings.get(other) == (old @settings).get(other)
+  }
 
   spec is_change = (old @settings).get(name)?.value != value
   claim if succeeds and is_change { withdrew_exactly(old @standing, @standing, :setting(name)) }

@@ -152,12 +152,15 @@ test "a restart ends the run, and its number isn't used again" {
   })
 }
 
-test "a run can be aborted when the disk is full, though a setting can't be changed" {
+test "a run can be carried on and aborted when the disk is full, though a setting can't be changed" {
   with_server(() => {
     expect send("director", "START") == "OK run=1 state=running {at_start}"
     set_disk_fault(:full)
     expect send("cooling", "SET coolant 18C") == "ERR down"
     expect send("visitor", "GET coolant") == "ERR unset coolant"
+    sign_in("again", "cooling")
+    expect send("again", "READY 1 cool 60000") == "OK id=1.1 run=1 state=running {cooled}"
+    expect send("again", "RENEW 1.1") == "OK run=1 state=running {cooled}"
     expect send("director", "ABORT 1") == "OK run=1 state=aborted"
   })
 }
