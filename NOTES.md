@@ -23,5 +23,6 @@ SPEC.md is silent on these. Each line gives the choice that was made.
 - A lease runs on the steady clock, so changing the date doesn't affect it. Nor does closing the connection.
 - An open phase closes again if it loses someone, until the run is finished. That includes the last.
 - A full disk stops only `SET` and `START`. Runs can still be aborted, and leases still end.
+- If the disk is slow, every answer waits behind the changes that came before it. If it has failed, reads get `ERR down` as well, since the status may be missing a withdrawal that was refused.
 - The server doesn't start if someone in the plan has no token. The plan and the tokens are read only at startup.
 - A name is a lower-case letter, and then at most 63 lower-case letters, digits, `_` or `-`.

@@ -165,6 +165,30 @@ test "a run can be carried on and aborted when the disk is full, though a settin
   })
 }
 
+test "when a broken disk stops a withdrawal, nobody is told that the phase is still open" {
+  with_server(() => {
+    _ = send("director", "START")
+    expect send("cooling", "READY 1 cool 86400000").ends_with(cooled)
+    _ = send("timing", "WATCH")
+    set_disk_fault(:error)
+    expect send("director", "SET energy 5J") == "ERR down"
+    expect send("cooling", "WITHDRAW 1.1") == "ERR down"
+    expect send("visitor", "STATUS") == "ERR down"
+    expect receive("timing", 6s) == "ERR down"
+  })
+}
+
+test "when a slow disk holds up a withdrawal, a status waits for it" {
+  with_server(() => {
+    _ = send("director", "START")
+    expect send("cooling", "READY 1 cool 86400000").ends_with(cooled)
+    set_disk_fault(:slow(4s))
+    expect write_bytes("director", "SET energy 5J\n", 500ms).bytes() == ""
+    expect write_bytes("cooling", "WITHDRAW 1.1\n", 500ms).bytes() == ""
+    expect send("visitor", "STATUS") == "OK run=1 state=running {at_start}"
+  })
+}
+
 // ## Races
 
 test "a declaration that races with a change to its setting is refused or withdrawn" {

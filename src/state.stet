@@ -54,11 +54,13 @@ fn State.keep(edit self, take barrier: Barrier) {
 // to a client.
 pub fn latest() -> Frozen<Barrier> { database.state().barrier() }
 
-// Returns the barrier as of now. If a lease has ended, that goes through a change, which waits
-// behind any renewal that came in time. So nobody is told of an expiry that's then undone.
+// Returns the barrier as of now. It reads through a change that edits nothing, so it waits behind
+// the requests that came before it, and fails if they can't be saved. Otherwise a slow or broken
+// disk could leave a phase looking open while a withdrawal was stuck, or expired while a renewal
+// was.
 pub fn current() -> Frozen<Barrier> {
   loop {
-    barrier = latest()
+    barrier = database.change(rules.no_caller(), (state, _) => state.barrier())
     expiry = barrier.next_expiry() else return barrier
     if Clock.monotonic() < expiry { return barrier }
     _ = change(_ => "")
