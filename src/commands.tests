@@ -1,7 +1,9 @@
-// These tests send lines of the protocol straight to a Barrier that has the example plan.
+// These tests send lines of the protocol straight to a Barrier. Most use the example plan.
+import json
 import random
 import ./helpers
 import ./model { Model }
+import ./model_plans
 import ./protocol
 
 type Rehearsal {
@@ -264,9 +266,11 @@ test "the board shows nothing of an earlier run" {
 // ## Against the model
 
 // Takes random steps in both, and returns the replies.
-fn compare_with_model(seed: u64) -> List<Text> {
-  var it = Rehearsal(), expected = Model(), rng = random.new(seed), replies = List<Text>()
-  started = it.now
+fn compare_with_model(plan_json: [u8], seed: u64) -> List<Text> {
+  started = Clock.monotonic()
+  var it = Rehearsal { plan: json.decode<Plan>(plan_json), now: started }
+  var expected = Model(json.decode<model_plans.Plan>(plan_json))
+  var rng = random.new(seed), replies = List<Text>()
   for _ in 0..200 {
     exchange = expected.step(edit rng)
     it.now = started + Duration.from_ms(expected.now_ms)
@@ -286,10 +290,27 @@ fn compare_with_model(seed: u64) -> List<Text> {
   replies
 }
 
-test "random rehearsals agree with the model" (seed: u64) { _ = compare_with_model(seed) }
+fn compare_on_example_plan(seed: u64) -> List<Text> {
+  compare_with_model(helpers.example_plan_json, seed)
+}
+
+fn compare_on_random_plan(seed: u64) -> List<Text> {
+  var rng = random.new(seed)
+  compare_with_model(json.encode(model_plans.random_plan(edit rng)), seed)
+}
+
+test "random rehearsals agree with the model" (seed: u64) { _ = compare_on_example_plan(seed) }
+
+test "rehearsals of random plans agree with the model" (seed: u64) {
+  _ = compare_on_random_plan(seed)
+}
 
 test "the random rehearsals get far enough to be worth comparing" {
-  replies = List.filled_by(20, seed => compare_with_model(u64(seed))).flat_map(each => each)
+  is_example = each(true, false)
+  replies = List.filled_by(20, seed => u64(seed)).flat_map(seed => {
+    if is_example { compare_on_example_plan(seed) } else { compare_on_random_plan(seed) }
+  })
+
   for wanted in [
     "finished", "aborted", "back=3", "stale", "not_standing", "wrong_run", "early", "already",
   ] {

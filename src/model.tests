@@ -1,18 +1,8 @@
-// A slow model of a barrier with the example plan, written from SPEC.md. It shares no code with the
-// real one. It never withdraws anything: it keeps every declaration that was ever made, and asks
-// each time whether one still stands.
+// A slow model of a barrier, written from SPEC.md. It shares no code with the real one. It never
+// withdraws anything: it keeps every declaration that was ever made, and asks each time whether one
+// still stands.
 import random
-
-data Phase { name: Text, required: List<Text>, optional: List<Text> = [] }
-
-const phases: List<Phase> = [
-  Phase { name: "cool", required: ["cooling"] },
-  Phase { name: "align", required: ["timing", "alignment"], optional: ["instruments"] },
-  Phase { name: "arm", required: ["timing", "instruments"] },
-]
-
-const callers: List<Text> = ["director", "cooling", "timing", "alignment", "instruments"]
-const setting_names: List<Text> = ["energy", "target", "coolant"]
+import ./model_plans { Phase, Plan, callers, phase_names, setting_names }
 
 data Record {
   run: Int,
@@ -27,9 +17,10 @@ data Record {
 }
 
 pub type Model {
+  plan: Plan,
   pub readonly now_ms: Int = 0,
-  run: Int = 1,
-  state: Text = "running",
+  run: Int = 0,
+  state: Text = "idle",
   changes: List<(Text, Text)> = [],  // each new value that a setting has been given
   history: List<Record> = [],
 }
@@ -37,8 +28,9 @@ pub type Model {
 // A request, and the reply that it should get, which is none for any ERR.
 pub data Exchange { caller: Text, line: Text, reply: Text? }
 
-// Run 1 has just started.
-pub fn Model.new() -> Model { Model {} }
+pub fn Model.new(plan: Plan) -> Model { Model { plan } }
+
+fn Model.is_operator(self, caller: Text) -> Bool { @plan.operators.has(caller) }
 
 fn Model.revision(self, name: Str) -> Int { @changes.count(change => change.0 == name) }
 
@@ -65,8 +57,10 @@ fn Model.holding(self, phase: Phase) -> List<Text> {
 }
 
 pub fn Model.open(self) -> Size {
-  phases.find_where(phase => not @holding(phase).is_empty()) else phases.size
+  @plan.phases.find_where(phase => not @holding(phase).is_empty()) else @plan.phases.size
 }
+
+fn Model.phase(self) -> Phase { @plan.phases[min(@open(), @plan.phases.size - 1)] }
 
 fn listed(items: [Text]) -> Text {
   if items.is_empty() { "-" } else { items.join(",") }
@@ -74,8 +68,8 @@ fn listed(items: [Text]) -> Text {
 
 pub fn Model.status(self) -> Text {
   if @state != "running" { return "run={@run} state={@state}" }
-  phase = phases[min(@open(), 2)]
-  open = listed(phases[..@open()].map(each => each.name))
+  phase = @phase()
+  open = listed(@plan.phases[..@open()].map(each => each.name))
   "run={@run} state=running phase={phase.name} holding={listed(@holding(phase))} open={open}"
 }
 
@@ -91,6 +85,14 @@ fn pick<T: Copy + Owned>(edit rng: random.Rng, items: [T]) -> T { items[rng.belo
 // Most requests are made valid, so that runs get far enough for a loss to matter.
 fn usually<T: Copy + Owned>(edit rng: random.Rng, likely: T, others: [T]) -> T {
   if rng.below(12) == 0 { pick(edit rng, others) } else { likely }
+}
+
+fn Model.pick_run(self, edit rng: random.Rng) -> Int {
+  usually(edit rng, @run, [max(@run - 1, 0), @run + 1])
+}
+
+fn Model.pick_operator(self, edit rng: random.Rng) -> Text {
+  usually(edit rng, pick(edit rng, @plan.operators), callers)
 }
 
 fn Model.pick_record(self, edit rng: random.Rng) -> Size {
@@ -113,8 +115,8 @@ pub fn Model.step(edit self, edit rng: random.Rng) -> Exchange {
 }
 
 fn Model.start(edit self, edit rng: random.Rng) -> Exchange {
-  caller = usually(edit rng, "director", callers)
-  if caller != "director" or @state == "running" {
+  caller = @pick_operator(edit rng)
+  if not @is_operator(caller) or @state == "running" {
     return Exchange { caller, line: "START", reply: none }
   }
 
@@ -124,11 +126,12 @@ fn Model.start(edit self, edit rng: random.Rng) -> Exchange {
 }
 
 fn Model.end(edit self, edit rng: random.Rng) -> Exchange {
-  caller = usually(edit rng, "director", callers)
-  run = usually(edit rng, @run, [@run - 1, @run + 1])
+  caller = @pick_operator(edit rng)
+  run = @pick_run(edit rng)
   is_abort = rng.below(2) == 0
   line = "{if is_abort { "ABORT" } else { "FINISH" }} {run}"
-  if caller != "director" or not @is_current(run) or not (is_abort or @open() == 3) {
+  is_all_open = @open() == @plan.phases.size
+  if not @is_operator(caller) or not @is_current(run) or not (is_abort or is_all_open) {
     return Exchange { caller, line, reply: none }
   }
 
@@ -137,13 +140,13 @@ fn Model.end(edit self, edit rng: random.Rng) -> Exchange {
 }
 
 fn Model.set(edit self, edit rng: random.Rng) -> Exchange {
-  caller = usually(edit rng, "director", callers)
   name = pick(edit rng, setting_names)
+  planned = @plan.settings.first_where(setting => setting.name == name)
+  allowed = @plan.operators + (planned?.set_by else [])
+  caller = usually(edit rng, pick(edit rng, allowed), callers)
   value = "v{rng.below(3)}"
   line = "SET {name} {value}"
-  if caller != "director" and not (caller == "cooling" and name == "coolant") {
-    return Exchange { caller, line, reply: none }
-  }
+  if planned is none or not allowed.has(caller) { return Exchange { caller, line, reply: none } }
 
   before = copy self
   if @changes.last_where(change => change.0 == name) != (name, value) {
@@ -161,7 +164,7 @@ fn Model.withdraw(edit self, edit rng: random.Rng) -> Exchange {
   at = @pick_record(edit rng)
   caller = usually(edit rng, @history[at].who, callers)
   line = "WITHDRAW {@history[at].id}"
-  if not @stands(@history[at]) or (caller != @history[at].who and caller != "director") {
+  if not @stands(@history[at]) or (caller != @history[at].who and not @is_operator(caller)) {
     return Exchange { caller, line, reply: none }
   }
 
@@ -183,15 +186,16 @@ fn Model.renew(edit self, edit rng: random.Rng) -> Exchange {
 }
 
 fn Model.declare(edit self, edit rng: random.Rng) -> Exchange {
-  position = usually(edit rng, min(@open(), 2), [0, 1, 2])
-  phase = phases[position]
-  members = phase.required + phase.optional
-  record = @random_record(edit rng, phase.name, usually(edit rng, pick(edit rng, members), callers))
+  phase = usually(edit rng, @phase().name, phase_names)
+  position = @plan.phases.find_where(each => each.name == phase)
+  members = position.map(at => @plan.phases[at].required + @plan.phases[at].optional) else callers
+  record = @random_record(edit rng, phase, usually(edit rng, pick(edit rng, members), callers))
   basis = record.readings.map(((name, revision)) => "{name}@{revision}")
     + record.supports.map(at => @history[at].id)
-  line = "READY {record.run} {phase.name} {record.lease_ms} {basis.join(" ")}"
-  has_seat = members.has(record.who) and not @is_ready(phase.name, record.who)
-  if not has_seat or position > @open() or not @stands(record) {
+  line = "READY {record.run} {phase} {record.lease_ms} {basis.join(" ")}"
+  has_seat = members.has(record.who) and not @is_ready(phase, record.who)
+  is_reached = position is some(at) and at <= @open()
+  if not has_seat or not is_reached or not @stands(record) {
     return Exchange { caller: record.who, line, reply: none }
   }
 
@@ -202,7 +206,7 @@ fn Model.declare(edit self, edit rng: random.Rng) -> Exchange {
 fn Model.random_record(self, edit rng: random.Rng, phase: Str, who: Str) -> Record {
   var readings = List<(Text, Int)>(), supports = List<Size>()
   for name in setting_names {
-    if rng.below(4) > 0 { continue }
+    if rng.below(if @revision(name) > 0 { 4 } else { 20 }) > 0 { continue }
     readings.push((name, usually(edit rng, @revision(name), [max(@revision(name) - 1, 0)])))
   }
 
@@ -211,7 +215,7 @@ fn Model.random_record(self, edit rng: random.Rng, phase: Str, who: Str) -> Reco
   }
 
   Record {
-    run: usually(edit rng, @run, [@run - 1, @run + 1]),
+    run: @pick_run(edit rng),
     id: "{@run}.{@history.count(record => record.run == @run) + 1}",
     phase,
     who,

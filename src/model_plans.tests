@@ -1,0 +1,37 @@
+// The plans that the model rehearses. They have their own types, and reach the real code as JSON.
+import json { Json }
+import random
+
+pub data Phase is Json { name: Text, required: List<Text>, optional: List<Text> = [] }
+pub data Setting is Json { name: Text, set_by: List<Text> = [] }
+pub data Plan is Json { operators: List<Text>, settings: List<Setting>, phases: List<Phase> }
+
+// A plan may name any of these. Requests use them all, whether or not it does.
+pub const callers: List<Text> = ["director", "cooling", "timing", "alignment", "instruments"]
+pub const setting_names: List<Text> = ["energy", "target", "coolant"]
+pub const phase_names: List<Text> = ["cool", "align", "arm", "charge", "fire"]
+
+// Returns from `fewest` to `most` different names, in any order.
+fn some_of(edit rng: random.Rng, names: [Text], fewest: Size, most: Size) -> List<Text> {
+  var shuffled = copy names
+  rng.shuffle(edit shuffled)
+  shuffled.truncate(fewest + rng.below(most - fewest + 1))
+  shuffled
+}
+
+// An operator may also be a participant, a setting may have several owners, and a caller may have
+// no part at all.
+pub fn random_plan(edit rng: random.Rng) -> Plan {
+  var plan = Plan { operators: some_of(edit rng, callers, 1, 2), settings: [], phases: [] }
+  for name in some_of(edit rng, setting_names, 0, 3) {
+    plan.settings.push(Setting { name, set_by: some_of(edit rng, callers, 0, 2) })
+  }
+
+  for name in some_of(edit rng, phase_names, 1, 5) {
+    var required = some_of(edit rng, callers, 1, 4)
+    optional = required.split_off(1 + rng.below(required.size))
+    plan.phases.push(Phase { name, required, optional })
+  }
+
+  plan
+}
