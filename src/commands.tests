@@ -276,12 +276,7 @@ fn compare_with_model(plan_json: [u8], seed: u64) -> List<Text> {
     it.now = started + Duration.from_ms(expected.now_ms)
     reply =
       it.send(Name.of(exchange.caller) else panic("the model's callers have names"), exchange.line)
-    if exchange.reply is some(wanted) {
-      expect reply == wanted
-    } else {
-      expect reply.starts_with("ERR ")
-    }
-
+    expect exchange.replies.has(reply)
     expect it.send("visitor", "STATUS") == "OK {expected.status()}"
     expect it.barrier.standing.map(declaration => "{declaration.id}") == expected.standing()
     replies.push(reply)

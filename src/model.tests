@@ -25,8 +25,17 @@ pub type Model {
   history: List<Record> = [],
 }
 
-// A request, and the reply that it should get, which is none for any ERR.
-pub data Exchange { caller: Text, line: Text, reply: Text? }
+// A request, and the replies that would be right. There are several only if it has several faults,
+// since README.md doesn't say which is reported.
+pub data Exchange { caller: Text, line: Text, replies: List<Text> }
+
+fn accepted(caller: Text, line: Text, fields: Str) -> Exchange {
+  Exchange { caller, line, replies: ["OK {fields}"] }
+}
+
+fn refused(caller: Text, line: Text, faults: [Text]) -> Exchange {
+  Exchange { caller, line, replies: faults.map(fault => "ERR {fault}") }
+}
 
 pub fn Model.new(plan: Plan) -> Model { Model { plan } }
 
@@ -46,6 +55,11 @@ fn Model.stands(self, record: Record) -> Bool {
 
 pub fn Model.standing(self) -> List<Text> {
   @history.filter(record => @stands(record)).map(record => record.id)
+}
+
+// The last declaration that this participant made for this phase, in the latest run.
+fn Model.latest(self, phase: Str, who: Str) -> read Record? {
+  @history.last_where(record => record.run == @run and record.phase == phase and record.who == who)
 }
 
 fn Model.is_ready(self, phase: Str, who: Str) -> Bool {
@@ -110,19 +124,21 @@ pub fn Model.step(edit self, edit rng: random.Rng) -> Exchange {
     2..=6 => @set(edit rng)
     7..=8 if not @history.is_empty() => @withdraw(edit rng)
     9..=16 if not @history.is_empty() => @renew(edit rng)
+    17 => @get(edit rng)
     else => @declare(edit rng)
   }
 }
 
 fn Model.start(edit self, edit rng: random.Rng) -> Exchange {
   caller = @pick_operator(edit rng)
-  if not @is_operator(caller) or @state == "running" {
-    return Exchange { caller, line: "START", reply: none }
-  }
+  var faults = List<Text>()
+  if not @is_operator(caller) { faults.push("forbidden") }
+  if @state == "running" { faults.push("running {@run}") }
+  if not faults.is_empty() { return refused(caller, "START", faults) }
 
   @run += 1
   @state = "running"
-  Exchange { caller, line: "START", reply: "OK {@status()}" }
+  accepted(caller, "START", @status())
 }
 
 fn Model.end(edit self, edit rng: random.Rng) -> Exchange {
@@ -130,13 +146,14 @@ fn Model.end(edit self, edit rng: random.Rng) -> Exchange {
   run = @pick_run(edit rng)
   is_abort = rng.below(2) == 0
   line = "{if is_abort { "ABORT" } else { "FINISH" }} {run}"
-  is_all_open = @open() == @plan.phases.size
-  if not @is_operator(caller) or not @is_current(run) or not (is_abort or is_all_open) {
-    return Exchange { caller, line, reply: none }
-  }
+  var faults = List<Text>()
+  if not @is_operator(caller) { faults.push("forbidden") }
+  if not @is_current(run) { faults.push("wrong_run") }
+  if not is_abort and @open() < @plan.phases.size { faults.push("early {@phase().name}") }
+  if not faults.is_empty() { return refused(caller, line, faults) }
 
   @state = if is_abort { "aborted" } else { "finished" }
-  Exchange { caller, line, reply: "OK {@status()}" }
+  accepted(caller, line, @status())
 }
 
 fn Model.set(edit self, edit rng: random.Rng) -> Exchange {
@@ -146,43 +163,60 @@ fn Model.set(edit self, edit rng: random.Rng) -> Exchange {
   caller = usually(edit rng, pick(edit rng, allowed), callers)
   value = "v{rng.below(3)}"
   line = "SET {name} {value}"
-  if planned is none or not allowed.has(caller) { return Exchange { caller, line, reply: none } }
+  if planned is none { return refused(caller, line, ["no_such_setting {name}"]) }
+  if not allowed.has(caller) { return refused(caller, line, ["forbidden"]) }
 
   before = copy self
   if @changes.last_where(change => change.0 == name) != (name, value) {
     @changes.push((name, value))
   }
 
-  Exchange {
-    caller,
-    line,
-    reply: "OK revision={@revision(name)} {@setback_since(before)} {@status()}",
-  }
+  accepted(caller, line, "revision={@revision(name)} {@setback_since(before)} {@status()}")
+}
+
+fn Model.get(self, edit rng: random.Rng) -> Exchange {
+  caller = pick(edit rng, callers)
+  name = pick(edit rng, setting_names)
+  line = "GET {name}"
+  (_, value) = @changes.last_where(change => change.0 == name)
+    else return refused(caller, line, [@why_no_value(name)])
+  accepted(caller, line, "revision={@revision(name)} value={value}")
+}
+
+fn Model.why_no_value(self, name: Str) -> Text {
+  is_planned = @plan.settings.any(setting => setting.name == name)
+  if is_planned { "unset {name}" } else { "no_such_setting {name}" }
+}
+
+// What's wrong with naming this declaration in RENEW or WITHDRAW, whoever asks.
+fn Model.faults_in_naming(self, record: Record) -> List<Text> {
+  if not @is_current(record.run) { return ["wrong_run"] }
+  if @stands(record) { [] } else { ["not_standing {record.id}"] }
 }
 
 fn Model.withdraw(edit self, edit rng: random.Rng) -> Exchange {
   at = @pick_record(edit rng)
   caller = usually(edit rng, @history[at].who, callers)
   line = "WITHDRAW {@history[at].id}"
-  if not @stands(@history[at]) or (caller != @history[at].who and not @is_operator(caller)) {
-    return Exchange { caller, line, reply: none }
-  }
+  var faults = @faults_in_naming(@history[at])
+  if caller != @history[at].who and not @is_operator(caller) { faults.push("forbidden") }
+  if not faults.is_empty() { return refused(caller, line, faults) }
 
   before = copy self
   @history[at].is_taken_back = true
-  Exchange { caller, line, reply: "OK {@setback_since(before)} {@status()}" }
+  accepted(caller, line, "{@setback_since(before)} {@status()}")
 }
 
 fn Model.renew(edit self, edit rng: random.Rng) -> Exchange {
   at = @pick_record(edit rng)
   caller = usually(edit rng, @history[at].who, callers)
   line = "RENEW {@history[at].id}"
-  if not @stands(@history[at]) or caller != @history[at].who {
-    return Exchange { caller, line, reply: none }
-  }
+  var faults = @faults_in_naming(@history[at])
+  if caller != @history[at].who { faults.push("forbidden") }
+  if not faults.is_empty() { return refused(caller, line, faults) }
 
   @history[at].renewed_ms = @now_ms
-  Exchange { caller, line, reply: "OK {@status()}" }
+  accepted(caller, line, @status())
 }
 
 fn Model.declare(edit self, edit rng: random.Rng) -> Exchange {
@@ -193,14 +227,37 @@ fn Model.declare(edit self, edit rng: random.Rng) -> Exchange {
   basis = record.readings.map(((name, revision)) => "{name}@{revision}")
     + record.supports.map(at => @history[at].id)
   line = "READY {record.run} {phase} {record.lease_ms} {basis.join(" ")}"
-  has_seat = members.has(record.who) and not @is_ready(phase, record.who)
-  is_reached = position is some(at) and at <= @open()
-  if not has_seat or not is_reached or not @stands(record) {
-    return Exchange { caller: record.who, line, reply: none }
+
+  var faults = @faults_in_basis(record)
+  if not @is_current(record.run) { faults.push("wrong_run") }
+  if position is none { faults.push("no_such_phase {phase}") }
+  if position is some(at) and at > @open() { faults.push("early {@phase().name}") }
+  if not members.has(record.who) { faults.push("forbidden") }
+  if @latest(phase, record.who) is some(earlier) and @stands(earlier) {
+    faults.push("already {earlier.id}")
   }
 
+  if not faults.is_empty() { return refused(record.who, line, faults) }
+
   @history.push(record)
-  Exchange { caller: record.who, line, reply: "OK id={record.id} {@status()}" }
+  accepted(record.who, line, "id={record.id} {@status()}")
+}
+
+fn Model.faults_in_basis(self, record: Record) -> List<Text> {
+  var faults = List<Text>()
+  for (name, revision) in record.readings {
+    if @revision(name) == 0 {
+      faults.push(@why_no_value(name))
+    } else if revision != @revision(name) {
+      faults.push("stale {name}")
+    }
+  }
+
+  for at in record.supports {
+    if not @stands(@history[at]) { faults.push("not_standing {@history[at].id}") }
+  }
+
+  faults
 }
 
 fn Model.random_record(self, edit rng: random.Rng, phase: Str, who: Str) -> Record {
