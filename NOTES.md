@@ -21,6 +21,7 @@ SPEC.md is silent on these. Each line gives the choice that was made.
 - Settings carry over from one run to the next. One that's dropped from the plan keeps its revision, in case it comes back.
 - A declaration may rely on any standing declaration, even one for a later phase.
 - A lease runs on the steady clock, so changing the date doesn't affect it. Nor does closing the connection.
+- The cause on the board is what brought a declaration down first, however long it was before anyone looked. If its own lease ended, or a setting that it named changed, just as a support fell, the support isn't blamed.
 - An open phase closes again if it loses someone, until the run is finished. That includes the last.
 - A full disk stops only `SET` and `START`. Runs can still be aborted, and leases still end.
 - If the disk is slow, every answer waits behind the changes that came before it. If it has failed, reads get `ERR down` as well, since the status may be missing a withdrawal that was refused.

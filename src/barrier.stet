@@ -279,9 +279,10 @@ fn Barrier.withdraw(edit self, loss: Loss) -> Set<Id> {
   claim every declaration in @standing { not declarations.relies_directly(declaration, loss) }
 
   ids = declarations.fallen(@standing, loss)
+  causes = declarations.explain(@standing, loss, ids)
   for declaration in @standing {
-    if ids.has(declaration.id) {
-      @withdrawals[declaration.seat] = declarations.explain(declaration, loss, ids)
+    if causes.get(declaration.id) is some(cause) {
+      @withdrawals[declaration.seat] = Withdrawal { id: declaration.id, cause }
     }
   }
 

@@ -103,10 +103,10 @@ fn describe_empty(barrier: Barrier, seat: Seat) -> Text {
 }
 
 table describe_cause(cause: Cause) -> Text {
-  :direct(:expiry(_))     => "expired"
-  :direct(:setting(name)) => "setting:{name}"
-  :direct(:retraction(_)) => "taken_back"
-  :support(id)            => "declaration:{id}"
+  :expired       => "expired"
+  :setting(name) => "setting:{name}"
+  :taken_back    => "taken_back"
+  :support(id)   => "declaration:{id}"
 }
 
 fn list<T: Shown>(items: [T]) -> Text {

@@ -255,6 +255,25 @@ test "the board shows each seat's declaration, or why its last one was withdrawn
     .contains("timing required withdrawn id=1.2 cause=setting:energy")
 }
 
+test "the board blames the support that fell, and not one that still stands" {
+  var it = all_ready()
+  it.must("instruments", "READY 1 align 60000 {each("1.2 1.3", "1.3 1.2")}")
+  it.must("director", each("SET target gas", "WITHDRAW 1.3"))
+  expect it.send("visitor", "BOARD").contains("optional withdrawn id=1.6 cause=declaration:1.3\n")
+}
+
+test "when several leases end unseen, the board blames the first, or a declaration's own in a tie" {
+  var it = Rehearsal()
+  it.must("cooling", "READY 1 cool 900")         // 1.1
+  it.must("timing", "READY 1 align 500")         // 1.2
+  it.must("alignment", "READY 1 align 950 1.2")  // 1.3, which falls with 1.2
+  (lease_ms, cause) =
+    each((499, "expired"), (500, "expired"), (501, "declaration:1.3"), (2_000, "declaration:1.3"))
+  it.must("instruments", "READY 1 align {lease_ms} 1.1 1.3")
+  it.now += 1s
+  expect it.send("visitor", "BOARD").contains("optional withdrawn id=1.4 cause={cause}\n")
+}
+
 test "the board shows nothing of an earlier run" {
   var it = all_ready()
   for line in ["SET energy 7J", "ABORT 1"] { it.must("director", line) }
@@ -272,6 +291,7 @@ fn compare_with_model(plan_json: [u8], seed: u64) -> List<Text> {
   var expected = Model(json.decode<model_plans.Plan>(plan_json))
   var rng = random.new(seed), replies = List<Text>()
   for _ in 0..200 {
+    expected.wait_until(expected.now_ms + model.random_pause_ms(edit rng))
     exchange = expected.step(edit rng)
     it.now = started + Duration.from_ms(expected.now_ms)
     reply =
@@ -279,7 +299,9 @@ fn compare_with_model(plan_json: [u8], seed: u64) -> List<Text> {
     expect exchange.replies.has(reply)
     expect it.send("visitor", "STATUS") == "OK {expected.status()}"
     expect it.barrier.standing.map(declaration => "{declaration.id}") == expected.standing()
-    replies.push(reply)
+    board = it.send("visitor", "BOARD")
+    expect board == expected.board()
+    replies.extend([reply, board])
   }
 
   replies
@@ -308,6 +330,7 @@ test "the random rehearsals get far enough to be worth comparing" {
 
   for wanted in [
     "finished", "aborted", "back=3", "stale", "not_standing", "wrong_run", "early", "already",
+    "cause=expired", "cause=setting:", "cause=taken_back", "cause=declaration:",
   ] {
     expect replies.any(reply => reply.contains(wanted))
   }

@@ -96,18 +96,47 @@ pub fn fallen(standing: [Declaration], loss: Loss) -> Set<Id> {
   ids
 }
 
-// Why a declaration was withdrawn: a loss hit it, or this support of it fell.
-pub type Cause = direct(Loss) | support(Id)
+// Why a declaration was withdrawn: its own lease ended, a setting that it named changed, it was
+// taken back, or this support of it fell.
+pub type Cause = expired | setting(Name) | taken_back | support(Id)
 
 pub data Withdrawal { id: Id, cause: Cause }
 
-// Explains one of the declarations that `fallen` returned.
-pub fn explain(declaration: Declaration, loss: Loss, fallen_ids: Set<Id>) -> Withdrawal {
-  if loss.hits(declaration) {
-    return Withdrawal { id: declaration.id, cause: :direct(loss) }
+// Gives the cause for each of the declarations that `fallen` returned. Several leases may have
+// ended since anyone last looked, so an expiry is blamed on whichever brought the declaration down
+// first.
+pub fn explain(standing: [Declaration], loss: Loss, fallen_ids: Set<Id>) -> Map<Id, Cause> {
+  var causes = Map<Id, Cause>(), fell_at = Map<Id, MonotonicTime>()
+  for declaration in standing {
+    if not fallen_ids.has(declaration.id) { continue }
+    causes[declaration.id] = match loss {
+      :expiry(_) => {
+        (time, cause) = first_fall(declaration, fell_at)
+        fell_at[declaration.id] = time
+        cause
+      }
+      :setting(name) if loss.hits(declaration) => :setting(name)
+      :retraction(_) if loss.hits(declaration) => :taken_back
+      :setting(_) | :retraction(_) => {
+        support = declaration.basis.supports.first_where(id => fallen_ids.has(id))
+          else panic("a declaration that wasn't hit falls only with a support")
+        :support(support)
+      }
+    }
   }
 
-  support = declaration.basis.supports.first_where(id => fallen_ids.has(id))
-    else panic("a declaration that wasn't hit falls only with a support")
-  Withdrawal { id: declaration.id, cause: :support(support) }
+  causes
+}
+
+// When and why a declaration fell: at the end of its own lease, unless a support fell before that.
+fn first_fall(declaration: Declaration, fell_at: Map<Id, MonotonicTime>) -> (MonotonicTime, Cause) {
+  var time = declaration.expires, cause = Cause.expired
+  for id in declaration.basis.supports {
+    if fell_at.get(id) is some(earlier) and earlier < time {
+      time = earlier
+      cause = :support(id)
+    }
+  }
+
+  (time, cause)
 }

@@ -238,6 +238,18 @@ test "a lease outlasts its connection, and ends on time whatever the date or the
   })
 }
 
+test "a participant who renews in time isn't blamed for the expiry of their support" {
+  with_server(() => {
+    _ = send("director", "START")
+    expect send("cooling", "READY 1 cool 1000").ends_with(cooled)
+    expect send("timing", "READY 1 align 3000 1.1").starts_with("OK id=1.2 ")
+    wait(2s)
+    expect send("timing", "RENEW 1.2") == "ERR not_standing 1.2"
+    wait(2s)
+    expect send("visitor", "BOARD").contains("withdrawn id=1.2 cause=declaration:1.1\n")
+  })
+}
+
 test "while a slow disk holds up a renewal that came in time, nobody is told that it expired" {
   with_server(() => {
     expect send("director", "START") == "OK run=1 state=running {at_start}"

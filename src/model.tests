@@ -14,6 +14,7 @@ data Record {
   lease_ms: Int,
   renewed_ms: Int,
   is_taken_back: Bool = false,
+  cause: Text? = none,  // why it didn't stand, at the first moment that it didn't
 }
 
 pub type Model {
@@ -92,6 +93,66 @@ fn Model.setback_since(self, before: Model) -> Text {
   "withdrawn={listed(withdrawn)} back={before.open() - @open()}"
 }
 
+// ## The board
+
+// What's wrong with a declaration of this run, if it doesn't stand.
+fn Model.flaw(self, record: Record) -> Text? {
+  if record.is_taken_back { return "taken_back" }
+  if @now_ms >= record.renewed_ms + record.lease_ms { return "expired" }
+  for (name, revision) in record.readings {
+    if revision != @revision(name) { return "setting:{name}" }
+  }
+
+  at = try record.supports.first_where(at => not @stands(@history[at]))
+  "declaration:{@history[at].id}"
+}
+
+fn Model.note_causes(edit self) {
+  for at in 0..@history.size {
+    if @history[at].run == @run and @history[at].cause is none {
+      @history[at].cause = @flaw(@history[at])
+    }
+  }
+}
+
+// This stops at the end of each lease on the way, as someone who never looked away would.
+pub fn Model.wait_until(edit self, now_ms: Int) {
+  ends = @history.map(record => record.renewed_ms + record.lease_ms)
+  for end in ends.filter(end => @now_ms < end <= now_ms).sorted() {
+    @now_ms = end
+    @note_causes()
+  }
+
+  @now_ms = now_ms
+}
+
+fn Model.basis(self, record: Record) -> List<Text> {
+  record.readings.map(((name, revision)) => "{name}@{revision}")
+    + record.supports.map(at => @history[at].id)
+}
+
+fn Model.readiness(self, phase: Str, who: Str) -> Text {
+  record = @latest(phase, who) else return "waiting"
+  if record.cause is some(cause) { return "withdrawn id={record.id} cause={cause}" }
+  "ready id={record.id} lease_ms={record.lease_ms} basis={listed(@basis(record))}"
+}
+
+// The reply to BOARD.
+pub fn Model.board(self) -> Text {
+  if @state != "running" { return "OK lines=0 {@status()}" }
+
+  var lines = List<Text>()
+  for phase in @plan.phases {
+    for (role, names) in [("required", phase.required), ("optional", phase.optional)] {
+      for who in names {
+        lines.push("{phase.name} {who} {role} {@readiness(phase.name, who)}")
+      }
+    }
+  }
+
+  "OK lines={lines.size} {@status()}\n{lines.join("\n")}"
+}
+
 // ## Random steps
 
 fn pick<T: Copy + Owned>(edit rng: random.Rng, items: [T]) -> T { items[rng.below(items.size)] }
@@ -115,8 +176,13 @@ fn Model.pick_record(self, edit rng: random.Rng) -> Size {
   if live.is_empty() { pick(edit rng, all) } else { usually(edit rng, pick(edit rng, live), all) }
 }
 
+// Now and then, the pause is long enough for several leases to end while nobody is looking.
+pub fn random_pause_ms(edit rng: random.Rng) -> Int {
+  100 * rng.below(if rng.below(40) == 0 { 40 } else { 2 })
+}
+
+// Makes a random request, and carries it out.
 pub fn Model.step(edit self, edit rng: random.Rng) -> Exchange {
-  @now_ms += 100 * rng.below(2)
   if @state != "running" and rng.below(2) == 0 { return @start(edit rng) }
   match rng.below(40) {
     0 => @start(edit rng)
@@ -169,6 +235,7 @@ fn Model.set(edit self, edit rng: random.Rng) -> Exchange {
   before = copy self
   if @changes.last_where(change => change.0 == name) != (name, value) {
     @changes.push((name, value))
+    @note_causes()
   }
 
   accepted(caller, line, "revision={@revision(name)} {@setback_since(before)} {@status()}")
@@ -204,6 +271,7 @@ fn Model.withdraw(edit self, edit rng: random.Rng) -> Exchange {
 
   before = copy self
   @history[at].is_taken_back = true
+  @note_causes()
   accepted(caller, line, "{@setback_since(before)} {@status()}")
 }
 
@@ -224,9 +292,7 @@ fn Model.declare(edit self, edit rng: random.Rng) -> Exchange {
   position = @plan.phases.find_where(each => each.name == phase)
   members = position.map(at => @plan.phases[at].required + @plan.phases[at].optional) else callers
   record = @random_record(edit rng, phase, usually(edit rng, pick(edit rng, members), callers))
-  basis = record.readings.map(((name, revision)) => "{name}@{revision}")
-    + record.supports.map(at => @history[at].id)
-  line = "READY {record.run} {phase} {record.lease_ms} {basis.join(" ")}"
+  line = "READY {record.run} {phase} {record.lease_ms} {@basis(record).join(" ")}"
 
   var faults = @faults_in_basis(record)
   if not @is_current(record.run) { faults.push("wrong_run") }
