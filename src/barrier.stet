@@ -25,6 +25,11 @@ pub type Barrier {
     declaration.id.run == @run and declaration.id.serial <= @issued
   }
 
+  // **One to a seat.** Nobody has two declarations standing for one phase.
+  claim every later in 0..@standing.size {
+    every earlier in 0..later { @standing[earlier].seat != @standing[later].seat }
+  }
+
   // **Current.** No standing declaration has expired, or names an old revision of a setting.
   claim @now < MonotonicTime.distant_future()
   claim every declaration in @standing { @now < declaration.expires }
@@ -61,6 +66,11 @@ pub type Barrier {
   // **No side doors.** Settings and runs change only in the methods that check who may change them.
   claim every method except [set] { identical(@settings, old @settings) }
   claim every method except [start, abort, finish] { @run == old @run and @stage == old @stage }
+
+  // **Causes.** Only a loss or a new run changes the record of why declarations were withdrawn.
+  claim every method except [start, set, retract, advance_to, withdraw] {
+    identical(@withdrawals, old @withdrawals)
+  }
 
   // **Revisions.** A setting can't change without getting a higher revision.
   claim every method {
@@ -104,6 +114,7 @@ pub fn Barrier.progress(self, plan: Plan) -> Progress {
 pub fn Barrier.start(edit self, plan: Plan, caller: Name) {
   claim succeeds == (plan.operators.has(caller) and old @stage is not :running)
   claim if succeeds { is_under_way(self, old @run + 1) and @standing.is_empty() }
+  claim if succeeds { @withdrawals.is_empty() } else { identical(self, old self) }
 
   // Whatever happened in the last run, the next one never begins with a phase open.
   claim if succeeds { @progress(plan).open == 0 }
@@ -163,6 +174,7 @@ pub fn Barrier.set(edit self, plan: Plan, caller: Name, name: Name, value: Value
 
   spec is_change = (old @settings).get(name)?.value != value
   claim if succeeds and is_change { withdrew_exactly(old @standing, @standing, :setting(name)) }
+  claim if succeeds and is_change { recorded_the_causes(old self, self, :setting(name)) }
   claim if succeeds { lists_the_withdrawn(result, old @standing, @standing) }
   claim if fails or not is_change { identical(self, old self) }
 
@@ -265,7 +277,9 @@ pub fn Barrier.retract(edit self, plan: Plan, caller: Name, id: Id) -> Set<Id> {
     == (is_owner(old @standing, id, caller)
       or (plan.operators.has(caller) and is_standing(old @standing, id)))
   claim if succeeds { withdrew_exactly(old @standing, @standing, :retraction(id)) }
+  claim if succeeds { recorded_the_causes(old self, self, :retraction(id)) }
   claim if succeeds { lists_the_withdrawn(result, old @standing, @standing) }
+  claim if fails { identical(self, old self) }
 
   @check_run(id.run)
   is_own = @standing[@position_of(id)].seat.participant == caller
@@ -275,12 +289,24 @@ pub fn Barrier.retract(edit self, plan: Plan, caller: Name, id: Id) -> Set<Id> {
 
 fn Barrier.withdraw(edit self, loss: Loss) -> Set<Id> {
   claim withdrew_exactly(old @standing, @standing, loss)
+  claim recorded_the_causes(old self, self, loss)
   claim lists_the_withdrawn(result, old @standing, @standing)
   claim every declaration in @standing { not declarations.relies_directly(declaration, loss) }
 
   ids = declarations.fallen(@standing, loss)
   causes = declarations.explain(@standing, loss, ids)
-  for declaration in @standing {
+  for done, declaration in @standing {
+    invariant every at in 0..done {
+      if causes.get(@standing[at].id) is some(cause) {
+        @withdrawals.get(@standing[at].seat) == Withdrawal { id: @standing[at].id, cause }
+      }
+    }
+
+    invariant every seat: Seat {
+      @withdrawals.get(seat) == (old @withdrawals).get(seat)
+        or any at in 0..done { @standing[at].seat == seat and causes.has(@standing[at].id) }
+    }
+
     if causes.get(declaration.id) is some(cause) {
       @withdrawals[declaration.seat] = Withdrawal { id: declaration.id, cause }
     }
@@ -304,6 +330,7 @@ pub fn Barrier.advance_to(edit self, now: MonotonicTime) {
   require now < MonotonicTime.distant_future()  // or no lease could end after it
   claim @now == now
   claim withdrew_exactly(old @standing, @standing, :expiry(now))
+  claim recorded_the_causes(old self, self, :expiry(now))
 
   // This runs before every change, so it reads the supports only if something has expired.
   if @standing.any(declaration => declaration.expires <= now) { _ = @withdraw(:expiry(now)) }

@@ -30,6 +30,23 @@ spec fn withdrew_exactly(before: [Declaration], after: [Declaration], loss: Loss
   }) and every declaration in after { before.has(declaration) }
 }
 
+// Each seat that lost its declaration now has that one's id and cause, and other seats keep theirs.
+spec fn recorded_the_causes(before: Barrier, after: Barrier, loss: Loss) -> Bool {
+  (every at in 0..before.standing.size {
+    if declarations.relies_on(before.standing, at, loss) {
+      after.withdrawals.get(before.standing[at].seat) is some(withdrawal)
+        and withdrawal.id == before.standing[at].id
+        and declarations.is_cause(withdrawal.cause, before.standing, at, loss)
+    }
+  })
+    and every seat: Seat {
+      after.withdrawals.get(seat) == before.withdrawals.get(seat)
+        or any at in 0..before.standing.size {
+          before.standing[at].seat == seat and declarations.relies_on(before.standing, at, loss)
+        }
+    }
+}
+
 spec fn lists_the_withdrawn(ids: Set<Id>, before: [Declaration], after: [Declaration]) -> Bool {
   every id: Id {
     ids.has(id) == (is_standing(before, id) and not is_standing(after, id))

@@ -1,5 +1,7 @@
 // A declaration is one participant's word that it's ready for one phase. This module works out
-// which declarations a loss takes with it.
+// which declarations a loss takes with it, and why.
+part declarations_specs
+
 import ./terms { Name }
 
 // Serial numbers start again in each run. With the run's number, an id is never used twice.
@@ -102,27 +104,87 @@ pub type Cause = expired | setting(Name) | taken_back | support(Id)
 
 pub data Withdrawal { id: Id, cause: Cause }
 
-// Gives the cause for each of the declarations that `fallen` returned. Several leases may have
-// ended since anyone last looked, so an expiry is blamed on whichever brought the declaration down
-// first.
-pub fn explain(standing: [Declaration], loss: Loss, fallen_ids: Set<Id>) -> Map<Id, Cause> {
-  var causes = Map<Id, Cause>(), fell_at = Map<Id, MonotonicTime>()
-  for declaration in standing {
-    if not fallen_ids.has(declaration.id) { continue }
-    causes[declaration.id] = match loss {
-      :expiry(_) => {
-        (time, cause) = first_fall(declaration, fell_at)
-        fell_at[declaration.id] = time
-        cause
-      }
-      :setting(name) if loss.hits(declaration) => :setting(name)
-      :retraction(_) if loss.hits(declaration) => :taken_back
-      :setting(_) | :retraction(_) => {
-        support = declaration.basis.supports.first_where(id => fallen_ids.has(id))
-          else panic("a declaration that wasn't hit falls only with a support")
-        :support(support)
+// The loss did to this declaration what the cause says.
+pub spec fn is_true_of(cause: Cause, standing: [Declaration], at: Int, loss: Loss) -> Bool {
+  if not (0 <= at < standing.size) { return false }
+  match cause {
+    :expired => loss is :expiry(_) and relies_directly(standing[at], loss)
+    :setting(name) => loss == :setting(name) and relies_directly(standing[at], loss)
+    :taken_back => loss == :retraction(standing[at].id)
+    :support(id) => standing[at].basis.supports.has(id) and any earlier in 0..at {
+      standing[earlier].id == id and relies_on(standing, earlier, loss)
+    }
+  }
+}
+
+// A cause has to be true. After an expiry, it has to have been true ever since the declaration
+// fell, so nothing that happened afterward is blamed.
+pub spec fn is_cause(cause: Cause, standing: [Declaration], at: Int, loss: Loss) -> Bool {
+  is_true_of(cause, standing, at, loss)
+    and if loss is :expiry(now) {
+      every time: MonotonicTime {
+        if time <= now and relies_on(standing, at, :expiry(time)) {
+          is_true_of(cause, standing, at, :expiry(time))
+        }
       }
     }
+}
+
+// Gives the cause for each of the declarations that `fallen` returned.
+pub fn explain(standing: [Declaration], loss: Loss, fallen_ids: Set<Id>) -> Map<Id, Cause> {
+  proved require is_oldest_first(standing) and has_older_supports(standing)
+  proved require are_the_fallen(fallen_ids, standing, loss)
+  claim explains(result, standing, standing.size, loss)
+
+  if loss is :expiry(now) { return explain_expiry(standing, now, fallen_ids) }
+
+  var causes = Map<Id, Cause>()
+  for done, declaration in standing {
+    invariant explains(causes, standing, done, loss)
+
+    if not fallen_ids.has(declaration.id) { continue }
+    if loss.hits(declaration) {
+      causes[declaration.id] = if loss is :setting(name) { :setting(name) } else { :taken_back }
+    } else {
+      support = declaration.basis.supports.first_where(id => fallen_ids.has(id))
+        else panic("a declaration that wasn't hit falls only with a support")
+      causes[declaration.id] = :support(support)
+    }
+  }
+
+  causes
+}
+
+// Several leases may have ended since anyone last looked, so this works out which came first.
+fn explain_expiry(
+  standing: [Declaration],
+  now: MonotonicTime,
+  fallen_ids: Set<Id>,
+) -> Map<Id, Cause> {
+  proved require is_oldest_first(standing)
+  proved require are_the_fallen(fallen_ids, standing, :expiry(now))
+  claim explains(result, standing, standing.size, :expiry(now))
+
+  var causes = Map<Id, Cause>(), fell_at = Map<Id, MonotonicTime>()
+  for done, declaration in standing {
+    invariant explains(causes, standing, done, :expiry(now))
+    invariant every id, _ in fell_at {
+      any at in 0..done { standing[at].id == id }
+    }
+
+    invariant every at in 0..done {
+      is_time_of_fall(fell_at.get(standing[at].id), standing, at, now)
+    }
+
+    if not fallen_ids.has(declaration.id) {
+      proof still_stands(standing, done, now, fell_at)
+      continue
+    }
+
+    (time, cause) = first_fall(declaration, fell_at)
+    proof falls_first(standing, done, now, fell_at, time, cause)
+    fell_at[declaration.id] = time
+    causes[declaration.id] = cause
   }
 
   causes
@@ -130,6 +192,8 @@ pub fn explain(standing: [Declaration], loss: Loss, fallen_ids: Set<Id>) -> Map<
 
 // When and why a declaration fell: at the end of its own lease, unless a support fell before that.
 fn first_fall(declaration: Declaration, fell_at: Map<Id, MonotonicTime>) -> (MonotonicTime, Cause) {
+  claim is_first_fall(result.0, result.1, declaration, fell_at)
+
   var time = declaration.expires, cause = Cause.expired
   for id in declaration.basis.supports {
     if fell_at.get(id) is some(earlier) and earlier < time {
