@@ -327,6 +327,61 @@ test "watchers all end up with the last status when several participants declare
   })
 }
 
+// Sends each request while a slow disk holds up a SET, so that they all take effect before a
+// watcher can look. Returns what the watching visitor hears by the time they have, well before a
+// heartbeat.
+fn news_after_burst(requests: [(Text, Text)]) -> Text {
+  for i, (caller, _) in requests { sign_in("burst{i}", caller) }
+  _ = send("visitor", "WATCH")
+  set_disk_fault(:slow(1s))
+  expect write_bytes("director", "SET energy 5J\n", 100ms).bytes() == ""
+  for i, (_, line) in requests {
+    expect write_bytes("burst{i}", "{line}\n", 100ms).bytes() == ""
+  }
+
+  for i in 0..requests.size { expect receive("burst{i}", 2s).starts_with("OK") }
+  receive("visitor")
+}
+
+test "a watcher hears at once of a withdrawal that was made good before it looked" {
+  with_server(() => {
+    _ = send("director", "START")
+    expect send("cooling", "READY 1 cool 60000").ends_with(cooled)
+    expect news_after_burst([("cooling", "WITHDRAW 1.1"), ("cooling", "READY 1 cool 60000")])
+      == "NEWS run=1 state=running {cooled} withdrawals=1"
+  })
+}
+
+test "a watcher hears at once of a new run, even if it never saw the last one end" {
+  with_server(() => {
+    _ = send("director", "START")
+    expect news_after_burst([("director", "ABORT 1"), ("director", "START")])
+      == "NEWS run=2 state=running {at_start} withdrawals=0"
+  })
+}
+
+test "a watcher hears at once of an abort, even when nobody was ready" {
+  with_server(() => {
+    _ = send("director", "START")
+    expect news_after_burst([("director", "ABORT 1")]) == "NEWS run=1 state=aborted"
+  })
+}
+
+test "a watcher that stops reading holds nobody up, and then skips to the latest status" {
+  with_server(() => {
+    _ = send("director", "START")
+    _ = send("visitor", "WATCH")
+    for serial in 1..=500 {
+      expect send("cooling", "READY 1 cool 60000").ends_with(cooled)
+      expect send("cooling", "WITHDRAW 1.{serial}").ends_with(at_start)
+    }
+
+    heard = receive("visitor").lines()
+    expect heard.size < 1_000
+    expect heard.last() == "NEWS run=1 state=running {at_start} withdrawals=500"
+  })
+}
+
 // ## Crashes and bad disks
 // These run many times, with a different crash, power failure or disk fault inside `simulate`.
 
