@@ -99,6 +99,9 @@ pub fn Barrier.progress(self, plan: Plan) -> Progress {
     }
   }
 
+  claim result.open == open_count(@standing, plan)
+  claim if plan.phases.get(result.open) is some(held) { result.holding == holders(@standing, held) }
+
   ready = Set.of(@standing.map(declaration => declaration.seat))
   for position, phase in plan.phases {
     holding =

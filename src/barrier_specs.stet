@@ -13,6 +13,18 @@ spec fn all_are_ready(standing: [Declaration], phase: Phase) -> Bool {
   every participant in phase.required { is_ready(standing, phase.name, participant) }
 }
 
+// How many phases are open: those before the first that lacks someone.
+pub spec fn open_count(standing: [Declaration], plan: Plan) -> Int {
+  claim 0 <= result <= plan.phases.size
+
+  plan.phases.find_where(phase => not all_are_ready(standing, phase)) else plan.phases.size
+}
+
+// Those who are required for the phase and aren't ready, in the plan's order.
+pub spec fn holders(standing: [Declaration], phase: Phase) -> [Name] {
+  phase.required.filter(participant => not is_ready(standing, phase.name, participant))
+}
+
 spec fn is_under_way(barrier: Barrier, run: Int) -> Bool {
   barrier.stage is :running and barrier.run == run
 }
@@ -47,8 +59,14 @@ spec fn recorded_the_causes(before: Barrier, after: Barrier, loss: Loss) -> Bool
     }
 }
 
+pub spec fn withdrawn_ids(before: [Declaration], after: [Declaration]) -> [Id] {
+  before
+    .filter(declaration => not is_standing(after, declaration.id))
+    .map(declaration => declaration.id)
+}
+
 spec fn lists_the_withdrawn(ids: Set<Id>, before: [Declaration], after: [Declaration]) -> Bool {
-  every id: Id {
+  ids.keys() == withdrawn_ids(before, after) and every id: Id {
     ids.has(id) == (is_standing(before, id) and not is_standing(after, id))
   }
 }

@@ -1,5 +1,7 @@
 // Carries out each request on a Barrier, and words the reply.
-import ./barrier { Barrier }
+part commands_specs
+
+import ./barrier { Barrier, holders, open_count, withdrawn_ids }
 import ./declarations { Cause, Declaration, Id, Seat }
 import ./plan { Plan }
 import ./protocol { Command, Query }
@@ -7,6 +9,8 @@ import ./terms { Name }
 
 // Every command's reply ends with the status that it left.
 pub fn run(edit barrier: Barrier, plan: Plan, caller: Name, command: Command) -> Text {
+  claim if succeeds { is_reply(result, old barrier, barrier, plan, command) }
+
   var fields = List<Text>()
   match command {
     :start => barrier.start(plan, caller)
@@ -51,16 +55,22 @@ pub fn answer(barrier: Barrier, plan: Plan, query: Query) -> Text {
 // The count of withdrawals shows a watcher that there was one, even if it didn't hold the group, or
 // was made good before the watcher heard of it.
 pub fn news(barrier: Barrier, plan: Plan) -> Text {
+  claim result == news_of(barrier, plan)
+
   line = "NEWS {status(barrier, plan)}"
   if barrier.stage is not :running { return line }
   "{line} withdrawals={barrier.issued - barrier.standing.size}"
 }
 
 fn setback(withdrawn: Set<Id>, was_open: Size, now_open: Size) -> Text {
-  "withdrawn={list(withdrawn.keys())} back={was_open - now_open}"
+  claim result == "withdrawn=" + listed_ids(withdrawn.keys()) + " back={was_open - now_open}"
+
+  "withdrawn={list(withdrawn.keys().map(id => "{id}"))} back={was_open - now_open}"
 }
 
 fn status(barrier: Barrier, plan: Plan) -> Text {
+  claim result == status_of(barrier, plan)
+
   run = "run={barrier.run} state={barrier.stage.name}"
   if barrier.stage is not :running { return run }
 
@@ -109,6 +119,8 @@ table describe_cause(cause: Cause) -> Text {
   :support(id)   => "declaration:{id}"
 }
 
-fn list<T: Shown>(items: [T]) -> Text {
-  if items.is_empty() { "-" } else { items.map(item => "{item}").join(",") }
+fn list(items: [Text]) -> Text {
+  claim result == listed(items)
+
+  if items.is_empty() { "-" } else { items.join(",") }
 }

@@ -47,7 +47,9 @@ fn all_ready(cooling_lease_ms: Int = 60_000) -> Rehearsal {
   it
 }
 
-fn Rehearsal.standing(self) -> Text { list(@barrier.standing.map(declaration => declaration.id)) }
+fn Rehearsal.standing(self) -> Text {
+  list(@barrier.standing.map(declaration => "{declaration.id}"))
+}
 
 // The part of the status that says where the group is.
 fn Rehearsal.position(edit self) -> Text {

@@ -59,6 +59,11 @@ pub spec fn is_oldest_first(standing: [Declaration]) -> Bool {
   }
 }
 
+// The ids of those declarations that are in the set, oldest first.
+pub spec fn ids_among(standing: [Declaration], ids: Set<Id>) -> [Id] {
+  standing.filter(declaration => ids.has(declaration.id)).map(declaration => declaration.id)
+}
+
 // Whether the loss withdraws this declaration directly, and not through its supports.
 fn Loss.hits(self, declaration: Declaration) -> Bool {
   claim result == relies_directly(declaration, self)
@@ -82,17 +87,26 @@ pub fn fallen(standing: [Declaration], loss: Loss) -> Set<Id> {
     any at in 0..standing.size { standing[at].id == id }
   }
 
+  claim result.keys() == ids_among(standing, result)
+
   var ids = Set<Id>()
   for done, declaration in standing {
     // The older declarations are already settled, and this one can rely only on those.
     invariant every at in 0..done { ids.has(standing[at].id) == relies_on(standing, at, loss) }
+    invariant ids.keys() == ids_among(standing[..done], ids)
     invariant every id in ids {
       any at in 0..done { standing[at].id == id }
     }
 
+    spec before = ids
+    prove not ids.has(declaration.id)
     if loss.hits(declaration) or declaration.basis.supports.any(id => ids.has(id)) {
       ids.add(declaration.id)
     }
+
+    prove every at in 0..done { ids.has(standing[at].id) == before.has(standing[at].id) }
+    proof other_ids_are_ignored(standing[..done], ids, before)
+    prove standing[..done + 1] == standing[..done] + [declaration]
   }
 
   ids

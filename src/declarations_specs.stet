@@ -1,4 +1,4 @@
-// The terms and lemmas for the proof that each cause is right. None of this runs.
+// The terms and lemmas that the proofs in declarations.stet use. None of this runs.
 part of declarations
 
 pub spec fn has_older_supports(standing: [Declaration]) -> Bool {
@@ -91,4 +91,15 @@ proof fn falls_first(
   require is_first_fall(time, cause, standing[done], fell_at)
   claim is_time_of_fall(time, standing, done, now)
   claim is_cause(cause, standing, done, :expiry(now))
+}
+
+proof fn other_ids_are_ignored(standing: [Declaration], some_ids: Set<Id>, others: Set<Id>) {
+  require every declaration in standing {
+    some_ids.has(declaration.id) == others.has(declaration.id)
+  }
+
+  claim ids_among(standing, some_ids) == ids_among(standing, others)
+
+  prove standing.filter(each => some_ids.has(each.id))
+    == standing.filter(each => others.has(each.id))
 }
