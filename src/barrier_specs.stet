@@ -1,7 +1,7 @@
 // The terms that the barrier's claims use. None of this runs.
 part of barrier
 
-spec fn is_standing(standing: [Declaration], id: Id) -> Bool {
+pub spec fn is_standing(standing: [Declaration], id: Id) -> Bool {
   any declaration in standing { declaration.id == id }
 }
 
@@ -9,7 +9,7 @@ spec fn is_ready(standing: [Declaration], phase: Name, participant: Name) -> Boo
   any declaration in standing { declaration.seat == Seat { phase, participant } }
 }
 
-spec fn all_are_ready(standing: [Declaration], phase: Phase) -> Bool {
+pub spec fn all_are_ready(standing: [Declaration], phase: Phase) -> Bool {
   every participant in phase.required { is_ready(standing, phase.name, participant) }
 }
 
@@ -25,18 +25,18 @@ pub spec fn holders(standing: [Declaration], phase: Phase) -> [Name] {
   phase.required.filter(participant => not is_ready(standing, phase.name, participant))
 }
 
-spec fn is_under_way(barrier: Barrier, run: Int) -> Bool {
+pub spec fn is_under_way(barrier: Barrier, run: Int) -> Bool {
   barrier.stage is :running and barrier.run == run
 }
 
-spec fn is_owner(standing: [Declaration], id: Id, caller: Name) -> Bool {
+pub spec fn is_owner(standing: [Declaration], id: Id, caller: Name) -> Bool {
   any declaration in standing {
     declaration.id == id and declaration.seat.participant == caller
   }
 }
 
 // Exactly the declarations that relied on what was lost are gone, and the others are as they were.
-spec fn withdrew_exactly(before: [Declaration], after: [Declaration], loss: Loss) -> Bool {
+pub spec fn withdrew_exactly(before: [Declaration], after: [Declaration], loss: Loss) -> Bool {
   (every at in 0..before.size {
     after.has(before[at]) == not declarations.relies_on(before, at, loss)
   }) and every declaration in after { before.has(declaration) }
@@ -71,7 +71,7 @@ spec fn lists_the_withdrawn(ids: Set<Id>, before: [Declaration], after: [Declara
   }
 }
 
-spec fn can_take_seat(barrier: Barrier, plan: Plan, seat: Seat) -> Bool {
+pub spec fn can_take_seat(barrier: Barrier, plan: Plan, seat: Seat) -> Bool {
   position = plan.phases.find_where(phase => phase.name == seat.phase) else return false
   phase = plan.phases[position]
   (phase.required.has(seat.participant) or phase.optional.has(seat.participant))
@@ -79,7 +79,7 @@ spec fn can_take_seat(barrier: Barrier, plan: Plan, seat: Seat) -> Bool {
     and every earlier in 0..position { all_are_ready(barrier.standing, plan.phases[earlier]) }
 }
 
-spec fn is_current(barrier: Barrier, plan: Plan, basis: Basis) -> Bool {
+pub spec fn is_current(barrier: Barrier, plan: Plan, basis: Basis) -> Bool {
   (every id in basis.supports { is_standing(barrier.standing, id) })
     and every reading in basis.readings {
       plan.has_setting(reading.name)

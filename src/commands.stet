@@ -1,7 +1,10 @@
 // Carries out each request on a Barrier, and words the reply.
 part commands_specs
 
-import ./barrier { Barrier, holders, open_count, withdrawn_ids }
+import ./barrier {
+  Barrier, all_are_ready, can_take_seat, holders, is_current, is_owner, is_standing, is_under_way,
+  open_count, withdrawn_ids, withdrew_exactly,
+}
 import ./declarations { Cause, Declaration, Id, Seat }
 import ./plan { Plan }
 import ./protocol { Command, Query }
@@ -9,7 +12,14 @@ import ./terms { Name }
 
 // Every command's reply ends with the status that it left.
 pub fn run(edit barrier: Barrier, plan: Plan, caller: Name, command: Command) -> Text {
+  claim succeeds == is_allowed(old barrier, plan, caller, command)
+  claim if succeeds { was_carried_out(old barrier, barrier, caller, command) }
   claim if succeeds { is_reply(result, old barrier, barrier, plan, command) }
+
+  // Whatever the command is, nobody else becomes ready by it, or stays ready for longer.
+  claim every declaration in barrier.standing {
+    declaration.seat.participant == caller or (old barrier.standing).has(declaration)
+  }
 
   var fields = List<Text>()
   match command {

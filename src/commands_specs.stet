@@ -58,3 +58,56 @@ pub spec fn news_of(barrier: Barrier, plan: Plan) -> [u8] {
   if barrier.stage is not :running { return line }
   line + " withdrawals={barrier.issued - barrier.standing.size}"
 }
+
+// ## What a command does
+
+// Whether this caller's command has to be carried out. Any other has to be refused.
+pub spec fn is_allowed(barrier: Barrier, plan: Plan, caller: Name, command: Command) -> Bool {
+  is_operator = plan.operators.has(caller)
+  match command {
+    :start => is_operator and barrier.stage is not :running
+    :abort(run) => is_operator and is_under_way(barrier, run)
+    :finish(run) => is_operator
+      and is_under_way(barrier, run)
+      and every phase in plan.phases { all_are_ready(barrier.standing, phase) }
+    :set(name, _) => any planned in plan.settings {
+      planned.name == name and (is_operator or planned.set_by.has(caller))
+    }
+    :ready(run, phase, _, basis) => is_under_way(barrier, run)
+      and can_take_seat(barrier, plan, Seat { phase, participant: caller })
+      and is_current(barrier, plan, basis)
+    :renew(id) => is_owner(barrier.standing, id, caller)
+    :withdraw(id) =>
+      is_owner(barrier.standing, id, caller) or (is_operator and is_standing(barrier.standing, id))
+  }
+}
+
+// The command did what it names, with the arguments that it was given.
+pub spec fn was_carried_out(
+  before: Barrier,
+  after: Barrier,
+  caller: Name,
+  command: Command,
+) -> Bool {
+  match command {
+    :start => is_under_way(after, before.run + 1) and after.standing.is_empty()
+    :abort(_) => after.stage is :aborted
+    :finish(_) => after.stage is :finished
+    :set(name, value) => after.settings.get(name)?.value == value
+      and if before.settings.get(name)?.value == value {
+        identical(after, before)
+      } else {
+        withdrew_exactly(before.standing, after.standing, :setting(name))
+      }
+    :ready(_, phase, lease, basis) => after.standing.last() is some(made)
+      and after.standing == before.standing + [made]
+      and made.seat == Seat { phase, participant: caller }
+      and made.basis == Frozen.of(basis)
+      and made.lease == lease
+      and made.expires == before.now + lease
+    :renew(id) => any declaration in after.standing {
+      declaration.id == id and declaration.expires == before.now + declaration.lease
+    }
+    :withdraw(id) => withdrew_exactly(before.standing, after.standing, :retraction(id))
+  }
+}
