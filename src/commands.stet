@@ -6,7 +6,7 @@ import ./barrier {
   open_count, withdrawn_ids, withdrew_exactly,
 }
 import ./declarations { Cause, Declaration, Id, Seat }
-import ./plan { Plan }
+import ./plan { Phase, Plan }
 import ./protocol { Command, Query }
 import ./terms { Name }
 
@@ -49,6 +49,25 @@ pub fn run(edit barrier: Barrier, plan: Plan, caller: Name, command: Command) ->
 }
 
 pub fn answer(barrier: Barrier, plan: Plan, query: Query) -> Text {
+  claim if query is :status { succeeds and result == "OK " + status_of(barrier, plan) }
+  claim if query is :board {
+    succeeds
+      and result
+        == (
+          ["OK lines={board_of(barrier, plan).size} " + status_of(barrier, plan)]
+            + board_of(barrier, plan)
+        ).join("\n")
+  }
+
+  claim if query is :get(name) {
+    if plan.settings.any(planned => planned.name == name)
+        and barrier.settings.get(name) is some(setting) {
+      succeeds and result == "OK revision={setting.revision} value={setting.value}"
+    } else {
+      fails
+    }
+  }
+
   match query {
     :status => "OK {status(barrier, plan)}"
     :board => {
@@ -94,17 +113,33 @@ fn status(barrier: Barrier, plan: Plan) -> Text {
 
 // A line for each seat in the plan, or none if no run is under way.
 fn board(barrier: Barrier, plan: Plan) -> List<Text> {
+  claim result == board_of(barrier, plan)
+
   var lines = List<Text>()
   if barrier.stage is not :running { return lines }
 
-  seated = Map.of(barrier.standing, declaration => (declaration.seat, describe(declaration)))
-  for phase in plan.phases {
+  seated = Map.of(barrier.standing, declaration => (declaration.seat, declaration))
+  prove every seat: Seat {
+    seated.get(seat) == barrier.standing.first_where(declaration => declaration.seat == seat)
+  }
+
+  for done, phase in plan.phases {
+    invariant lines == plan.phases[..done].flat_map(each => lines_of(barrier, each))
+
+    spec earlier = lines
     for position, participant in phase.required + phase.optional {
+      invariant lines == earlier + lines_of(barrier, phase)[..position]
+
       seat = Seat { phase: phase.name, participant }
       role = if position < phase.required.size { "required" } else { "optional" }
-      lines.push(
-        "{phase.name} {participant} {role} {seated.get(seat) else describe_empty(barrier, seat)}"
-      )
+      readiness = if seated.get(seat) is some(declaration) {
+        describe(declaration)
+      } else {
+        describe_empty(barrier, seat)
+      }
+
+      prove readiness == readiness_of(barrier, seat)
+      lines.push("{phase.name} {participant} {role} {readiness}")
     }
   }
 
@@ -112,6 +147,8 @@ fn board(barrier: Barrier, plan: Plan) -> List<Text> {
 }
 
 fn describe(declaration: Declaration) -> Text {
+  claim result == ready_words(declaration)
+
   readings = declaration.basis.readings.map(reading => "{reading.name}@{reading.revision}")
   supports = declaration.basis.supports.map(id => "{id}")
   "ready id={declaration.id} lease_ms={declaration.lease.ms()} basis={list(readings + supports)}"

@@ -111,3 +111,39 @@ pub spec fn was_carried_out(
     :withdraw(id) => withdrew_exactly(before.standing, after.standing, :retraction(id))
   }
 }
+
+// ## The board
+
+spec fn board_of(barrier: Barrier, plan: Plan) -> [[u8]] {
+  if barrier.stage is not :running { return [] }
+  plan.phases.flat_map(phase => lines_of(barrier, phase))
+}
+
+spec fn lines_of(barrier: Barrier, phase: Phase) -> [[u8]] {
+  phase.required.map(name => line_of(barrier, phase.name, name, "required"))
+    + phase.optional.map(name => line_of(barrier, phase.name, name, "optional"))
+}
+
+spec fn line_of(barrier: Barrier, phase: Name, participant: Name, role: Str) -> [u8] {
+  "{phase} {participant} {role} " + readiness_of(barrier, Seat { phase, participant })
+}
+
+spec fn readiness_of(barrier: Barrier, seat: Seat) -> [u8] {
+  if barrier.standing.first_where(declaration => declaration.seat == seat) is some(declaration) {
+    return ready_words(declaration)
+  }
+
+  withdrawal = barrier.withdrawals.get(seat) else return "waiting"
+  "withdrawn id={withdrawal.id} cause=" + match withdrawal.cause {
+    :expired => "expired"
+    :setting(name) => "setting:{name}"
+    :taken_back => "taken_back"
+    :support(id) => "declaration:{id}"
+  }
+}
+
+spec fn ready_words(declaration: Declaration) -> [u8] {
+  basis = declaration.basis.readings.map(reading => "{reading.name}@{reading.revision}")
+    + declaration.basis.supports.map(id => "{id}")
+  "ready id={declaration.id} lease_ms={declaration.lease.ms()} basis=" + listed(basis)
+}
