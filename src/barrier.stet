@@ -63,6 +63,10 @@ pub type Barrier {
         and (@stage is not :running or old @stage is :running))
   }
 
+  // **Counted.** Every change to who is ready shows in the run, the stage or one of two counts.
+  claim every method { comes_after(self, old self) }
+  claim every method except [start, declare] { @issued == old @issued }
+
   // **No side doors.** Settings and runs change only in the methods that check who may change them.
   claim every method except [set] { identical(@settings, old @settings) }
   claim every method except [start, abort, finish] { @run == old @run and @stage == old @stage }
@@ -117,7 +121,7 @@ pub fn Barrier.progress(self, plan: Plan) -> Progress {
 pub fn Barrier.start(edit self, plan: Plan, caller: Name) {
   claim succeeds == (plan.operators.has(caller) and old @stage is not :running)
   claim if succeeds { is_under_way(self, old @run + 1) and @standing.is_empty() }
-  claim if succeeds { @withdrawals.is_empty() } else { identical(self, old self) }
+  claim if succeeds { @issued == 0 and @withdrawals.is_empty() } else { identical(self, old self) }
 
   // Whatever happened in the last run, the next one never begins with a phase open.
   claim if succeeds { @progress(plan).open == 0 }
@@ -210,6 +214,8 @@ pub fn Barrier.declare(
       == old @standing
         + [Declaration { id: result, seat, basis: Frozen.of(basis), lease, expires: @now + lease }]
   }
+
+  claim if succeeds { @issued == old @issued + 1 } else { identical(self, old self) }
 
   @check_run(run)
   @check_seat(plan, seat)

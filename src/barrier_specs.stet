@@ -96,3 +96,57 @@ pub proof fn a_loss_opens_nothing(before: Barrier, after: Barrier, plan: Plan) {
     prove before.progress(plan).holding.has(name)
   }
 }
+
+// The same declarations are standing, though they may have been renewed.
+pub spec fn has_same_readiness(later: Barrier, earlier: Barrier) -> Bool {
+  later.standing.size == earlier.standing.size and every at, declaration in later.standing {
+    declaration.id == earlier.standing[at].id and declaration.seat == earlier.standing[at].seat
+  }
+}
+
+// What's true of a barrier and any earlier state of it. Within a run, readiness can change only by
+// a new declaration, which is counted, or by there being fewer.
+pub spec fn comes_after(later: Barrier, earlier: Barrier) -> Bool {
+  if later.run != earlier.run { return later.run > earlier.run }
+  if later.stage != earlier.stage and earlier.stage is not :running { return false }
+  if later.issued != earlier.issued { return later.issued > earlier.issued }
+  later.standing.size < earlier.standing.size or has_same_readiness(later, earlier)
+}
+
+// Each method keeps to `comes_after`, so any number of calls do.
+pub proof fn comes_after_any_calls(first: Barrier, second: Barrier, third: Barrier) {
+  require comes_after(second, first) and comes_after(third, second)
+  claim comes_after(third, first)
+}
+
+pub proof fn same_readiness_same_progress(later: Barrier, earlier: Barrier, plan: Plan) {
+  require has_same_readiness(later, earlier)
+  claim open_count(later.standing, plan) == open_count(earlier.standing, plan)
+  claim every phase in plan.phases {
+    holders(later.standing, phase) == holders(earlier.standing, phase)
+  }
+
+  prove every phase in plan.phases {
+    holders(later.standing, phase) == holders(earlier.standing, phase)
+  } by {
+    same_holders(later, earlier, phase)
+  }
+
+  prove every phase: Name {
+    every name: Name {
+      is_ready(later.standing, phase, name) == is_ready(earlier.standing, phase, name)
+    }
+  }
+}
+
+proof fn same_holders(later: Barrier, earlier: Barrier, phase: Phase) {
+  require has_same_readiness(later, earlier)
+  claim holders(later.standing, phase) == holders(earlier.standing, phase)
+
+  prove every name in phase.required {
+    is_ready(later.standing, phase.name, name) == is_ready(earlier.standing, phase.name, name)
+  }
+
+  prove phase.required.filter(name => not is_ready(later.standing, phase.name, name))
+    == phase.required.filter(name => not is_ready(earlier.standing, phase.name, name))
+}

@@ -1,7 +1,7 @@
 // Pushes the status to a client that has sent WATCH. A client that falls behind skips ahead to the
 // latest status, so it needs no outbox and holds nobody up.
 import server/listener
-import ./barrier { Barrier, Stage }
+import ./barrier { Barrier, Stage, comes_after, has_same_readiness, same_readiness_same_progress }
 import ./commands
 import ./plan { Plan }
 import ./state
@@ -19,6 +19,23 @@ fn version_of(barrier: Barrier) -> Version {
     issued: barrier.issued,
     standing: barrier.standing.size,
   }
+}
+
+// If the version is the one that was last sent, there has been nothing to tell at any time since:
+// no run has begun or ended, and no declaration has been made or withdrawn.
+pub proof fn same_version_hides_nothing(
+  sent: Barrier,
+  between: Barrier,
+  latest: Barrier,
+  plan: Plan,
+) {
+  require comes_after(between, sent) and comes_after(latest, between)
+  require version_of(latest) == version_of(sent)
+  claim between.run == sent.run and between.stage == sent.stage and between.issued == sent.issued
+  claim has_same_readiness(between, sent)
+  claim commands.news_of(between, plan) == commands.news_of(sent, plan)
+
+  same_readiness_same_progress(between, sent, plan)
 }
 
 pub type Watcher {
@@ -54,6 +71,23 @@ fn Watcher.send_news_if_due(
   edit connection: listener.Connection,
   plan: Plan,
 ) -> MonotonicTime {
+  // The watcher is sent the news of the barrier as it is now, unless it already has that version.
+  claim if succeeds {
+    any state.current() returned seen {
+      @sent == version_of(seen)
+        and (old @sent == @sent or any listener.Connection.send(_, line) returned _ {
+          line == commands.news_of(seen, plan) + "\n"
+        })
+    }
+  }
+
+  // It looks again by the time that any lease ends.
+  claim if succeeds {
+    any state.current() returned seen {
+      every declaration in seen.standing { result <= declaration.expires }
+    }
+  }
+
   barrier = state.current()
   if version_of(barrier) != @sent or Clock.monotonic() >= @next_heartbeat {
     @sent = version_of(barrier)
