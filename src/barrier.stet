@@ -330,6 +330,9 @@ fn Barrier.withdraw(edit self, loss: Loss) -> Set<Id> {
 // None if nothing is standing.
 pub fn Barrier.next_expiry(self) -> MonotonicTime? {
   claim every declaration in @standing { result is some(first) and first <= declaration.expires }
+  claim if result is some(first) {
+    any declaration in @standing { declaration.expires == first }
+  }
 
   @standing.map(declaration => declaration.expires).min()
 }

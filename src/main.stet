@@ -10,10 +10,22 @@ import tasks
 import server/config
 import server/listener
 import server/saved_state
+import ./barrier { Barrier }
+import ./commands
 import ./plan { Plan }
 import ./state { database }
 import ./talk
 import ./terms { Name }
+
+// Only a command from a connection can change the barrier, apart from the passing of time.
+claim never uses Barrier.start except [commands.run]
+claim never uses Barrier.abort except [commands.run]
+claim never uses Barrier.finish except [commands.run]
+claim never uses Barrier.set except [commands.run]
+claim never uses Barrier.declare except [commands.run]
+claim never uses Barrier.renew except [commands.run]
+claim never uses Barrier.retract except [commands.run]
+claim never uses commands.run except [talk.handle_connection]
 
 data Options is cli.Cli {
   listen: net.Address,  // where clients connect

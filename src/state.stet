@@ -42,6 +42,11 @@ fn State.barrier(self) -> Frozen<Barrier> {
 }
 
 fn State.keep(edit self, take barrier: Barrier) {
+  // The tables that are saved get the barrier's run and all of its settings.
+  claim @last_run == barrier.run
+  claim every name, setting in barrier.settings { @settings.row(name) == setting }
+  claim @live.row(only_row) is some(kept) and identical(kept.value, barrier)
+
   @last_run = barrier.run
   for name, setting in barrier.settings {
     if @settings.get(name) != setting { @settings.put(name, setting) }
@@ -49,6 +54,9 @@ fn State.keep(edit self, take barrier: Barrier) {
 
   @live.put(only_row, Frozen.of(barrier))
 }
+
+// Claims name this function, since the store reads the clock too.
+pub fn read_clock() -> MonotonicTime { Clock.monotonic() }
 
 // Returns the barrier as the last change left it. Leases may have ended since, so don't report this
 // to a client.
@@ -59,10 +67,17 @@ pub fn latest() -> Frozen<Barrier> { database.state().barrier() }
 // disk could leave a phase looking open while a withdrawal was stuck, or expired while a renewal
 // was.
 pub fn current() -> Frozen<Barrier> {
+  // Nothing in it had expired by a time that was read during this call.
+  claim if succeeds {
+    every declaration in result.standing {
+      any read_clock() returned now { now < declaration.expires }
+    }
+  }
+
   loop {
     barrier = database.change(rules.no_caller(), (state, _) => state.barrier())
     expiry = barrier.next_expiry() else return barrier
-    if Clock.monotonic() < expiry { return barrier }
+    if read_clock() < expiry { return barrier }
     _ = change(_ => "")
   }
 }
@@ -72,7 +87,7 @@ pub fn current() -> Frozen<Barrier> {
 pub fn change<E: Copy + Owned>(apply: pure fn(edit Barrier) -> Text fails E uses nothing) -> Text {
   saved_reply = database.change(rules.no_caller(), (state, _) => {
     var barrier = state.barrier().into_owned()
-    barrier.advance_to(Clock.monotonic())
+    barrier.advance_to(read_clock())
     reply = apply(edit barrier)
     state.keep(barrier)
     reply

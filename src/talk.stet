@@ -22,6 +22,11 @@ pub const options: listener.Options = listener.Options {
 }
 
 pub fn handle_connection(edit connection: listener.Connection, plan: Plan, tokens: config.Tokens) {
+  // Every command is run in the name that this connection's token belongs to.
+  claim before commands.run(_, _, name, _) {
+    any auth_throttle.verify_token_text(_, _, _) returned outcome { outcome == :valid(name) }
+  }
+
   caller = sign_in(edit connection, tokens) else return
 
   // A subsystem may be quiet for a long time. TCP keepalive drops a dead one.
@@ -33,6 +38,11 @@ pub fn handle_connection(edit connection: listener.Connection, plan: Plan, token
 }
 
 fn answer_requests(edit connection: listener.Connection, plan: Plan, caller: Name) {
+  // A reply is sent just as it was made.
+  claim after respond(_, _, _, _) returned reply {
+    listener.Connection.send(_, "{reply}\n".bytes) called
+  }
+
   var watcher: Watcher? = none
   loop {
     if edit watcher is some(active) {
@@ -75,6 +85,23 @@ fn sign_in(edit connection: listener.Connection, tokens: config.Tokens) -> Name?
 }
 
 fn respond(plan: Plan, caller: Name, line: [u8], edit watcher: Watcher?) -> Text {
+  // Only the line's own command is run, on a barrier that has just been given the time.
+  claim before commands.run(barrier, _, name, command) {
+    name == caller
+      and protocol.parse(line) returns request
+      and request == :command(command)
+      and any state.read_clock() returned now { barrier.now == now }
+  }
+
+  // The reply is that command's, or else the answer to the line's query from the current barrier.
+  claim if succeeds and protocol.parse(line) returns :command(_) {
+    any commands.run(_, _, _, _) returned reply { reply == result }
+  }
+
+  claim if succeeds and protocol.parse(line) returns :query(query) {
+    any state.current() returned barrier { commands.answer(barrier, plan, query) == result }
+  }
+
   match protocol.parse(line) {
     :query(query) => commands.answer(state.current(), plan, query)
     :command(command) => state.change(barrier => commands.run(edit barrier, plan, caller, command))
