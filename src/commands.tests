@@ -290,10 +290,10 @@ test "the board shows nothing of an earlier run" {
 fn compare_with_model(plan_json: [u8], seed: u64) -> List<Text> {
   started = Clock.monotonic()
   var it = Rehearsal { plan: json.decode<Plan>(plan_json), now: started }
-  var expected = Model(json.decode<model_plans.Plan>(plan_json))
+  var expected = Model(json.decode<model_plans.Plan>(plan_json), tick_ms: 100)
   var rng = random.new(seed), replies = List<Text>()
   for _ in 0..200 {
-    expected.wait_until(expected.now_ms + model.random_pause_ms(edit rng))
+    expected.wait_until(expected.now_ms + expected.random_pause_ms(edit rng))
     exchange = expected.step(edit rng)
     it.now = started + Duration.from_ms(expected.now_ms)
     reply =
@@ -301,6 +301,7 @@ fn compare_with_model(plan_json: [u8], seed: u64) -> List<Text> {
     expect exchange.replies.has(reply)
     expect it.send("visitor", "STATUS") == "OK {expected.status()}"
     expect it.barrier.standing.map(declaration => "{declaration.id}") == expected.standing()
+    expect news(it.barrier, it.plan) == expected.news()
     board = it.send("visitor", "BOARD")
     expect board == expected.board()
     replies.extend([reply, board])

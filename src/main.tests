@@ -1,9 +1,13 @@
 // These tests run the real main on a simulated network, disk and clock.
+import json
+import random
 import tasks
 import server/scenarios {
   checkpoint, close, move_clock, power_loss, send_sigterm, set_disk_fault, start, wait, write_bytes,
 }
 import ./helpers
+import ./model { Model }
+import ./model_plans
 
 with scenarios
 
@@ -21,11 +25,13 @@ fn tokens_setting(names: [Text]) -> Text {
 }
 
 // Starts the server with the example plan. Each caller is signed in on a connection of that name.
-fn with_server(scenario: fn()) {
+fn with_server(scenario: fn()) { with_plan(helpers.example_plan_json, scenario) }
+
+fn with_plan(plan_json: [u8], scenario: fn()) {
   scenarios.run(
     main,
     settings: [tokens_setting(callers), "--listen", "127.0.0.1:8090", "--plan", "plan.json"],
-    files: [("plan.json", helpers.example_plan_json)],
+    files: [("plan.json", plan_json)],
     () => {
       sign_in_everyone()
       scenario()
@@ -437,6 +443,47 @@ test "whatever fails, an aborted run doesn't come back" {
     expect not status.contains("run=1 state=running") and not status.contains("open=cool")
   })
 }
+
+// ## Against the model
+
+// A watcher makes the server look at each lease as it ends, so this is tried with and without one.
+// A scene's timing is only good to a few milliseconds. So each request is sent on a tick, and
+// leases end 10 ms apart, shortly before one. commands.tests has the exact ties.
+test "the server agrees with the model, through pauses and power failures" (
+  seed: u64,
+  is_watched: Bool,
+) {
+  tick_ms = 2_000
+  var rng = random.new(seed)
+  plan = model_plans.random_plan(edit rng)
+  with_plan(json.encode(plan), () => {
+    var expected = Model(plan, tick_ms, stagger_ms: 10), news: Text? = none
+    for _ in 0..80 {
+      if is_watched and news is none { news = last_line(send("visitor", "WATCH")) }
+      now_ms = checkpoint().at
+      expected.wait_until((now_ms + 1).round_up(tick_ms) + expected.random_pause_ms(edit rng))
+      wait(Duration.from_ms(expected.now_ms - now_ms))
+
+      exchange = expected.step(edit rng)
+      expect exchange.replies.has(send(exchange.caller, exchange.line))
+      if is_watched {
+        news = last_line(receive("visitor")) else news
+        expect news == expected.news()
+      } else if rng.below(4) == 0 {
+        expect send("visitor", "BOARD") == expected.board()
+      }
+
+      if rng.below(40) == 0 {
+        power_loss()
+        start_again()
+        expected.restart()
+        news = none
+      }
+    }
+  })
+}
+
+fn last_line(text: Str) -> Text? { text.lines().last() }
 
 // ## Connections
 

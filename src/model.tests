@@ -19,6 +19,8 @@ data Record {
 
 pub type Model {
   plan: Plan,
+  tick_ms: Int,
+  stagger_ms: Int,
   pub readonly now_ms: Int = 0,
   run: Int = 0,
   state: Text = "idle",
@@ -38,7 +40,10 @@ fn refused(caller: Text, line: Text, faults: [Text]) -> Exchange {
   Exchange { caller, line, replies: faults.map(fault => "ERR {fault}") }
 }
 
-pub fn Model.new(plan: Plan) -> Model { Model { plan } }
+// Each random lease is a number of ticks, less `stagger_ms` for each declaration so far.
+pub fn Model.new(plan: Plan, tick_ms: Int, stagger_ms: Int = 0) -> Model {
+  Model { plan, tick_ms, stagger_ms }
+}
 
 fn Model.is_operator(self, caller: Text) -> Bool { @plan.operators.has(caller) }
 
@@ -87,6 +92,14 @@ pub fn Model.status(self) -> Text {
   open = listed(@plan.phases[..@open()].map(each => each.name))
   "run={@run} state=running phase={phase.name} holding={listed(@holding(phase))} open={open}"
 }
+
+pub fn Model.news(self) -> Text {
+  if @state != "running" { return "NEWS {@status()}" }
+  withdrawals = @history.count(record => record.run == @run and not @stands(record))
+  "NEWS {@status()} withdrawals={withdrawals}"
+}
+
+pub fn Model.restart(edit self) { @state = "idle" }
 
 fn Model.setback_since(self, before: Model) -> Text {
   withdrawn = before.standing().filter(id => not @standing().has(id))
@@ -177,8 +190,8 @@ fn Model.pick_record(self, edit rng: random.Rng) -> Size {
 }
 
 // Now and then, the pause is long enough for several leases to end while nobody is looking.
-pub fn random_pause_ms(edit rng: random.Rng) -> Int {
-  100 * rng.below(if rng.below(40) == 0 { 40 } else { 2 })
+pub fn Model.random_pause_ms(self, edit rng: random.Rng) -> Int {
+  @tick_ms * rng.below(if rng.below(40) == 0 { 40 } else { 2 })
 }
 
 // Makes a random request, and carries it out.
@@ -344,7 +357,7 @@ fn Model.random_record(self, edit rng: random.Rng, phase: Str, who: Str) -> Reco
     who,
     readings,
     supports,
-    lease_ms: 100 * (1 + rng.below(40)),
+    lease_ms: @tick_ms * (1 + rng.below(40)) - @stagger_ms * (1 + @history.size),
     renewed_ms: @now_ms,
   }
 }
