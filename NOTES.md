@@ -7,6 +7,7 @@ SPEC.md is silent on these. Each line gives the choice that was made.
 - **When the group steps back, do declarations for later phases go too?** Only if they relied on what was lost, since a change withdraws "exactly" those. So once the gap is filled, the group may pass several phases at once.
 - **May a subsystem declare for a phase that the group hasn't reached?** No. It may renew one that it made before the group stepped back.
 - **Who decides what a declaration relies on?** The subsystem alone. A setting that it doesn't name, directly or through others, can change without withdrawing it.
+- **How fresh is the status in a command's reply?** It's the status that the command left. If a slow disk holds the reply up, a lease may have ended by the time that it arrives. `STATUS` and news are worked out after the wait.
 
 ## Rules that must always hold
 1. A phase is open only when everyone who is required for it, and for each phase before it, is ready under the current settings. When they all are, it's open.
@@ -15,6 +16,7 @@ SPEC.md is silent on these. Each line gives the choice that was made.
 4. Readiness that has expired never counts, and what was withdrawn never comes back.
 5. Nobody can declare or renew readiness for someone else, or change a setting or a run that the plan doesn't give them.
 6. A confirmed change to a setting is never lost, and one revision of a setting never means two values.
+7. What a caller is told is the barrier's real state, and a watcher is told of each change at once, even one that has already been made good.
 
 ## Other rules
 - Giving a setting the value that it already has isn't a change, and withdraws nothing. Changing it and then changing it back is two changes. Values are compared as text, so `5J` and `5.0J` differ.

@@ -277,6 +277,24 @@ test "while a slow disk holds up a renewal that came in time, nobody is told tha
   })
 }
 
+test "a lease that ends while a slow disk holds up a reply is missing from the next status" {
+  with_server(() => {
+    _ = send("director", "START")
+    expect send("cooling", "READY 1 cool 2000").ends_with(cooled)
+    set_disk_fault(:slow(4s))
+    (changed, seen) = tasks.all(
+      () => send("director", "SET energy 5J"),
+      () => {
+        wait(500ms)
+        send("visitor", "STATUS")
+      },
+    )
+
+    expect changed.ends_with(cooled)  // the status that the command left, before it was saved
+    expect seen == "OK run=1 state=running {at_start}"
+  })
+}
+
 // ## Watching
 
 test "a watcher hears of each change in the status, and can still send requests" {
