@@ -32,6 +32,7 @@ pub type Barrier {
 
   // **Current.** No standing declaration has expired, or names an old revision of a setting.
   claim @now < MonotonicTime.distant_future()
+  claim every method except [advance_to] { @now == old @now }
   claim every declaration in @standing { @now < declaration.expires }
   claim every declaration in @standing {
     every reading in declaration.basis.readings {

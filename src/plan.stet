@@ -33,6 +33,13 @@ pub fn Plan.may_set(self, caller: Name, name: Name) -> Bool {
 
 // Everyone that the plan names. Some may be listed more than once.
 pub fn Plan.callers(self) -> List<Name> {
+  claim every name: Name {
+    result.has(name)
+      == (@operators.has(name)
+        or (any setting in @settings { setting.set_by.has(name) })
+        or any phase in @phases { phase.required.has(name) or phase.optional.has(name) })
+  }
+
   @operators
     + @settings.flat_map(setting => setting.set_by)
     + @phases.flat_map(phase => phase.required + phase.optional)
