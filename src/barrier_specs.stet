@@ -91,10 +91,6 @@ pub spec fn is_current(barrier: Barrier, plan: Plan, basis: Basis) -> Bool {
 pub proof fn a_loss_opens_nothing(before: Barrier, after: Barrier, plan: Plan) {
   require every declaration in after.standing { before.standing.has(declaration) }
   claim after.progress(plan).open <= before.progress(plan).open
-
-  if before.progress(plan).holding.first() is some(name) {
-    prove before.progress(plan).holding.has(name)
-  }
 }
 
 // The same declarations are standing, though they may have been renewed.

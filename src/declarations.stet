@@ -104,7 +104,6 @@ pub fn fallen(standing: [Declaration], loss: Loss) -> Set<Id> {
       ids.add(declaration.id)
     }
 
-    prove every at in 0..done { ids.has(standing[at].id) == before.has(standing[at].id) }
     proof other_ids_are_ignored(standing[..done], ids, before)
     prove standing[..done + 1] == standing[..done] + [declaration]
   }
@@ -190,10 +189,7 @@ fn explain_expiry(
       is_time_of_fall(fell_at.get(standing[at].id), standing, at, now)
     }
 
-    if not fallen_ids.has(declaration.id) {
-      proof still_stands(standing, done, now, fell_at)
-      continue
-    }
+    if not fallen_ids.has(declaration.id) { continue }
 
     (time, cause) = first_fall(declaration, fell_at)
     proof falls_first(standing, done, now, fell_at, time, cause)

@@ -56,21 +56,7 @@ spec fn is_time_of_fall(
   }
 }
 
-// These two take `explain_expiry` past one more declaration.
-proof fn still_stands(
-  standing: [Declaration],
-  done: Int,
-  now: MonotonicTime,
-  fell_at: Map<Id, MonotonicTime>,
-) {
-  require 0 <= done < standing.size and not relies_on(standing, done, :expiry(now))
-  require every at in 0..done {
-    is_time_of_fall(fell_at.get(standing[at].id), standing, at, now)
-  }
-
-  claim is_time_of_fall(none, standing, done, now)
-}
-
+// This takes `explain_expiry` past one more declaration.
 proof fn falls_first(
   standing: [Declaration],
   done: Int,
@@ -99,7 +85,4 @@ proof fn other_ids_are_ignored(standing: [Declaration], some_ids: Set<Id>, other
   }
 
   claim ids_among(standing, some_ids) == ids_among(standing, others)
-
-  prove standing.filter(each => some_ids.has(each.id))
-    == standing.filter(each => others.has(each.id))
 }
