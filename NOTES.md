@@ -16,7 +16,7 @@ SPEC.md is silent on these. Each line gives the choice that was made.
 4. Readiness that has expired never counts, and what was withdrawn never comes back.
 5. Nobody can declare or renew readiness for someone else, or change a setting or a run that the plan doesn't give them.
 6. A confirmed change to a setting is never lost, and one revision of a setting never means two values.
-7. What a caller is told is the barrier's real state, and a watcher is told of each change at once, even one that has already been made good.
+7. What a caller is told is the barrier's real state, and a watcher that keeps reading gets news at once after each change, even one that has already been made good.
 
 ## Other rules
 - Giving a setting the value that it already has isn't a change, and withdraws nothing. Changing it and then changing it back is two changes. Values are compared as text, so `5J` and `5.0J` differ.

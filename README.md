@@ -80,15 +80,35 @@ A request is a line of words, of at most 8,192 bytes. Its reply is `OK` with `na
 After `ERR down` or no reply, a request may or may not have taken effect, so check before you go on. In particular, wait for a `SET` to get `OK` before you change the real equipment.
 
 ## What's proved
-These are about the barrier itself (src/barrier.stet and src/declarations.stet), for any plan and any order of calls.
+These hold for any plan and any order of calls.
+
+**The barrier** (src/barrier.stet and src/declarations.stet)
 - A phase is open exactly when everyone who is required for it, and for each phase before it, has a standing declaration. Those who are named as holding it are exactly those who don't.
 - Every standing declaration belongs to the run that's under way, hasn't expired by the time that the barrier was last given, names only current revisions, and rests only on other standing declarations.
 - A changed setting, an expiry or a `WITHDRAW` removes exactly the declarations that relied on it, directly or through others. None of these ever opens a phase.
+- Each withdrawal is recorded with a true cause: its own lease ended, a setting that it named changed, it was taken back, or a support of it fell too. If several leases ended unseen, the cause is one that was already true when it fell. Which is named when two came at once is only tested.
 - A run begins with nobody ready and no phase open. A withdrawn declaration or an ended run never comes back.
 - A declaration is accepted exactly when its run is under way, the group has reached its phase, its participant belongs there and has none standing for it, and its whole basis is current.
 - Only a declaration's owner can renew it, only they or an operator can take it back, only an operator can start or end a run, and only those whom the plan allows can change a setting.
 - A setting never changes without getting a higher revision.
 
+**What a caller is told** (src/commands.stet, against the wording in src/commands_specs.stet)
+- The run, the state, the phase, the holders and the open phases in each status are the barrier's, in a reply or in news. `withdrawn` lists exactly what the command removed, and `back` is how many phases it closed. `id` and `revision` are those that it left.
+- `GET` gives the setting's value and revision. During a run, the board has a line for each participant of each phase, with their standing declaration, or else the recorded cause of their last withdrawal, or else `waiting`.
+- A command is carried out exactly when the rules above allow it for its caller. A declaration is made in the caller's name, with the phase, lease and basis that they gave. No command makes anyone else ready, or extends their lease.
+
+**A connection** (src/talk.stet, src/state.stet and src/watching.stet)
+- Apart from leases ending, only a connection's commands change the barrier. Each is the one that the parser made of the line, and is run in the name that the check of that connection's token returned. Its `OK` reply is sent as it was made.
+- A command or a read sees no declaration that had expired by a time that was read while the request was handled.
+- When a watcher looks, it's sent the news unless it already has that version, and it's given a time to look again that's no later than the end of any lease. Two states of a barrier have the same version only if no run began or ended, and no declaration was made or withdrawn, between them.
+
+These take the libraries at their word, such as the store and the check of a token.
+
 **Checked on every save:** saved run numbers and revisions never go back.
 
-**Only tested:** everything between the barrier and the client. That's signing in and passing on the caller's name, parsing, the wording of replies, the causes on the board, news, giving the barrier the time before each answer, requests that race, and that confirmed settings and run numbers survive crashes and bad disks. Random rehearsals are also compared with a separate model, and test/ runs the built server, with 1,000 declarations and through a kill.
+**Only tested:**
+- Parsing, which token is whose, the reason that an `ERR` gives, and how an id or a state is spelled.
+- That each request starts from the barrier that the last one left, even when they race, and that confirmed settings and run numbers survive crashes and bad disks.
+- That a watcher is woken at once, even by changes that cancel out, and gets its heartbeat. That `withdrawals` in the news is the number there have been.
+
+Random rehearsals, of the example and of random plans, compare each reply, the board and the news with a separate model. They run on the barrier alone, and through the whole server with power failures. test/ runs the built server, with 1,000 declarations and through a kill.
