@@ -65,6 +65,17 @@ fn receive(connection: Str, timeout: Duration = 10ms) -> Text {
   write_bytes(connection, "", timeout).bytes().utf8_lossy().trim_end()
 }
 
+// Sends a request whose reply has to wait for the disk.
+fn send_held_up(connection: Str, request: Str) {
+  expect write_bytes(connection, "{request}\n", 100ms).bytes() == ""
+}
+
+// The director sends a SET, which takes this long to save.
+fn hold_up_the_disk(time: Duration) {
+  set_disk_fault(:slow(time))
+  send_held_up("director", "SET energy 5J")
+}
+
 // ## Signing in
 
 test "nothing is run for a client that hasn't given a valid token" {
@@ -195,6 +206,17 @@ test "when a slow disk holds up a withdrawal, a status waits for it" {
   })
 }
 
+test "a reply that a slow disk held up shows a withdrawal that was made during the wait" {
+  with_server(() => {
+    _ = send("director", "START")
+    expect send("cooling", "READY 1 cool 86400000").ends_with(cooled)
+    hold_up_the_disk(4s)
+    send_held_up("visitor", "STATUS")
+    expect send("cooling", "WITHDRAW 1.1").ends_with(at_start)
+    expect receive(each("visitor", "director")).ends_with(at_start)
+  })
+}
+
 // ## Races
 
 test "a declaration that races with a change to its setting is refused or withdrawn" {
@@ -295,6 +317,16 @@ test "a lease that ends while a slow disk holds up a reply is missing from the n
   })
 }
 
+test "a slow disk doesn't let a declaration's reply open a phase on a lease that has ended" {
+  with_server(() => {
+    _ = send("director", "START")
+    _ = send("cooling", "READY 1 cool 2000")
+    _ = send("timing", "READY 1 align 60000")
+    hold_up_the_disk(4s)
+    expect send("alignment", "READY 1 align 60000") == "OK id=1.3 run=1 state=running {at_start}"
+  })
+}
+
 // ## Watching
 
 test "a watcher hears of each change in the status, and can still send requests" {
@@ -357,12 +389,8 @@ test "watchers all end up with the last status when several participants declare
 fn news_after_burst(requests: [(Text, Text)]) -> Text {
   for i, (caller, _) in requests { sign_in("burst{i}", caller) }
   _ = send("visitor", "WATCH")
-  set_disk_fault(:slow(1s))
-  expect write_bytes("director", "SET energy 5J\n", 100ms).bytes() == ""
-  for i, (_, line) in requests {
-    expect write_bytes("burst{i}", "{line}\n", 100ms).bytes() == ""
-  }
-
+  hold_up_the_disk(1s)
+  for i, (_, line) in requests { send_held_up("burst{i}", line) }
   for i in 0..requests.size { expect receive("burst{i}", 2s).starts_with("OK") }
   receive("visitor")
 }
