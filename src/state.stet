@@ -62,22 +62,37 @@ pub fn read_clock() -> MonotonicTime { Clock.monotonic() }
 // to a client.
 pub fn latest() -> Frozen<Barrier> { database.state().barrier() }
 
+fn is_unexpired(barrier: Frozen<Barrier>) -> Bool {
+  claim if result {
+    every declaration in barrier.standing {
+      any read_clock() returned now { now < declaration.expires }
+    }
+  }
+
+  expiry = barrier.next_expiry() else return true
+  read_clock() < expiry
+}
+
+// Since the last wait for the store, this barrier has been read and its leases have been checked.
+pub spec fn is_fresh(barrier: Frozen<Barrier>) -> Bool {
+  was_read_and_checked(barrier)
+    and after saved_state.Database.change returned _ { was_read_and_checked(barrier) }
+}
+
+spec fn was_read_and_checked(barrier: Frozen<Barrier>) -> Bool {
+  (any latest() returned seen { seen == barrier }) and is_unexpired(barrier) returned true
+}
+
 // Returns the barrier as of now. It reads through a change that edits nothing, so it waits behind
 // the requests that came before it, and fails if they can't be saved. Otherwise a slow or broken
 // disk could leave a phase looking open while a withdrawal was stuck, or expired while a renewal
 // was.
 pub fn current() -> Frozen<Barrier> {
-  // Nothing in it had expired by a time that was read during this call.
-  claim if succeeds {
-    every declaration in result.standing {
-      any read_clock() returned now { now < declaration.expires }
-    }
-  }
+  claim if succeeds { is_fresh(result) }
 
   loop {
     barrier = database.change(rules.no_caller(), (state, _) => state.barrier())
-    expiry = barrier.next_expiry() else return barrier
-    if read_clock() < expiry { return barrier }
+    if is_unexpired(barrier) { return barrier }
     _ = change(_ => "")
   }
 }

@@ -93,13 +93,22 @@ fn respond(plan: Plan, caller: Name, line: [u8], edit watcher: Watcher?) -> Text
       and any state.read_clock() returned now { barrier.now == now }
   }
 
-  // The reply is that command's, or else the answer to the line's query from the current barrier.
+  // The reply is that command's.
   claim if succeeds and protocol.parse(line) returns :command(_) {
     any commands.run(_, _, _, _) returned reply { reply == result }
   }
 
+  // However long the store kept it waiting, a status or an answer is from after the wait.
+  claim if succeeds and protocol.parse(line) returns :command(_) {
+    any state.current() returned barrier {
+      state.is_fresh(barrier) and result.ends_with(commands.status_of(barrier, plan))
+    }
+  }
+
   claim if succeeds and protocol.parse(line) returns :query(query) {
-    any state.current() returned barrier { commands.answer(barrier, plan, query) == result }
+    any state.current() returned barrier {
+      state.is_fresh(barrier) and commands.answer(barrier, plan, query) == result
+    }
   }
 
   match protocol.parse(line) {

@@ -74,7 +74,8 @@ fn Watcher.send_news_if_due(
   // The watcher is sent the news of the barrier as it is now, unless it already has that version.
   claim if succeeds {
     any state.current() returned seen {
-      @sent == version_of(seen)
+      state.is_fresh(seen)
+        and @sent == version_of(seen)
         and (old @sent == @sent or any listener.Connection.send(_, line) returned _ {
           line == commands.news_of(seen, plan) + "\n"
         })
