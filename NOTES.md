@@ -7,7 +7,6 @@ SPEC.md is silent on these. Each line gives the choice that was made.
 - **When the group steps back, do declarations for later phases go too?** Only if they relied on what was lost, since a change withdraws "exactly" those. So once the gap is filled, the group may pass several phases at once.
 - **May a subsystem declare for a phase that the group hasn't reached?** No. It may renew one that it made before the group stepped back.
 - **Who decides what a declaration relies on?** The subsystem alone. A setting that it doesn't name, directly or through others, can change without withdrawing it.
-- **How fresh is the status in a command's reply?** It's the status that the command left. If a slow disk holds the reply up, a lease may have ended by the time that it arrives. `STATUS` and news are worked out after the wait.
 
 ## Rules that must always hold
 1. A phase is open only when everyone who is required for it, and for each phase before it, is ready under the current settings. When they all are, it's open.

@@ -60,7 +60,7 @@ A request is a line of words, of at most 8,192 bytes. Its reply is `OK` with `na
 | `ABORT run` | Ends the run | the status |
 | `FINISH run` | Ends the run, if every phase is open | the status |
 
-**The status** is `run` and `state`, which is `running`, `aborted`, `finished`, or `idle` if no run has begun since the server started. A running one also has `phase`, the first that isn't open, `holding`, who isn't ready for it, and `open`, the phases that are. Once they all are, `phase` is the last and `holding` is `-`. `back` is the number of phases that a request closed.
+**The status** is `run` and `state`, which is `running`, `aborted`, `finished`, or `idle` if no run has begun since the server started. A running one also has `phase`, the first that isn't open, `holding`, who isn't ready for it, and `open`, the phases that are. Once they all are, `phase` is the last and `holding` is `-`. `back` is the number of phases that a request closed. The status is worked out just before the reply is sent, so it also shows what happened while the request waited for the disk.
 
 **After `WATCH`,** the server sends `NEWS` and the status at once, after each change to the run or its declarations other than a renewal, and at least every 5 seconds. News comes between replies, so the connection can still be used. A slow reader skips to the latest, so during a run, news also has `withdrawals`, the number there have been. If the news stops, treat every phase as closed.
 
@@ -99,7 +99,8 @@ These hold for any plan and any order of calls.
 
 **A connection** (src/talk.stet, src/state.stet and src/watching.stet)
 - Apart from leases ending, only a connection's commands change the barrier. Each is the one that the parser made of the line, and is run in the name that the check of that connection's token returned. Its `OK` reply is sent as it was made.
-- A command or a read sees no declaration that had expired by a time that was read while the request was handled.
+- A command sees no declaration that had expired by a time that was read while it was handled.
+- Each status, answer and piece of news is read from the barrier after its last wait for the disk, and counts no lease that had ended by then.
 - When a watcher looks, it's sent the news unless it already has that version, and it's given a time to look again that's no later than the end of any lease. Two states of a barrier have the same version only if no run began or ended, and no declaration was made or withdrawn, between them.
 
 These take the libraries at their word, such as the store and the check of a token.

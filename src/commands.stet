@@ -10,18 +10,18 @@ import ./plan { Phase, Plan }
 import ./protocol { Command, Query }
 import ./terms { Name }
 
-// Every command's reply ends with the status that it left.
+// Returns the outcome, which is the start of the reply. `with_status` finishes it.
 pub fn run(edit barrier: Barrier, plan: Plan, caller: Name, command: Command) -> Text {
   claim succeeds == is_allowed(old barrier, plan, caller, command)
   claim if succeeds { was_carried_out(old barrier, barrier, caller, command) }
-  claim if succeeds { is_reply(result, old barrier, barrier, plan, command) }
+  claim if succeeds { is_outcome(result, old barrier, barrier, plan, command) }
 
   // Whatever the command is, nobody else becomes ready by it, or stays ready for longer.
   claim every declaration in barrier.standing {
     declaration.seat.participant == caller or (old barrier.standing).has(declaration)
   }
 
-  var fields = List<Text>()
+  var fields: List<Text> = ["OK"]
   match command {
     :start => barrier.start(plan, caller)
     :abort(run) => barrier.abort(plan, caller, run)
@@ -44,8 +44,14 @@ pub fn run(edit barrier: Barrier, plan: Plan, caller: Name, command: Command) ->
     }
   }
 
-  fields.push(status(barrier, plan))
-  "OK {fields.join(" ")}"
+  fields.join(" ")
+}
+
+// The barrier may have moved on while the command was being saved, so the status is added last.
+pub fn with_status(outcome: Text, barrier: Barrier, plan: Plan) -> Text {
+  claim result == outcome + " " + status_of(barrier, plan)
+
+  "{outcome} {status(barrier, plan)}"
 }
 
 pub fn answer(barrier: Barrier, plan: Plan, query: Query) -> Text {

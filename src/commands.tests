@@ -23,7 +23,10 @@ fn Rehearsal.send(edit self, caller: Name, line: Str) -> Text {
   @barrier.advance_to(@now)
   match protocol.parse(line) {
     :query(query) => answer(@barrier, @plan, query)
-    :command(command) => run(edit @barrier, @plan, caller, command)
+    :command(command) => {
+      outcome = run(edit @barrier, @plan, caller, command)
+      with_status(outcome, @barrier, @plan)
+    }
     :watch => panic("WATCH needs a connection")
   } catch reason {
     "ERR {reason.words()}"

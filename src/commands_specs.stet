@@ -33,23 +33,20 @@ spec fn setback_of(before: Barrier, after: Barrier, plan: Plan) -> [u8] {
   "withdrawn=" + listed_ids(withdrawn_ids(before.standing, after.standing)) + " back={back}"
 }
 
-// The reply to a command that took the barrier from `before` to `after`.
-pub spec fn is_reply(
-  reply: [u8],
+// What the reply says before the status, for a command that took `before` to `after`.
+pub spec fn is_outcome(
+  outcome: [u8],
   before: Barrier,
   after: Barrier,
   plan: Plan,
   command: Command,
 ) -> Bool {
-  status = status_of(after, plan)
   match command {
-    :start | :abort(_) | :finish(_) | :renew(_) => reply == "OK " + status
-    :ready(_, _, _, _) =>
-      after.standing.last() is some(made) and reply == "OK id={made.id} " + status
-    :withdraw(_) => reply == "OK " + setback_of(before, after, plan) + " " + status
+    :start | :abort(_) | :finish(_) | :renew(_) => outcome == "OK"
+    :ready(_, _, _, _) => after.standing.last() is some(made) and outcome == "OK id={made.id}"
+    :withdraw(_) => outcome == "OK " + setback_of(before, after, plan)
     :set(name, _) => after.settings.get(name) is some(setting)
-      and reply
-        == "OK revision={setting.revision} " + setback_of(before, after, plan) + " " + status
+      and outcome == "OK revision={setting.revision} " + setback_of(before, after, plan)
   }
 }
 

@@ -299,7 +299,7 @@ test "while a slow disk holds up a renewal that came in time, nobody is told tha
   })
 }
 
-test "a lease that ends while a slow disk holds up a reply is missing from the next status" {
+test "a lease that ends while a slow disk holds up a reply is missing from its status" {
   with_server(() => {
     _ = send("director", "START")
     expect send("cooling", "READY 1 cool 2000").ends_with(cooled)
@@ -312,7 +312,7 @@ test "a lease that ends while a slow disk holds up a reply is missing from the n
       },
     )
 
-    expect changed.ends_with(cooled)  // the status that the command left, before it was saved
+    expect changed.ends_with(at_start)
     expect seen == "OK run=1 state=running {at_start}"
   })
 }

@@ -83,18 +83,22 @@ spec fn was_read_and_checked(barrier: Frozen<Barrier>) -> Bool {
   (any latest() returned seen { seen == barrier }) and is_unexpired(barrier) returned true
 }
 
-// Returns the barrier as of now. It reads through a change that edits nothing, so it waits behind
-// the requests that came before it, and fails if they can't be saved. Otherwise a slow or broken
-// disk could leave a phase looking open while a withdrawal was stuck, or expired while a renewal
-// was.
+// Returns the barrier as of now. It waits only if it has to withdraw what has expired.
 pub fn current() -> Frozen<Barrier> {
   claim if succeeds { is_fresh(result) }
 
   loop {
-    barrier = database.change(rules.no_caller(), (state, _) => state.barrier())
+    barrier = latest()
     if is_unexpired(barrier) { return barrier }
     _ = change(_ => "")
   }
+}
+
+// Waits behind the changes that have already been asked for, and fails if they can't be saved. Call
+// it before a read, or a slow or broken disk could leave a phase looking open while a withdrawal
+// was stuck.
+pub fn catch_up() {
+  database.change(rules.no_caller(), (_, _) => {})
 }
 
 // Runs `apply` on a copy of the barrier, and returns its reply once the result has been saved. If

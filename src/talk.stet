@@ -93,9 +93,13 @@ fn respond(plan: Plan, caller: Name, line: [u8], edit watcher: Watcher?) -> Text
       and any state.read_clock() returned now { barrier.now == now }
   }
 
-  // The reply is that command's.
+  // The reply is that command's outcome, and then a status.
   claim if succeeds and protocol.parse(line) returns :command(_) {
-    any commands.run(_, _, _, _) returned reply { reply == result }
+    any commands.run(_, _, _, _) returned outcome {
+      any state.current() returned barrier {
+        result == outcome + " " + commands.status_of(barrier, plan)
+      }
+    }
   }
 
   // However long the store kept it waiting, a status or an answer is from after the wait.
@@ -112,8 +116,14 @@ fn respond(plan: Plan, caller: Name, line: [u8], edit watcher: Watcher?) -> Text
   }
 
   match protocol.parse(line) {
-    :query(query) => commands.answer(state.current(), plan, query)
-    :command(command) => state.change(barrier => commands.run(edit barrier, plan, caller, command))
+    :query(query) => {
+      state.catch_up()
+      commands.answer(state.current(), plan, query)
+    }
+    :command(command) => {
+      outcome = state.change(barrier => commands.run(edit barrier, plan, caller, command))
+      commands.with_status(outcome, state.current(), plan)
+    }
     :watch => {
       watcher = Watcher()
       "OK"

@@ -89,6 +89,7 @@ fn Watcher.send_news_if_due(
     }
   }
 
+  state.catch_up()
   barrier = state.current()
   if version_of(barrier) != @sent or Clock.monotonic() >= @next_heartbeat {
     @sent = version_of(barrier)
