@@ -434,6 +434,33 @@ test "a watcher that stops reading holds nobody up, and then skips to the latest
   })
 }
 
+test "a watcher's renewal counts from when it came, though a slow disk holds up its heartbeat" {
+  with_server(() => {
+    _ = send("director", "START")
+    _ = send("cooling", "READY 1 cool 8000")
+    _ = send("cooling", "WATCH")
+    hold_up_the_disk(9s)
+    wait(6s)
+    expect send("cooling", "RENEW 1.1").lines().has("OK run=1 state=running {cooled}")
+  })
+}
+
+test "a run can't be finished past a watcher's withdrawal, though a slow disk holds up its news" {
+  with_server(() => {
+    sign_in("deputy", "director")
+    _ = send("director", "START")
+    for phase in helpers.example_plan().phases {
+      for name in phase.required { _ = send(name, "READY 1 {phase.name} 60000") }
+    }
+
+    _ = send("cooling", "WATCH")
+    hold_up_the_disk(9s)
+    wait(6s)
+    send_held_up("cooling", "WITHDRAW 1.1")
+    expect send("deputy", "FINISH 1") == "ERR early cool"
+  })
+}
+
 // ## Crashes and bad disks
 // These run many times, with a different crash, power failure or disk fault inside `simulate`.
 
