@@ -461,6 +461,28 @@ test "a run can't be finished past a watcher's withdrawal, though a slow disk ho
   })
 }
 
+// Ids are given out in the order that declarations are carried out. The pause decides whether the
+// watcher is due no news, news of a lease's end or its heartbeat as well.
+test "watching never costs a request its turn, whenever and however it arrives" {
+  with_server(() => {
+    _ = send("director", "START")
+    _ = send("cooling", "READY 1 cool 60000")
+    _ = send("timing", "WATCH")
+    _ = send("instruments", "READY 1 align {each(2_000, 60_000)}")
+    _ = receive("timing")
+
+    request = "READY 1 align 60000"
+    sent_early = each(0, 8)
+    hold_up_the_disk(9s)
+    _ = write_bytes("timing", request[..sent_early], 10ms)
+    wait(each(0s, 3s, 6s))
+    send_held_up("timing", request[sent_early..])
+    expect send("alignment", request).starts_with("OK id=1.4 ")
+    [reply, news] = receive("timing").lines() else panic("expected a reply, and then news")
+    expect reply.starts_with("OK id=1.3 ") and news.contains(" open=cool,align ")
+  })
+}
+
 // ## Crashes and bad disks
 // These run many times, with a different crash, power failure or disk fault inside `simulate`.
 
