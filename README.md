@@ -62,7 +62,7 @@ A request is a line of words, of at most 8,192 bytes. Its reply is `OK` with `na
 
 **The status** is `run` and `state`, which is `running`, `aborted`, `finished`, or `idle` if no run has begun since the server started. A running one also has `phase`, the first that isn't open, `holding`, who isn't ready for it, and `open`, the phases that are. Once they all are, `phase` is the last and `holding` is `-`. `back` is the number of phases that a request closed. The status is worked out just before the reply is sent, so it also shows what happened while the request waited for the disk.
 
-**After `WATCH`,** the server sends `NEWS` and the status at once, after each change to the run or its declarations other than a renewal, and at least every 5 seconds. News comes between replies, so the connection can still be used. A slow reader skips to the latest, so during a run, news also has `withdrawals`, the number there have been. If the news stops, treat every phase as closed.
+**After `WATCH`,** the server sends `NEWS` and the status at once, after each change to the run or its declarations other than a renewal, and at least every 5 seconds. News comes between replies, so the connection can still be used, and a request isn't kept back while news waits for the disk. A slow reader skips to the latest, so during a run, news also has `withdrawals`, the number there have been. If the news stops, treat every phase as closed.
 
 | `ERR` | Why |
 |-|-|
@@ -101,7 +101,7 @@ These hold for any plan and any order of calls.
 - Apart from leases ending, only a connection's commands change the barrier. Each is the one that the parser made of the line, and is run in the name that the check of that connection's token returned. Its `OK` reply is sent as it was made.
 - A command sees no declaration that had expired by a time that was read while it was handled.
 - Each status, answer and piece of news is read from the barrier after its last wait for the disk, and counts no lease that had ended by then.
-- When a watcher looks, it's sent the news unless it already has that version, and it's given a time to look again that's no later than the end of any lease. Two states of a barrier have the same version only if no run began or ended, and no declaration was made or withdrawn, between them.
+- When a watcher looks, it's sent the news, unless it already has that version or an expiry has to be carried out first. It's given a time to look again that's no later than the end of any lease. Two states of a barrier have the same version only if no run began or ended, and no declaration was made or withdrawn, between them.
 
 These take the libraries at their word, such as the store and the check of a token.
 
@@ -110,6 +110,6 @@ These take the libraries at their word, such as the store and the check of a tok
 **Only tested:**
 - Parsing, which token is whose, the reason that an `ERR` gives, and how an id or a state is spelled.
 - That each request starts from the barrier that the last one left, even when they race, and that confirmed settings and run numbers survive crashes and bad disks.
-- That a watcher is woken at once, even by changes that cancel out, and gets its heartbeat. That `withdrawals` in the news is the number there have been.
+- That a watcher is woken at once, even by changes that cancel out, and gets its heartbeat. That its requests keep their turn while the disk is slow. That `withdrawals` in the news is the number there have been.
 
 Random rehearsals, of the example and of random plans, compare each reply, the board and the news with a separate model. They run on the barrier alone, and through the whole server with power failures. test/ runs the built server, with 1,000 declarations and through a kill.

@@ -4,6 +4,7 @@ import random
 import tasks
 import server/scenarios {
   checkpoint, close, move_clock, power_loss, send_sigterm, set_disk_fault, start, wait, write_bytes,
+  write_bytes_until,
 }
 import ./helpers
 import ./model { Model }
@@ -483,6 +484,17 @@ test "watching never costs a request its turn, whenever and however it arrives" 
   })
 }
 
+test "a watcher that always has another request waiting still gets news between its replies" {
+  with_server(() => {
+    _ = send("director", "WATCH")
+    requests = List.filled_by(50, i => "START\nABORT {i + 1}").join("\n")
+    heard = send("director", requests).lines()
+    expect heard.count(line => line.starts_with("OK ")) == 100
+    expect heard.chunks(5).all(lines => lines.any(line => line.starts_with("NEWS ")))
+    expect heard.last() == "NEWS run=50 state=aborted"
+  })
+}
+
 // ## Crashes and bad disks
 // These run many times, with a different crash, power failure or disk fault inside `simulate`.
 
@@ -588,6 +600,19 @@ test "a line that isn't a command closes the connection, and the lines after it 
     reply = write_bytes("director", "HELLO\nSET energy 5J\n", 1s)
     expect reply.bytes() == "ERR unknown_command\n" and reply.is_closed()
     expect send("cooling", "GET energy") == "ERR unset energy"
+  })
+}
+
+test "a bad line closes a watcher's connection too, while its news is waiting for the disk" {
+  with_server(() => {
+    _ = send("cooling", "WATCH")
+    hold_up_the_disk(9s)
+    wait(6s)
+    (line, reason) = each(("HELLO", "unknown_command"), ("5".repeat(9_000), "too_long"))
+    reply =
+      write_bytes_until("cooling", "{line}\nSET coolant 18C\n", 10s, so_far => so_far.is_closed())
+    expect reply.bytes() == "ERR {reason}\n" and reply.is_closed()
+    expect send("visitor", "GET coolant") == "ERR unset coolant"
   })
 }
 

@@ -3,6 +3,8 @@ import ./declarations { Basis, Id, Lease, Reading }
 import ./refusal { Refusal }
 import ./terms { Name, Value }
 
+pub const max_line_size = 8_192
+
 const verbs: List<Text> = [
   "STATUS", "WATCH", "BOARD", "GET", "START", "ABORT", "FINISH", "SET", "READY", "RENEW",
   "WITHDRAW",

@@ -67,6 +67,10 @@ fn is_unexpired(barrier: Frozen<Barrier>) -> Bool {
     every declaration in barrier.standing {
       any read_clock() returned now { now < declaration.expires }
     }
+  } else {
+    any declaration in barrier.standing {
+      any read_clock() returned now { declaration.expires <= now }
+    }
   }
 
   expiry = barrier.next_expiry() else return true
@@ -79,7 +83,7 @@ pub spec fn is_fresh(barrier: Frozen<Barrier>) -> Bool {
     and after saved_state.Database.change returned _ { was_read_and_checked(barrier) }
 }
 
-spec fn was_read_and_checked(barrier: Frozen<Barrier>) -> Bool {
+pub spec fn was_read_and_checked(barrier: Frozen<Barrier>) -> Bool {
   (any latest() returned seen { seen == barrier }) and is_unexpired(barrier) returned true
 }
 
@@ -88,10 +92,21 @@ pub fn current() -> Frozen<Barrier> {
   claim if succeeds { is_fresh(result) }
 
   loop {
-    barrier = latest()
-    if is_unexpired(barrier) { return barrier }
+    if current_without_waiting() is some(barrier) { return barrier }
     _ = change(_ => "")
   }
+}
+
+// None if a lease has ended since the last change.
+pub fn current_without_waiting() -> Frozen<Barrier>? {
+  claim if result is some(barrier) {
+    was_read_and_checked(barrier)
+  } else {
+    is_unexpired returned false
+  }
+
+  barrier = latest()
+  if is_unexpired(barrier) { barrier } else { none }
 }
 
 // Waits behind the changes that have already been asked for, and fails if they can't be saved. Call

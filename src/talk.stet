@@ -5,15 +5,14 @@ import tasks
 import server/auth_throttle
 import server/config
 import server/listener
+import server/saved_state
 import ./commands
 import ./plan { Plan }
-import ./protocol
+import ./protocol { max_line_size }
 import ./refusal { Refusal }
 import ./state
 import ./terms { Name }
 import ./watching { Watcher }
-
-const max_line_size = 8_192
 
 pub const options: listener.Options = listener.Options {
   request_read_timeout: 30s,
@@ -31,36 +30,57 @@ pub fn handle_connection(edit connection: listener.Connection, plan: Plan, token
 
   // A subsystem may be quiet for a long time. TCP keepalive drops a dead one.
   connection.idle_timeout = forever
-  answer_requests(edit connection, plan, caller) catch error.Error(failure) {
-    Log.line("can't save a change: {failure}")
-    connection.send("ERR down\n")
+  answer_requests(edit connection, plan, caller) catch failure {
+    match failure {
+      Refusal(reason) => connection.send("ERR {reason.words()}\n")
+      error.Error(cause) => {
+        Log.line("can't save a change: {cause}")
+        connection.send("ERR down\n")
+      }
+      listener.EndReason(reason) => fail reason
+    }
   }
 }
 
 fn answer_requests(edit connection: listener.Connection, plan: Plan, caller: Name) {
-  // A reply is sent just as it was made.
+  var watcher: Watcher? = none
+  loop {
+    if watcher is none or watching.has_line(connection) {
+      answer_request(edit connection, plan, caller, edit watcher)
+    }
+
+    if watcher is none { continue }
+    watching.catch_up(
+      edit connection,
+      client => answer_request(edit client, plan, caller, edit watcher),
+    )
+    if edit watcher is some(active) { active.send_news_and_wait(edit connection, plan) }
+  }
+}
+
+fn answer_request(
+  edit connection: listener.Connection,
+  plan: Plan,
+  caller: Name,
+  edit watcher: Watcher?,
+) {
+  // A reply is sent just as it was made, with no further wait for the disk.
+  claim never uses saved_state.Database.change except [respond]
   claim after respond(_, _, _, _) returned reply {
     listener.Connection.send(_, "{reply}\n".bytes) called
   }
 
-  var watcher: Watcher? = none
-  loop {
-    if edit watcher is some(active) {
-      active.send_news_until_line(edit connection, plan, max_line_size)
-    }
-
-    connection.mark_idle()  // A shutdown doesn't wait for a connection that is between requests.
-    line = connection.read_line(max_line_size)
-    reply = respond(plan, caller, line, edit watcher) catch Refusal(reason) {
-      // The client may be speaking another protocol, so its later lines mustn't run as commands.
-      if reason is :unknown_command { return connection.send("ERR unknown_command\n") }
-      "ERR {reason.words()}"
-    }
-
-    // A status that was held back until the next request had been saved could be out of date.
-    connection.send("{reply}\n")
-    connection.flush()
+  connection.mark_idle()  // A shutdown doesn't wait for a connection that is between requests.
+  line = connection.read_line(max_line_size)
+  reply = respond(plan, caller, line, edit watcher) catch Refusal(reason) {
+    // The client may be speaking another protocol, so its later lines mustn't run as commands.
+    if reason is :unknown_command { fail reason }
+    "ERR {reason.words()}"
   }
+
+  // A status that was held back until the next request had been saved could be out of date.
+  connection.send("{reply}\n")
+  connection.flush()
 }
 
 // Reads the first line and answers it. Returns the caller's name, or none if they're turned away.
