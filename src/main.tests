@@ -603,6 +603,15 @@ test "a line that isn't a command closes the connection, and the lines after it 
   })
 }
 
+test "a value in another encoding is refused as a bad argument, and the connection stays open" {
+  with_server(() => {
+    latin1_degree: List<u8> = [0xb0]
+    reply = write_bytes("cooling", concat(["SET coolant 18", latin1_degree, "C\n"]), 1s)
+    expect reply.bytes() == "ERR bad_arguments\n"
+    expect send("cooling", "GET coolant") == "ERR unset coolant"
+  })
+}
+
 test "a bad line closes a watcher's connection too, while its news is waiting for the disk" {
   with_server(() => {
     _ = send("cooling", "WATCH")
