@@ -3,9 +3,9 @@ test "no line makes the parser panic" (line: List<u8>) {
 }
 
 test "a command with any arguments is parsed, or refused for its arguments" (
-  arguments: List<Text>,
+  arguments: List<List<u8>>,
 ) {
-  line = "{verbs[each(0..verbs.size)]} {arguments.join(" ")}"
+  line = concat([verbs[each(0..verbs.size)], " ", arguments.join(" ")])
   _ = parse(line) catch reason {
     expect reason == :bad_arguments
     return
