@@ -92,6 +92,15 @@ test "nothing is run for a client that hasn't given a valid token" {
   })
 }
 
+test "a token that isn't UTF-8 is a bad token" {
+  with_server(() => {
+    stray_byte: List<u8> = [0xff]
+    line = concat(["AUTH {token_of("director")}", stray_byte, "\n"])
+    reply = write_bytes("stranger", line, 1s)
+    expect reply.bytes() == "ERR bad_token\n" and reply.is_closed()
+  })
+}
+
 test "the server doesn't start unless everyone in the plan has a token, under a valid name" {
   with_server(() => {
     send_sigterm()

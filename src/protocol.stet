@@ -24,10 +24,11 @@ pub type Command =
   | withdraw(Id)
 
 // Returns the token in a connection's first line.
-pub fn parse_sign_in(line: [u8]) -> Str? { (try line.utf8()).strip_prefix("AUTH ") }
+pub fn parse_sign_in(line: [u8]) -> [u8]? { line.strip_prefix("AUTH ") }
 
 pub fn parse(line: [u8]) -> Request fails Refusal {
-  words = (line.utf8() else fail Refusal.unknown_command).words().list()
+  text = line.utf8_lossy()  // Only ASCII is valid, so a word that this changes is still refused.
+  words = text.words().list()
   match words {
     ["STATUS"] => :query(:status)
     ["WATCH"] => :watch

@@ -92,7 +92,12 @@ fn sign_in(edit connection: listener.Connection, tokens: config.Tokens) -> Name?
     return none
   }
 
-  match auth_throttle.verify_token_text(connection.socket, token, tokens) {
+  outcome = match token.utf8() {
+    some(text) => auth_throttle.verify_token_text(connection.socket, text, tokens)
+    none => :invalid
+  }
+
+  match outcome {
     :valid(name) => {
       connection.send("OK name={name}\n")
       return Name.of(name) else panic("main checked the names in TOKENS")
