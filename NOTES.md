@@ -7,6 +7,9 @@ SPEC.md is silent on these. Each line gives the choice that was made.
 - **When the group steps back, do declarations for later phases go too?** Only if they relied on what was lost, since a change withdraws "exactly" those. So once the gap is filled, the group may pass several phases at once.
 - **May a subsystem declare for a phase that the group hasn't reached?** No. It may renew one that it made before the group stepped back.
 - **Who decides what a declaration relies on?** The subsystem alone. A setting that it doesn't name, directly or through others, can change without withdrawing it.
+- **Should readiness have to wait for the disk?** It does, behind anyone's `SET` or `START`, so that nobody is told that a phase is open while a change is stuck. That has two costs. If the save fails, a `WITHDRAW` or `ABORT` behind it gets `ERR down` and is forgotten, so once the disk recovers the phase is open until it's sent again. And a connection has one request under way at a time, so on a slow disk a `WITHDRAW` behind the caller's own `RENEW` can be overtaken by someone else's request. The alternative is that only `SET` and `START` wait, and phases stay open until a `SET` has been saved.
+- **Should a watcher that falls behind be cut off?** It isn't, until it has read nothing for a minute with the network's buffers full. Thousands of old lines of news may come before the latest, and nothing in them says how old they are. The alternative is to have watchers acknowledge news.
+- **Should runs stay distinct if the data is lost?** They don't. If the folder is missing without `DATA_THERE=1`, or its journal has been cut short or put back from an older copy, run numbers and revisions are used again, so a late `READY` could count in the wrong run. The alternative is run numbers that are random or come from the date.
 
 ## Rules that must always hold
 1. A phase is open only when everyone who is required for it, and for each phase before it, is ready under the current settings. When they all are, it's open.
@@ -24,7 +27,7 @@ SPEC.md is silent on these. Each line gives the choice that was made.
 - A lease runs on the steady clock, so changing the date doesn't affect it. Nor does closing the connection.
 - The cause on the board is what brought a declaration down first, however long it was before anyone looked. If its own lease ended, or a setting that it named changed, just as a support fell, the support isn't blamed.
 - An open phase closes again if it loses someone, until the run is finished. That includes the last.
-- A full disk stops only `SET` and `START`. Runs can still be aborted, and leases still end.
-- If the disk is slow, every answer waits behind the changes that came before it. If it has failed, reads get `ERR down` as well, since the status may be missing a withdrawal that was refused.
+- A full disk stops only `SET`, `START` and any request that was already waiting behind one. Runs can still be aborted, and leases still end.
+- If the disk is slow, every answer waits behind the changes that came before it. For as long as it's failing, reads get `ERR down` as well, since the status may be missing a withdrawal that was refused.
 - The server doesn't start if someone in the plan has no token. The plan and the tokens are read only at startup.
 - A name is a lower-case letter, and then at most 63 lower-case letters, digits, `_` or `-`.

@@ -43,7 +43,7 @@ Each caller has a connection of its own, and has sent `AUTH`.
 Timing relied on the energy, and instruments relied on timing, so both were withdrawn. Cooling and alignment are still ready.
 
 ## The protocol
-A request is a line of words, of at most 8,192 bytes. Its reply is `OK` with `name=value` fields, or `ERR` with a reason. Lists have commas, and an empty one is `-`.
+A request is a line of words, of at most 8,192 bytes. Its reply is `OK` with `name=value` fields, or `ERR` with a reason. Lists have commas, and an empty one is `-`. A connection's requests are carried out one at a time, so if a reply is overdue, send an urgent `WITHDRAW` or `ABORT` on another.
 
 | Request | What it does | Reply |
 |-|-|-|
@@ -62,7 +62,7 @@ A request is a line of words, of at most 8,192 bytes. Its reply is `OK` with `na
 
 **The status** is `run` and `state`, which is `running`, `aborted`, `finished`, or `idle` if no run has begun since the server started. A running one also has `phase`, the first that isn't open, `holding`, who isn't ready for it, and `open`, the phases that are. Once they all are, `phase` is the last and `holding` is `-`. `back` is the number of phases that a request closed. The status is worked out just before the reply is sent, so it also shows what happened while the request waited for the disk.
 
-**After `WATCH`,** the server sends `NEWS` and the status at once, after each change to the run or its declarations other than a renewal, and at least every 5 seconds. News comes between replies, so the connection can still be used, and a request isn't kept back while news waits for the disk. A slow reader skips to the latest, so during a run, news also has `withdrawals`, the number there have been. If the news stops, treat every phase as closed.
+**After `WATCH`,** the server sends `NEWS` and the status at once, after each change to the run or its declarations other than a renewal, and at least every 5 seconds. News comes between replies, so the connection can still be used, and a request isn't kept back while news waits for the disk. A slow reader first gets the old news that's already on its way, which may be thousands of lines, and then skips to the latest. So during a run, news also has `withdrawals`, the number there have been. If the news stops, treat every phase as closed.
 
 | `ERR` | Why |
 |-|-|
@@ -77,7 +77,7 @@ A request is a line of words, of at most 8,192 bytes. Its reply is `OK` with `na
 | `unset SETTING`, `no_such_setting SETTING`, `no_such_phase PHASE` | It has no value yet, or isn't in the plan |
 | `sign_in_first`, `bad_token`, `try_later`, `unknown_command`, `too_long`, `full`, `down` | The server also closes the connection |
 
-After `ERR down` or no reply, a request may or may not have taken effect, so check before you go on. In particular, wait for a `SET` to get `OK` before you change the real equipment.
+After `ERR down` or no reply, a request may or may not have taken effect, so check before you go on. In particular, wait for a `SET` to get `OK` before you change the real equipment, and send a `WITHDRAW` or `ABORT` again.
 
 ## What's proved
 These hold for any plan and any order of calls.
@@ -100,7 +100,7 @@ These hold for any plan and any order of calls.
 **A connection** (src/talk.stet, src/state.stet and src/watching.stet)
 - Apart from leases ending, only a connection's commands change the barrier. Each is the one that the parser made of the line, and is run in the name that the check of that connection's token returned. Its `OK` reply is sent as it was made.
 - A command sees no declaration that had expired by a time that was read while it was handled.
-- Each status, answer and piece of news is read from the barrier after its last wait for the disk, and counts no lease that had ended by then.
+- A status, the board or the news is read from the barrier after any wait for the disk, and counts no lease that had ended by then.
 - When a watcher looks, it's sent the news, unless it already has that version or an expiry has to be carried out first. It's given a time to look again that's no later than the end of any lease. Two states of a barrier have the same version only if no run began or ended, and no declaration was made or withdrawn, between them.
 
 These take the libraries at their word, such as the store and the check of a token.
