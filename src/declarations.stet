@@ -105,7 +105,6 @@ pub fn fallen(standing: [Declaration], loss: Loss) -> Set<Id> {
     }
 
     proof other_ids_are_ignored(standing[..done], ids, before)
-    prove standing[..done + 1] == standing[..done] + [declaration]
   }
 
   ids
