@@ -109,7 +109,7 @@ These take the libraries at their word, such as the store and the check of a tok
 
 **Only tested:**
 - Parsing, which token is whose, the reason that an `ERR` gives, and how an id or a state is spelled.
-- That each request starts from the barrier that the last one left, even when they race, and that confirmed settings and run numbers survive crashes and bad disks.
+- That each request starts from the barrier that the last one left, even when they race, that reads and news wait behind earlier changes, and that confirmed settings and run numbers survive crashes and bad disks.
 - That a watcher is woken at once, even by changes that cancel out, and gets its heartbeat. That its requests keep their turn while the disk is slow. That `withdrawals` in the news is the number there have been.
 
 Random rehearsals, of the example and of random plans, compare each reply, the board and the news with a separate model. They run on the barrier alone, and through the whole server with power failures. test/ runs the built server, with 1,000 declarations and through a kill.
