@@ -3,13 +3,7 @@
 ## Open questions
 SPEC.md is silent on these. Each line gives the choice that was made.
 
-- **Should readiness survive a restart of the server?** It doesn't. While the server is down, nobody can tell it that they're no longer ready, so a restart ends the run, and an operator starts the next. Settings and the count of runs are saved.
-- **When the group steps back, do declarations for later phases go too?** Only if they relied on what was lost, since a change withdraws "exactly" those. So once the gap is filled, the group may pass several phases at once.
-- **May a subsystem declare for a phase that the group hasn't reached?** No. It may renew one that it made before the group stepped back.
-- **Who decides what a declaration relies on?** The subsystem alone. A setting that it doesn't name, directly or through others, can change without withdrawing it.
 - **Should readiness have to wait for the disk?** It does, behind anyone's `SET` or `START`, so that nobody is told that a phase is open while a change is stuck. That has two costs. If the save fails, a `WITHDRAW` or `ABORT` behind it gets `ERR down` and is forgotten, so once the disk recovers the phase is open until it's sent again. And a connection has one request under way at a time, so on a slow disk a `WITHDRAW` behind the caller's own `RENEW` can be overtaken by someone else's request. The alternative is that only `SET` and `START` wait, and phases stay open until a `SET` has been saved.
-- **Should a watcher that falls behind be cut off?** It isn't, until it has read nothing for a minute with the network's buffers full. Thousands of old lines of news may come before the latest, and nothing in them says how old they are. The alternative is to have watchers acknowledge news.
-- **Should runs stay distinct if the data is lost?** They don't. If the folder is missing without `DATA_THERE=1`, or its journal has been cut short or put back from an older copy, run numbers and revisions are used again, so a late `READY` could count in the wrong run. The alternative is run numbers that are random or come from the date.
 
 ## Rules that must always hold
 1. A phase is open only when everyone who is required for it, and for each phase before it, is ready under the current settings. When they all are, it's open.
@@ -21,6 +15,12 @@ SPEC.md is silent on these. Each line gives the choice that was made.
 7. What a caller is told is the barrier's real state, and a watcher that keeps reading gets news at once after each change, even one that has already been made good.
 
 ## Other rules
+- A restart ends the run, and an operator starts the next. Settings and the count of runs are saved.
+- Declarations for later phases survive a step back, unless they relied on what was lost. So once the gap is filled, the group may pass several phases at once.
+- Nobody may declare for a phase that the group hasn't reached. They may renew a declaration that they made before it stepped back.
+- A declaration relies only on what it names, directly or through others. Any other setting can change without withdrawing it.
+- A watcher that falls behind isn't cut off for that. Like any client, it's dropped once it has read nothing for a minute with the network's buffers full.
+- Run numbers and revisions may be used again if the data is lost, cut short or put back from an older copy. That's the limit of rules 3 and 6.
 - Giving a setting the value that it already has isn't a change, and withdraws nothing. Changing it and then changing it back is two changes. Values are compared as text, so `5J` and `5.0J` differ.
 - Settings carry over from one run to the next. One that's dropped from the plan keeps its revision, in case it comes back.
 - A declaration may rely on any standing declaration, even one for a later phase.

@@ -19,6 +19,7 @@ Then, in another bash:
 - **The plan** ([example-plan.json](example-plan.json)) lists the operators, the settings and the phases in order. Operators start and end runs, and may change any setting. Others may change those that list them in `set_by`. A phase's `optional` participants may declare and be relied on, but never hold it.
 - **TOKENS** gives everyone in the plan a token. Anyone else who has one may only read. Use random tokens, and a trusted network or a tunnel, since nothing is encrypted.
 - **The data folder** keeps the settings and the number of the latest run. A restart ends the run. After the first start, set `DATA_THERE=1`, so that the server won't count runs from 1 again if the folder goes missing.
+- **If the data is lost, cut short or put back from an older copy,** run numbers and revisions may be used again, and the server may not notice. A late `READY` could then count in the wrong run, or for the wrong value. So have every subsystem forget its run, ids and revisions before the next `START`.
 
 ## A rehearsal
 Each caller has a connection of its own, and has sent `AUTH`.
@@ -63,6 +64,8 @@ A request is a line of words, of at most 8,192 bytes. Its reply is `OK` with `na
 **The status** is `run` and `state`, which is `running`, `aborted`, `finished`, or `idle` if no run has begun since the server started. A running one also has `phase`, the first that isn't open, `holding`, who isn't ready for it, and `open`, the phases that are. Once they all are, `phase` is the last and `holding` is `-`. `back` is the number of phases that a request closed. The status is worked out just before the reply is sent, so it also shows what happened while the request waited for the disk.
 
 **After `WATCH`,** the server sends `NEWS` and the status at once, after each change to the run or its declarations other than a renewal, and at least every 5 seconds. News comes between replies, so the connection can still be used, and a request isn't kept back while news waits for the disk. A slow reader first gets the old news that's already on its way, which may be thousands of lines, and then skips to the latest. So during a run, news also has `withdrawals`, the number there have been. If the news stops, treat every phase as closed.
+
+**A watcher that may be behind** should send `STATUS` on the same connection, and act on nothing that comes before the reply. It isn't cut off for falling behind, and nothing in the news says how old it is.
 
 | `ERR` | Why |
 |-|-|
