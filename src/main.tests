@@ -227,6 +227,134 @@ test "a reply that a slow disk held up shows a withdrawal that was made during t
   })
 }
 
+// ## While the disk is slow or failing
+
+const all_open = "run=1 state=running phase=arm holding=- open=cool,align,arm"
+const awaiting_instruments = "run=1 state=running phase=arm holding=instruments open=cool,align"
+
+// The visitor is watching, and the deputy is a second connection with the director's token.
+fn with_every_phase_open(scenario: fn()) {
+  with_server(() => {
+    sign_in("deputy", "director")
+    for (caller, request) in [
+      ("director", "SET energy 5J"),
+      ("director", "START"),
+      ("cooling", "READY 1 cool 600000"),           // 1.1
+      ("timing", "READY 1 align 600000 energy@1"),  // 1.2
+      ("alignment", "READY 1 align 600000"),        // 1.3
+      ("timing", "READY 1 arm 600000 1.2"),         // 1.4
+      ("instruments", "READY 1 arm 600000"),        // 1.5
+    ] {
+      expect send(caller, request).starts_with("OK ")
+    }
+
+    expect send("visitor", "WATCH") == "OK\nNEWS {all_open} withdrawals=0"
+    scenario()
+  })
+}
+
+// The director sends a request that takes this long to save.
+fn begin_slow_save(request: Str, time: Duration) {
+  set_disk_fault(:slow(time))
+  send_held_up("director", request)
+}
+
+// Like `send`, but the reply is empty unless it comes straight away.
+fn send_at_once(connection: Str, request: Str) -> Text {
+  write_bytes(connection, "{request}\n", 50ms).bytes().utf8_lossy().trim_end()
+}
+
+test "a withdrawal is carried out while the disk is failing, and stands once it has recovered" {
+  with_every_phase_open(() => {
+    status = "run=1 state=running {at_start}"
+    set_disk_fault(:error)
+    expect send("director", "SET target foil") == "ERR down"
+    expect send_at_once("cooling", "WITHDRAW 1.1") == "OK withdrawn=1.1 back=3 {status}"
+    expect receive("visitor") == "NEWS {status} withdrawals=1"
+    expect send_at_once("timing", "STATUS") == "OK {status}"
+
+    set_disk_fault(:ok)
+    wait(1m)
+    expect send("timing", "STATUS") == "OK {status}"
+    expect send("deputy", "FINISH 1") == "ERR early cool"
+  })
+}
+
+test "an abort doesn't wait for a setting that's being saved" {
+  with_every_phase_open(() => {
+    begin_slow_save("SET target foil", 8s)
+    wait(1s)
+    expect send_at_once("deputy", "ABORT 1") == "OK run=1 state=aborted"
+    expect receive("visitor") == "NEWS run=1 state=aborted"
+    expect receive("director", 8s) == "OK revision=1 withdrawn=- back=0 run=1 state=aborted"
+  })
+}
+
+test "a setting that can't be saved doesn't undo an abort that was made while it waited" {
+  with_every_phase_open(() => {
+    begin_slow_save("SET target foil", 2s)
+    wait(1s)
+    expect send_at_once("deputy", "ABORT 1") == "OK run=1 state=aborted"
+    set_disk_fault(:error)
+    expect receive("director", 2s) == "ERR down"
+
+    set_disk_fault(:ok)
+    wait(1m)
+    expect send("deputy", "STATUS") == "OK run=1 state=aborted"
+  })
+}
+
+test "a setting changes once it's saved, and withdraws what was declared on it during the wait" {
+  with_every_phase_open(() => {
+    begin_slow_save("SET energy 7J", 4s)
+    expect send_at_once("instruments", "GET energy") == "OK revision=1 value=5J"
+    expect send_at_once("instruments", "WITHDRAW 1.5")
+      == "OK withdrawn=1.5 back=1 {awaiting_instruments}"
+    expect send_at_once("instruments", "READY 1 arm 600000 energy@2") == "ERR stale energy"
+    expect send_at_once("instruments", "READY 1 arm 600000 energy@1") == "OK id=1.6 {all_open}"
+    expect receive("director", 4s)
+      == "OK revision=2 withdrawn=1.2,1.4,1.6 back=2 "
+        + "run=1 state=running phase=align holding=timing open=cool"
+  })
+}
+
+test "a run can't be finished past a setting that's being saved" {
+  with_every_phase_open(() => {
+    begin_slow_save("SET energy 7J", 4s)
+    wait(1s)
+    send_held_up("deputy", "FINISH 1")
+    expect receive("deputy", 4s) == "ERR early align"
+  })
+}
+
+test "a run begins once it's saved, and a second start is judged after that" {
+  with_every_phase_open(() => {
+    expect send("director", "ABORT 1") == "OK run=1 state=aborted"
+    begin_slow_save("START", 4s)
+    expect send_at_once("timing", "STATUS") == "OK run=1 state=aborted"
+    expect send_at_once("cooling", "READY 2 cool 600000") == "ERR wrong_run"
+    send_held_up("deputy", "START")
+    expect receive("director", 4s) == "OK run=2 state=running {at_start}"
+    expect receive("deputy") == "ERR running 2"
+  })
+}
+
+test "a watcher hears of an expiry, and gets its heartbeat, while a setting is being saved" {
+  with_every_phase_open(() => {
+    _ = send("instruments", "WITHDRAW 1.5")
+    since = checkpoint()
+    expect send("instruments", "READY 1 arm 2000") == "OK id=1.6 {all_open}"
+    begin_slow_save("SET target foil", 9s)
+    _ = receive("visitor")
+
+    news = "NEWS {awaiting_instruments} withdrawals=2"
+    expect receive("visitor", 2s) == news
+    expect 2_000 <= checkpoint().at - since.at < 2_200
+    expect receive("visitor", 5s) == news
+    expect receive("director") == ""
+  })
+}
+
 // ## Races
 
 test "a declaration that races with a change to its setting is refused or withdrawn" {
