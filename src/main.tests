@@ -3,7 +3,7 @@ import json
 import random
 import tasks
 import server/scenarios {
-  checkpoint, close, move_clock, power_loss, send_sigterm, set_disk_fault, start, wait, write_bytes,
+  DiskFault, checkpoint, close, move_clock, power_loss, send_sigterm, set_disk_fault, start, wait, write_bytes,
   write_bytes_until,
 }
 import ./helpers
@@ -690,24 +690,28 @@ test "whatever fails, an aborted run doesn't come back" {
 
 // ## Against the model
 
-// A watcher makes the server look at each lease as it ends, so this is tried with and without one.
 // A scene's timing is only good to a few milliseconds. So each request is sent on a tick, and
 // leases end 10 ms apart, shortly before one. commands.tests has the exact ties.
+const tick_ms = 2_000
+
+fn wait_for_tick(edit expected: Model, pause_ms: Int = 0) {
+  now_ms = checkpoint().at
+  expected.wait_until((now_ms + 1).round_up(tick_ms) + pause_ms)
+  wait(Duration.from_ms(expected.now_ms - now_ms))
+}
+
+// A watcher makes the server look at each lease as it ends, so this is tried with and without one.
 test "the server agrees with the model, through pauses and power failures" (
   seed: u64,
   is_watched: Bool,
 ) {
-  tick_ms = 2_000
   var rng = random.new(seed)
   plan = model_plans.random_plan(edit rng)
   with_plan(json.encode(plan), () => {
     var expected = Model(plan, tick_ms, stagger_ms: 10), news: Text? = none
     for _ in 0..80 {
       if is_watched and news is none { news = last_line(send("visitor", "WATCH")) }
-      now_ms = checkpoint().at
-      expected.wait_until((now_ms + 1).round_up(tick_ms) + expected.random_pause_ms(edit rng))
-      wait(Duration.from_ms(expected.now_ms - now_ms))
-
+      wait_for_tick(edit expected, expected.random_pause_ms(edit rng))
       exchange = expected.step(edit rng)
       expect exchange.replies.has(send(exchange.caller, exchange.line))
       if is_watched {
@@ -723,6 +727,61 @@ test "the server agrees with the model, through pauses and power failures" (
         expected.restart()
         news = none
       }
+    }
+  })
+}
+
+// Each round has some requests on a healthy disk, and then a SET or a START that meets a fault.
+// Other requests go on for four ticks, and a slow save ends just after the last of them.
+test "the server agrees with the model at once, whatever becomes of a save" (seed: u64) {
+  var rng = random.new(seed)
+  plan = model_plans.random_plan(edit rng)
+  with_plan(json.encode(plan), () => {
+    var expected = Model(plan, tick_ms, stagger_ms: 10)
+    var news = last_line(send("visitor", "WATCH"))
+    for round in 0..6 {
+      for _ in 0..8 {
+        wait_for_tick(edit expected)
+        exchange = expected.step(edit rng)
+        expect exchange.replies.has(send(exchange.caller, exchange.line))
+      }
+
+      save_seed = rng.below(1_000_000)
+      var if_saved_now = copy expected
+      request = if_saved_now.save(save_seed)
+      saver = "saver{round}"
+      sign_in(saver, request.caller)
+
+      wait_for_tick(edit expected)
+      is_slow = rng.below(4) > 0
+      will_fail = not is_slow or rng.below(3) == 0
+      fault = if is_slow { :slow(Duration.from_ms(4 * tick_ms + 700)) } else { DiskFault.error }
+      set_disk_fault(fault, optional: true)
+
+      // A request that's refused or changes nothing has nothing to save.
+      first_reply = send_at_once(saver, request.line)
+      if first_reply != "" and not (first_reply == "ERR down" and not is_slow) {
+        expect expected.save(save_seed).replies.has(first_reply)
+      }
+
+      for _ in 0..4 {
+        wait_for_tick(edit expected)
+        exchange = expected.step_during_save(edit rng)
+        expect exchange.replies.has(send_at_once(exchange.caller, exchange.line))
+        news = last_line(receive("visitor")) else news
+        expect news == expected.news()
+        expect send_at_once("director", "BOARD") == expected.board()
+      }
+
+      set_disk_fault(if will_fail { :error } else { :ok }, optional: true)
+      if first_reply == "" {
+        replies = if will_fail { ["ERR down"] } else { expected.save(save_seed).replies }
+        expect replies.has(receive(saver, 1s))
+      }
+
+      set_disk_fault(:ok)
+      wait_for_tick(edit expected, 2 * tick_ms)
+      expect send("director", "BOARD") == expected.board()
     }
   })
 }

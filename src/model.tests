@@ -208,6 +208,25 @@ pub fn Model.step(edit self, edit rng: random.Rng) -> Exchange {
   }
 }
 
+// Makes a random request that doesn't wait for a save, and carries it out.
+pub fn Model.step_during_save(edit self, edit rng: random.Rng) -> Exchange {
+  loop {
+    var trial = copy self
+    exchange = trial.step(edit rng)
+    if not ["SET", "START", "FINISH"].any(verb => exchange.line.starts_with(verb)) {
+      self = trial
+      return exchange
+    }
+  }
+}
+
+// Carries out a SET or a START. The request depends only on the seed and the plan, so a test can
+// try it on a copy to see what to send, and carry it out when its save has ended.
+pub fn Model.save(edit self, seed: Int) -> Exchange {
+  var rng = random.new(u64(seed))
+  if rng.below(3) == 0 { @start(edit rng) } else { @set(edit rng) }
+}
+
 fn Model.start(edit self, edit rng: random.Rng) -> Exchange {
   caller = @pick_operator(edit rng)
   var faults = List<Text>()

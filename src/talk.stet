@@ -43,6 +43,9 @@ pub fn handle_connection(edit connection: listener.Connection, plan: Plan, token
 }
 
 fn answer_requests(edit connection: listener.Connection, plan: Plan, caller: Name) {
+  // Only a request can make its connection wait for the disk, and never the news.
+  claim never uses saved_state.Database.change except [respond]
+
   var watcher: Watcher? = none
   loop {
     if watcher is none or watching.has_line(connection) {
@@ -116,6 +119,11 @@ fn respond(plan: Plan, caller: Name, line: [u8], edit watcher: Watcher?) -> Text
       and protocol.parse(line) returns request
       and request == :command(command)
       and any state.read_clock() returned now { barrier.now == now }
+  }
+
+  // No other request can be held up by the disk, or fail with it.
+  claim before saved_state.Database.change {
+    protocol.parse(line) returns :command(:set(_, _) | :start)
   }
 
   // The reply is that command's outcome, and then a status.
