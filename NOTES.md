@@ -1,9 +1,7 @@
 # Notes
 
 ## Open questions
-SPEC.md is silent on these. Each line gives the choice that was made.
-
-- **Should readiness have to wait for the disk?** It does, behind anyone's `SET` or `START`, so that nobody is told that a phase is open while a change is stuck. That has two costs. If the save fails, a `WITHDRAW` or `ABORT` behind it gets `ERR down` and is forgotten, so once the disk recovers the phase is open until it's sent again. And a connection has one request under way at a time, so on a slow disk a `WITHDRAW` behind the caller's own `RENEW` can be overtaken by someone else's request. The alternative is that only `SET` and `START` wait, and phases stay open until a `SET` has been saved.
+None.
 
 ## Rules that must always hold
 1. A phase is open only when everyone who is required for it, and for each phase before it, is ready under the current settings. When they all are, it's open.
@@ -13,6 +11,9 @@ SPEC.md is silent on these. Each line gives the choice that was made.
 5. Nobody can declare or renew readiness for someone else, or change a setting or a run that the plan doesn't give them.
 6. A confirmed change to a setting is never lost, and one revision of a setting never means two values.
 7. What a caller is told is the barrier's real state, and a watcher that keeps reading gets news at once after each change, even one that has already been made good.
+8. A withdrawal or an abort that the rules allow takes effect at once and is never undone, whatever the disk does.
+9. Nobody ever sees a setting's new revision together with readiness that relied on its old one.
+10. Nobody sees a revision or a run's number that a crash could take back.
 
 ## Other rules
 - A restart ends the run, and an operator starts the next. Settings and the count of runs are saved.
@@ -27,7 +28,7 @@ SPEC.md is silent on these. Each line gives the choice that was made.
 - A lease runs on the steady clock, so changing the date doesn't affect it. Nor does closing the connection.
 - The cause on the board is what brought a declaration down first, however long it was before anyone looked. If its own lease ended, or a setting that it named changed, just as a support fell, the support isn't blamed.
 - An open phase closes again if it loses someone, until the run is finished. That includes the last.
-- A full disk stops only `SET`, `START` and any request that was already waiting behind one. Runs can still be aborted, and leases still end.
-- If the disk is slow, every answer waits behind the changes that came before it. For as long as it's failing, reads get `ERR down` as well, since the status may be missing a withdrawal that was refused.
+- A `SET` or `START` that the rules refuse gets its usual reason, whatever the disk is doing. A `SET` that changes nothing gets `ERR down` while the disk is failing, since an earlier one may have left another value there.
+- A request has arrived once its connection takes it up. So one that's waiting behind the same connection's `SET`, `START` or `FINISH` has no place in their order yet.
 - The server doesn't start if someone in the plan has no token. The plan and the tokens are read only at startup.
 - A name is a lower-case letter, and then at most 63 lower-case letters, digits, `_` or `-`.

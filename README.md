@@ -44,7 +44,7 @@ Each caller has a connection of its own, and has sent `AUTH`.
 Timing relied on the energy, and instruments relied on timing, so both were withdrawn. Cooling and alignment are still ready.
 
 ## The protocol
-A request is a line of words, of at most 8,192 bytes. Its reply is `OK` with `name=value` fields, or `ERR` with a reason. Lists have commas, and an empty one is `-`. A connection's requests are carried out one at a time, so if a reply is overdue, send an urgent `WITHDRAW` or `ABORT` on another.
+A request is a line of words, of at most 8,192 bytes. Its reply is `OK` with `name=value` fields, or `ERR` with a reason. Lists have commas, and an empty one is `-`. A connection's requests are carried out one at a time, so if it's waiting for a `SET`, `START` or `FINISH`, send an urgent `WITHDRAW` or `ABORT` on another.
 
 | Request | What it does | Reply |
 |-|-|-|
@@ -63,7 +63,12 @@ A request is a line of words, of at most 8,192 bytes. Its reply is `OK` with `na
 
 **The status** is `run` and `state`, which is `running`, `aborted`, `finished`, or `idle` if no run has begun since the server started. A running one also has `phase`, the first that isn't open, `holding`, who isn't ready for it, and `open`, the phases that are. Once they all are, `phase` is the last and `holding` is `-`. `back` is the number of phases that a request closed. The status is worked out just before the reply is sent, so it also shows what happened while the request waited for the disk.
 
-**After `WATCH`,** the server sends `NEWS` and the status at once, after each change to the run or its declarations other than a renewal, and at least every 5 seconds. News comes between replies, so the connection can still be used, and a request isn't kept back while news waits for the disk. A slow reader first gets the old news that's already on its way, which may be thousands of lines, and then skips to the latest. So during a run, news also has `withdrawals`, the number there have been. If the news stops, treat every phase as closed.
+**Only `SET` and `START` need the disk.** They and `FINISH` take turns in order of arrival, and each is judged when its turn comes, so a run can't be finished past a `SET` that's being saved. Every other request, the end of a lease and the news go on at once, whether the disk is slow, full or failing.
+- A `SET` takes effect in one step, once it has been saved and before its `OK`. Until then everyone sees the old value and revision, and may declare on them. That step withdraws whatever then relies on the setting, and is what `withdrawn` and `back` describe.
+- A `START` begins its run once it has been saved. Until then, a request that names that run gets `wrong_run`.
+- If either can't be saved, it gets `ERR down`, and undoes nothing that was carried out while it waited.
+
+**After `WATCH`,** the server sends `NEWS` and the status at once, after each change to the run or its declarations other than a renewal, and at least every 5 seconds. News comes between replies, so the connection can still be used, though its news waits behind its own `SET`, `START` or `FINISH`. A slow reader first gets the old news that's already on its way, which may be thousands of lines, and then skips to the latest. So during a run, news also has `withdrawals`, the number there have been. If the news stops, treat every phase as closed.
 
 **A watcher that may be behind** should send `STATUS` on the same connection, and act on nothing that comes before the reply. It isn't cut off for falling behind, and nothing in the news says how old it is.
 

@@ -9,13 +9,16 @@ import system
 import tasks
 import server/config
 import server/listener
+import server/mailbox
 import server/saved_state
 import ./barrier { Barrier }
 import ./commands
+import ./live { Live, LiveBarrier }
 import ./plan { Plan }
 import ./state { database }
 import ./talk
 import ./terms { Name }
+import ./turns { Turns }
 
 // Only a command from a connection can change the barrier, apart from the passing of time.
 claim never uses Barrier.start except [commands.run]
@@ -25,7 +28,9 @@ claim never uses Barrier.set except [commands.run]
 claim never uses Barrier.declare except [commands.run]
 claim never uses Barrier.renew except [commands.run]
 claim never uses Barrier.retract except [commands.run]
-claim never uses commands.run except [talk.handle_connection]
+claim never uses commands.run except [talk.handle_connection, turns.serve]
+claim never uses turns.ask except [talk.handle_connection]
+claim never uses Turns except [turns.ask, turns.serve]
 
 data Options is cli.Cli {
   listen: net.Address,  // where clients connect
@@ -52,6 +57,7 @@ fn serve(address: net.Address, plan: Plan, tokens: config.Tokens) {
     port => Console.line("listening on {address.line_with_port(port)}"),
     connection => talk.handle_connection(edit connection, plan, tokens),
     talk.send_goodbye,
+    background: () => turns.serve(plan),
   )
   if not has_listened { tasks.quit(1) }
 }
@@ -67,6 +73,8 @@ fn main() {
 
   data: Path = options.data?.path() else "data"
   with saved_state.Store = database.open_in(data) {
-    database.upkeep().run(() => serve(options.listen, plan, tokens))
+    with Live = LiveBarrier(state.restore()), Turns = mailbox.new() {
+      database.upkeep().run(() => serve(options.listen, plan, tokens))
+    }
   }
 }

@@ -3,8 +3,8 @@ import json
 import random
 import tasks
 import server/scenarios {
-  DiskFault, checkpoint, close, move_clock, power_loss, send_sigterm, set_disk_fault, start, wait, write_bytes,
-  write_bytes_until,
+  DiskFault, checkpoint, close, move_clock, power_loss, send_sigterm, set_disk_fault, start, wait,
+  write_bytes, write_bytes_until,
 }
 import ./helpers
 import ./model { Model }
@@ -71,11 +71,18 @@ fn send_held_up(connection: Str, request: Str) {
   expect write_bytes(connection, "{request}\n", 100ms).bytes() == ""
 }
 
-// The director sends a SET, which takes this long to save.
-fn hold_up_the_disk(time: Duration) {
-  set_disk_fault(:slow(time))
-  send_held_up("director", "SET energy 5J")
+// Like `send`, but the reply is empty unless it comes straight away.
+fn send_at_once(connection: Str, request: Str) -> Text {
+  write_bytes(connection, "{request}\n", 50ms).bytes().utf8_lossy().trim_end()
 }
+
+// The director sends a request that takes this long to save.
+fn begin_slow_save(request: Str, time: Duration) {
+  set_disk_fault(:slow(time))
+  send_held_up("director", request)
+}
+
+fn hold_up_the_disk(time: Duration) { begin_slow_save("SET energy 5J", time) }
 
 // ## Signing in
 
@@ -192,27 +199,28 @@ test "a run can be carried on and aborted when the disk is full, though a settin
   })
 }
 
-test "when a broken disk stops a withdrawal, nobody is told that the phase is still open" {
+test "after a withdrawal on a broken disk, nobody is told that the phase is still open" {
   with_server(() => {
     _ = send("director", "START")
     expect send("cooling", "READY 1 cool 86400000").ends_with(cooled)
     _ = send("timing", "WATCH")
     set_disk_fault(:error)
     expect send("director", "SET energy 5J") == "ERR down"
-    expect send("cooling", "WITHDRAW 1.1") == "ERR down"
-    expect send("visitor", "STATUS") == "ERR down"
-    expect receive("timing", 6s) == "ERR down"
+    expect send("cooling", "WITHDRAW 1.1").ends_with(at_start)
+    expect send("visitor", "STATUS") == "OK run=1 state=running {at_start}"
+    wait(6s)
+    expect receive("timing").lines()
+      == List.filled(2, "NEWS run=1 state=running {at_start} withdrawals=1")
   })
 }
 
-test "when a slow disk holds up a withdrawal, a status waits for it" {
+test "a slow disk holds up neither a withdrawal nor the status that shows it" {
   with_server(() => {
     _ = send("director", "START")
     expect send("cooling", "READY 1 cool 86400000").ends_with(cooled)
-    set_disk_fault(:slow(4s))
-    expect write_bytes("director", "SET energy 5J\n", 500ms).bytes() == ""
-    expect write_bytes("cooling", "WITHDRAW 1.1\n", 500ms).bytes() == ""
-    expect send("visitor", "STATUS") == "OK run=1 state=running {at_start}"
+    hold_up_the_disk(4s)
+    expect send_at_once("cooling", "WITHDRAW 1.1").ends_with(at_start)
+    expect send_at_once("visitor", "STATUS") == "OK run=1 state=running {at_start}"
   })
 }
 
@@ -221,9 +229,8 @@ test "a reply that a slow disk held up shows a withdrawal that was made during t
     _ = send("director", "START")
     expect send("cooling", "READY 1 cool 86400000").ends_with(cooled)
     hold_up_the_disk(4s)
-    send_held_up("visitor", "STATUS")
     expect send("cooling", "WITHDRAW 1.1").ends_with(at_start)
-    expect receive(each("visitor", "director")).ends_with(at_start)
+    expect receive("director", 4s).ends_with(at_start)
   })
 }
 
@@ -251,17 +258,6 @@ fn with_every_phase_open(scenario: fn()) {
     expect send("visitor", "WATCH") == "OK\nNEWS {all_open} withdrawals=0"
     scenario()
   })
-}
-
-// The director sends a request that takes this long to save.
-fn begin_slow_save(request: Str, time: Duration) {
-  set_disk_fault(:slow(time))
-  send_held_up("director", request)
-}
-
-// Like `send`, but the reply is empty unless it comes straight away.
-fn send_at_once(connection: Str, request: Str) -> Text {
-  write_bytes(connection, "{request}\n", 50ms).bytes().utf8_lossy().trim_end()
 }
 
 test "a withdrawal is carried out while the disk is failing, and stands once it has recovered" {
@@ -416,7 +412,7 @@ test "a participant who renews in time isn't blamed for the expiry of their supp
   })
 }
 
-test "while a slow disk holds up a renewal that came in time, nobody is told that it expired" {
+test "a renewal that comes in time counts, though a slow disk is holding up a save" {
   with_server(() => {
     expect send("director", "START") == "OK run=1 state=running {at_start}"
     expect send("cooling", "READY 1 cool 3000") == "OK id=1.1 run=1 state=running {cooled}"
@@ -445,7 +441,7 @@ test "a lease that ends while a slow disk holds up a reply is missing from its s
     (changed, seen) = tasks.all(
       () => send("director", "SET energy 5J"),
       () => {
-        wait(500ms)
+        wait(2s)
         send("visitor", "STATUS")
       },
     )
@@ -455,13 +451,14 @@ test "a lease that ends while a slow disk holds up a reply is missing from its s
   })
 }
 
-test "a slow disk doesn't let a declaration's reply open a phase on a lease that has ended" {
+test "a slow disk doesn't let a declaration open a phase on a lease that has ended" {
   with_server(() => {
     _ = send("director", "START")
     _ = send("cooling", "READY 1 cool 2000")
     _ = send("timing", "READY 1 align 60000")
     hold_up_the_disk(4s)
-    expect send("alignment", "READY 1 align 60000") == "OK id=1.3 run=1 state=running {at_start}"
+    wait(2s)
+    expect send("alignment", "READY 1 align 60000") == "ERR early cool"
   })
 }
 
@@ -521,16 +518,17 @@ test "watchers all end up with the last status when several participants declare
   })
 }
 
-// Sends each request while a slow disk holds up a SET, so that they all take effect before a
-// watcher can look. Returns what the watching visitor hears by the time they have, well before a
+// Sends each request while the director, who is watching, waits for a SET, so that they all take
+// effect before that watcher can look. Returns what it hears after its reply, well before a
 // heartbeat.
 fn news_after_burst(requests: [(Text, Text)]) -> Text {
   for i, (caller, _) in requests { sign_in("burst{i}", caller) }
-  _ = send("visitor", "WATCH")
+  _ = send("director", "WATCH")
   hold_up_the_disk(1s)
-  for i, (_, line) in requests { send_held_up("burst{i}", line) }
-  for i in 0..requests.size { expect receive("burst{i}", 2s).starts_with("OK") }
-  receive("visitor")
+  for i, (_, line) in requests { expect send("burst{i}", line).starts_with("OK") }
+  (reply, news) = receive("director", 2s).cut('\n')
+  expect reply.starts_with("OK revision=1 ")
+  news else ""
 }
 
 test "a watcher hears at once of a withdrawal that was made good before it looked" {
@@ -545,8 +543,15 @@ test "a watcher hears at once of a withdrawal that was made good before it looke
 test "a watcher hears at once of a new run, even if it never saw the last one end" {
   with_server(() => {
     _ = send("director", "START")
-    expect news_after_burst([("director", "ABORT 1"), ("director", "START")])
-      == "NEWS run=2 state=running {at_start} withdrawals=0"
+    sign_in("deputy", "director")
+    _ = send("deputy", "WATCH")
+    hold_up_the_disk(1s)
+    send_held_up("deputy", "START")
+    sign_in("another", "director")
+    expect send("another", "ABORT 1") == "OK run=1 state=aborted"
+
+    status = "run=2 state=running {at_start}"
+    expect receive("deputy", 2s) == "OK {status}\nNEWS {status} withdrawals=0"
   })
 }
 
@@ -572,7 +577,7 @@ test "a watcher that stops reading holds nobody up, and then skips to the latest
   })
 }
 
-test "a watcher's renewal counts from when it came, though a slow disk holds up its heartbeat" {
+test "a watcher's renewal counts from when it came, though a slow disk holds up a save" {
   with_server(() => {
     _ = send("director", "START")
     _ = send("cooling", "READY 1 cool 8000")
@@ -583,7 +588,7 @@ test "a watcher's renewal counts from when it came, though a slow disk holds up 
   })
 }
 
-test "a run can't be finished past a watcher's withdrawal, though a slow disk holds up its news" {
+test "a run can't be finished past a watcher's withdrawal, though a slow disk holds up a save" {
   with_server(() => {
     sign_in("deputy", "director")
     _ = send("director", "START")
@@ -594,7 +599,7 @@ test "a run can't be finished past a watcher's withdrawal, though a slow disk ho
     _ = send("cooling", "WATCH")
     hold_up_the_disk(9s)
     wait(6s)
-    send_held_up("cooling", "WITHDRAW 1.1")
+    expect send_at_once("cooling", "WITHDRAW 1.1").contains("OK withdrawn=1.1 back=3 ")
     expect send("deputy", "FINISH 1") == "ERR early cool"
   })
 }
@@ -614,10 +619,12 @@ test "watching never costs a request its turn, whenever and however it arrives" 
     hold_up_the_disk(9s)
     _ = write_bytes("timing", request[..sent_early], 10ms)
     wait(each(0s, 3s, 6s))
-    send_held_up("timing", request[sent_early..])
+    _ = receive("timing")
+    [reply, _news] = send_at_once("timing", request[sent_early..]).lines()
+      else panic("expected a reply, and then news")
+    expect reply.starts_with("OK id=1.3 ")
     expect send("alignment", request).starts_with("OK id=1.4 ")
-    [reply, news] = receive("timing").lines() else panic("expected a reply, and then news")
-    expect reply.starts_with("OK id=1.3 ") and news.contains(" open=cool,align ")
+    expect receive("timing").contains(" open=cool,align ")
   })
 }
 
@@ -808,11 +815,12 @@ test "a value in another encoding is refused as a bad argument, and the connecti
   })
 }
 
-test "a bad line closes a watcher's connection too, while its news is waiting for the disk" {
+test "a bad line closes a watcher's connection too, while a save is under way" {
   with_server(() => {
     _ = send("cooling", "WATCH")
     hold_up_the_disk(9s)
     wait(6s)
+    expect receive("cooling") == "NEWS run=0 state=idle"
     (line, reason) = each(("HELLO", "unknown_command"), ("5".repeat(9_000), "too_long"))
     reply =
       write_bytes_until("cooling", "{line}\nSET coolant 18C\n", 10s, so_far => so_far.is_closed())

@@ -7,12 +7,14 @@ import server/config
 import server/listener
 import server/saved_state
 import ./commands
+import ./live
 import ./plan { Plan }
 import ./protocol { max_line_size }
 import ./refusal { Refusal }
-import ./state
 import ./terms { Name }
+import ./turns
 import ./watching { Watcher }
+import ./barrier { Barrier }
 
 pub const options: listener.Options = listener.Options {
   request_read_timeout: 30s,
@@ -25,6 +27,13 @@ pub fn handle_connection(edit connection: listener.Connection, plan: Plan, token
   claim before commands.run(_, _, name, _) {
     any auth_throttle.verify_token_text(_, _, _) returned outcome { outcome == :valid(name) }
   }
+
+  claim before turns.ask(name, _) {
+    any auth_throttle.verify_token_text(_, _, _) returned outcome { outcome == :valid(name) }
+  }
+
+  // A connection leaves the disk to the task that takes turns.
+  claim never uses saved_state.Store
 
   caller = sign_in(edit connection, tokens) else return
 
@@ -44,7 +53,7 @@ pub fn handle_connection(edit connection: listener.Connection, plan: Plan, token
 
 fn answer_requests(edit connection: listener.Connection, plan: Plan, caller: Name) {
   // Only a request can make its connection wait for the disk, and never the news.
-  claim never uses saved_state.Database.change except [respond]
+  claim never uses turns.ask except [respond]
 
   var watcher: Watcher? = none
   loop {
@@ -52,11 +61,6 @@ fn answer_requests(edit connection: listener.Connection, plan: Plan, caller: Nam
       answer_request(edit connection, plan, caller, edit watcher)
     }
 
-    if watcher is none { continue }
-    watching.catch_up(
-      edit connection,
-      client => answer_request(edit client, plan, caller, edit watcher),
-    )
     if edit watcher is some(active) { active.send_news_and_wait(edit connection, plan) }
   }
 }
@@ -68,7 +72,7 @@ fn answer_request(
   edit watcher: Watcher?,
 ) {
   // A reply is sent just as it was made, with no further wait for the disk.
-  claim never uses saved_state.Database.change except [respond]
+  claim never uses turns.ask except [respond]
   claim after respond(_, _, _, _) returned reply {
     listener.Connection.send(_, "{reply}\n".bytes) called
   }
@@ -112,50 +116,64 @@ fn sign_in(edit connection: listener.Connection, tokens: config.Tokens) -> Name?
   none
 }
 
+// Since the last wait for a turn, this barrier has been read and its leases have been checked.
+spec fn is_fresh(barrier: Frozen<Barrier>) -> Bool {
+  live.was_read_and_checked(barrier)
+    and after turns.ask returned _ { live.was_read_and_checked(barrier) }
+}
+
 fn respond(plan: Plan, caller: Name, line: [u8], edit watcher: Watcher?) -> Text {
   // Only the line's own command is run, on a barrier that has just been given the time.
   claim before commands.run(barrier, _, name, command) {
     name == caller
       and protocol.parse(line) returns request
       and request == :command(command)
-      and any state.read_clock() returned now { barrier.now == now }
+      and any live.read_clock() returned now { barrier.now == now }
   }
 
-  // No other request can be held up by the disk, or fail with it.
-  claim before saved_state.Database.change {
-    protocol.parse(line) returns :command(:set(_, _) | :start)
+  claim before turns.ask(name, command) {
+    name == caller and protocol.parse(line) returns request and request == :command(command)
   }
+
+  // These three always take turns, and no other request waits for one.
+  claim before commands.run(_, _, _, command) { command is not (:set(_, _) | :start | :finish(_)) }
+  claim before turns.ask(_, command) { command is :set(_, _) | :start | :finish(_) }
+
+  // What the command leaves becomes the shared barrier.
+  claim after commands.run(barrier, _, _, _) returned _ { live.was_kept(barrier) }
 
   // The reply is that command's outcome, and then a status.
   claim if succeeds and protocol.parse(line) returns :command(_) {
-    any commands.run(_, _, _, _) returned outcome {
-      any state.current() returned barrier {
-        result == outcome + " " + commands.status_of(barrier, plan)
-      }
+    any live.current() returned barrier {
+      status = " " + commands.status_of(barrier, plan)
+      (any commands.run(_, _, _, _) returned outcome { result == outcome + status })
+        or any turns.ask(_, _) returned outcome { result == outcome + status }
     }
   }
 
-  // However long the store kept it waiting, a status or an answer is from after the wait.
+  // However long it waited for its turn, a status or an answer is from after the wait.
   claim if succeeds and protocol.parse(line) returns :command(_) {
-    any state.current() returned barrier {
-      state.is_fresh(barrier) and result.ends_with(commands.status_of(barrier, plan))
+    any live.current() returned barrier {
+      is_fresh(barrier) and result.ends_with(commands.status_of(barrier, plan))
     }
   }
 
   claim if succeeds and protocol.parse(line) returns :query(query) {
-    any state.current() returned barrier {
-      state.is_fresh(barrier) and commands.answer(barrier, plan, query) == result
+    any live.current() returned barrier {
+      is_fresh(barrier) and commands.answer(barrier, plan, query) == result
     }
   }
 
   match protocol.parse(line) {
-    :query(query) => {
-      state.catch_up()
-      commands.answer(state.current(), plan, query)
-    }
+    :query(query) => commands.answer(live.current(), plan, query)
     :command(command) => {
-      outcome = state.change(barrier => commands.run(edit barrier, plan, caller, command))
-      commands.with_status(outcome, state.current(), plan)
+      outcome = if command is :set(_, _) | :start | :finish(_) {
+        turns.ask(caller, command)
+      } else {
+        live.change(barrier => commands.run(edit barrier, plan, caller, command))
+      }
+
+      commands.with_status(outcome, live.current(), plan)
     }
     :watch => {
       watcher = Watcher()

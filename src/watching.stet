@@ -1,13 +1,11 @@
 // Pushes the status to a client that has sent WATCH. A client that falls behind skips ahead to the
 // latest status, so it needs no outbox and holds nobody up.
-import tasks
 import server/listener
-import server/saved_state
 import ./barrier { Barrier, Stage, comes_after, has_same_readiness, same_readiness_same_progress }
 import ./commands
+import ./live
 import ./plan { Plan }
 import ./protocol { max_line_size }
-import ./state
 
 // The status is repeated this often, so that a client can tell a quiet server from a dead one.
 const heartbeat = 5s
@@ -53,61 +51,20 @@ pub fn has_line(connection: listener.Connection) -> Bool {
   connection.buffered().has('\n') or connection.buffered_size() > max_line_size + 1
 }
 
-shared port CaughtUp = Flag { raise, is_raised }
-
-type Flag { raised: Bool = false }
-
-fn Flag.raise(edit self) { @raised = true }
-
-fn Flag.is_raised(self) -> Bool { @raised }
-
-// News waits behind earlier changes, and for what has expired to be withdrawn. On a slow disk that
-// takes a while, and can't be canceled, so `answer` is called for each line that arrives meanwhile.
-pub fn catch_up<E>(
-  edit connection: listener.Connection,
-  answer: fn(edit listener.Connection) fails E,
-) {
-  done = tasks.Notify.new()
-  with CaughtUp = Flag {} {
-    _ = tasks.all(
-      () => {
-        while not CaughtUp.is_raised() {
-          connection.mark_idle()
-          if has_line(connection) {
-            answer(edit connection)
-          } else {
-            _ = connection.wait_for_more_input_or(done, forever, () => CaughtUp.is_raised())
-          }
-        }
-      },
-      () => {
-        state.catch_up()
-        _ = state.current()
-        CaughtUp.raise()
-        done.wake_all()
-      },
-    )
-  }
-}
-
 // Sends any news that's due, and then waits until there's more, or the client sends something.
 pub fn Watcher.send_news_and_wait(edit self, edit connection: listener.Connection, plan: Plan) {
-  // Waiting for the disk here would make the news stale, and leave the client's requests unread.
-  claim never uses saved_state.Database.change
+  // The news is of the barrier as it is now.
+  claim before Watcher.send_news_if_due(_, _, barrier, _) { live.was_read_and_checked(barrier) }
+  claim Watcher.send_news_if_due called
 
-  // The news is of the barrier as it is now. It's put off only if a lease has just ended.
-  claim before Watcher.send_news_if_due(_, _, barrier, _) { state.was_read_and_checked(barrier) }
-  claim Watcher.send_news_if_due called or state.is_unexpired returned false
-
-  barrier = state.current_without_waiting() else return
-  wake_at = @send_news_if_due(edit connection, barrier, plan)
+  wake_at = @send_news_if_due(edit connection, live.current(), plan)
   connection.mark_idle()
   if has_line(connection) { return }
 
   _ = connection.wait_for_more_input_or(
-    state.changed,
+    live.changed,
     wake_at - Clock.monotonic(),
-    () => version_of(state.latest()) != @sent,
+    () => version_of(live.latest()) != @sent,
   )
 }
 
