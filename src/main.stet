@@ -50,6 +50,10 @@ fn check_tokens(tokens: config.Tokens, plan: Plan) {
 }
 
 fn serve(address: net.Address, plan: Plan, tokens: config.Tokens) {
+  // A call on a file can block a whole core, so no task that serves clients makes one.
+  claim never uses saved_state.Store
+  claim never uses files
+
   has_listened = listener.serve(
     address.host,
     address.port,
