@@ -15,7 +15,7 @@ import ./barrier { Barrier }
 import ./commands
 import ./live { Live, LiveBarrier }
 import ./plan { Plan }
-import ./state { database }
+import ./state { Saves, database }
 import ./talk
 import ./terms { Name }
 import ./turns { Turns }
@@ -76,9 +76,9 @@ fn main() {
   check_tokens(tokens, plan)
 
   data: Path = options.data?.path() else "data"
-  with saved_state.Store = database.open_in(data) {
+  with saved_state.Store = database.open_in(data), Saves = mailbox.new() {
     with Live = LiveBarrier(state.restore()), Turns = mailbox.new() {
-      database.upkeep().run(() => serve(options.listen, plan, tokens))
+      tasks.cancel_when(state.serve_saves, () => serve(options.listen, plan, tokens))
     }
   }
 }

@@ -1,4 +1,7 @@
 // What is kept on disk, and the rules that every save has to follow.
+import cores
+import error
+import server/mailbox
 import server/rules
 import server/saved_state
 import server/store
@@ -42,7 +45,25 @@ fn State.keep(edit self, barrier: Barrier) {
   }
 }
 
+// The reply is why the save failed, if it did.
+pub locked port Saves = mailbox.Mailbox<Frozen<Barrier>, error.Error?>
+
 // Returns once the barrier's run and settings are on disk.
 pub fn save(barrier: Barrier) {
-  database.change(rules.no_caller(), (state, _) => state.keep(barrier))
+  if mailbox.call(Saves, Frozen.of(barrier)) is some(cause) { fail cause }
+}
+
+// Makes each save and maintains the store, until it's canceled. A disk that hangs in a read or a
+// write blocks the store's whole core, so this leaves the caller's core free.
+pub fn serve_saves() {
+  cores.each(2, core => {
+    if core == 1 {
+      database.upkeep().run(() => mailbox.serve(Saves, barrier => write(barrier)))
+    }
+  })
+}
+
+fn write(barrier: Barrier) -> error.Error? {
+  database.change(rules.no_caller(), (state, _) => state.keep(barrier)) catch cause { return cause }
+  none
 }

@@ -5,12 +5,12 @@ import tasks
 import server/auth_throttle
 import server/config
 import server/listener
-import server/saved_state
 import ./commands
 import ./live
 import ./plan { Plan }
 import ./protocol { max_line_size }
 import ./refusal { Refusal }
+import ./state
 import ./terms { Name }
 import ./turns
 import ./watching { Watcher }
@@ -32,8 +32,8 @@ pub fn handle_connection(edit connection: listener.Connection, plan: Plan, token
     any auth_throttle.verify_token_text(_, _, _) returned outcome { outcome == :valid(name) }
   }
 
-  // A connection leaves the disk to the task that takes turns.
-  claim never uses saved_state.Store
+  // A connection leaves saving to the task that takes turns.
+  claim never uses state.Saves
 
   caller = sign_in(edit connection, tokens) else return
 
