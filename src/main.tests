@@ -351,6 +351,17 @@ test "a watcher hears of an expiry, and gets its heartbeat, while a setting is b
   })
 }
 
+test "an abort isn't lost with the connection, when the setting before it can't be saved" {
+  with_every_phase_open(() => {
+    begin_slow_save("SET target foil", 2s)
+    send_held_up("director", "ABORT 1")
+    set_disk_fault(:error)
+    reply = write_bytes("director", "", 2s)
+    expect reply.bytes() == "ERR down\n" and reply.is_closed()
+    expect receive("visitor") == "NEWS run=1 state=aborted"
+  })
+}
+
 // ## Races
 
 test "a declaration that races with a change to its setting is refused or withdrawn" {
