@@ -362,6 +362,50 @@ test "an abort isn't lost with the connection, when the setting before it can't 
   })
 }
 
+// The other requests may have counted on the save, so they mustn't be run.
+test "whatever is sent behind a save that fails, exactly the withdrawals and aborts are made" (
+  seed: u64,
+) {
+  others: List<Text> = [
+    "STATUS",
+    "WATCH",
+    "FINISH 1",
+    "START",
+    "SET energy 7J",
+    "READY 1 align 60000",
+    "ABORT 2",
+    "WITHDRAW 1.9",
+    "WITHDRAW",
+    "RENEW 1.1".pad_end(8_192),
+  ]
+
+  var rng = random.new(seed)
+  (stop, status) = each(
+    ("ABORT 1", "run=1 state=aborted"),
+    ("WITHDRAW 1.5", awaiting_instruments),
+    ("HELLO\nABORT 1", all_open),  // Nothing is run after a line that isn't a command.
+    ("STATUS", all_open),
+  )
+
+  var lines = List.filled_by(rng.below(6), _ => others[rng.below(others.size)])
+  lines.insert(rng.below(lines.size + 1), stop)
+  lines.insert(0, "SET target foil")
+  with_every_phase_open(() => {
+    sent = "{lines.join("\n")}\n"
+    sent_early = lines[0].size + 1 + rng.below(sent.size - lines[0].size)
+    set_disk_fault(:slow(2s))
+    for part in [sent[..sent_early], sent[sent_early..]] {
+      expect write_bytes("director", part, 100ms).bytes() == ""
+    }
+
+    set_disk_fault(:error)
+    reply = write_bytes("director", "", 2s)
+    expect reply.bytes() == "ERR down\n" and reply.is_closed()
+    expect send("deputy", "STATUS") == "OK {status}"
+    expect send("deputy", "GET energy") == "OK revision=1 value=5J"
+  })
+}
+
 // ## Races
 
 test "a declaration that races with a change to its setting is refused or withdrawn" {
