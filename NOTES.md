@@ -1,7 +1,7 @@
 # Notes
 
 ## Open questions
-None.
+- **What becomes of the requests behind a `SET` or `START` that gets `ERR down`?** That still closes the connection, but rule 8 forbids losing a `WITHDRAW` or `ABORT`. So those that had reached the server are carried out, with no reply. The others are dropped, since they may have counted on the save. The alternative is to keep the connection open and answer them all, and then a `FINISH` could follow a `SET` that failed.
 
 ## Rules that must always hold
 1. A phase is open only when everyone who is required for it, and for each phase before it, is ready under the current settings. When they all are, it's open.

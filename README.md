@@ -66,7 +66,7 @@ A request is a line of words, of at most 8,192 bytes. Its reply is `OK` with `na
 **Only `SET` and `START` need the disk.** They and `FINISH` take turns in order of arrival, and each is judged when its turn comes, so a run can't be finished past a `SET` that's being saved. Every other request, the end of a lease and the news go on at once, whether the disk is slow, full or failing.
 - A `SET` takes effect in one step, once it has been saved and before its `OK`. Until then everyone sees the old value and revision, and may declare on them. That step withdraws whatever then relies on the setting, and is what `withdrawn` and `back` describe.
 - A `START` begins its run once it has been saved. Until then, a request that names that run gets `wrong_run`.
-- If either can't be saved, it gets `ERR down`, and undoes nothing that was carried out while it waited.
+- If either can't be saved, it gets `ERR down`, and undoes nothing that was carried out while it waited. Its connection is closed. A `WITHDRAW` or `ABORT` that was waiting on that connection is still carried out, with no reply, and its other requests aren't.
 
 **After `WATCH`,** the server sends `NEWS` and the status at once, after each change to the run or its declarations other than a renewal, and at least every 5 seconds. News comes between replies, so the connection can still be used, though its news waits behind its own `SET`, `START` or `FINISH`. A slow reader first gets the old news that's already on its way, which may be thousands of lines, and then skips to the latest. So during a run, news also has `withdrawals`, the number there have been. If the news stops, treat every phase as closed.
 

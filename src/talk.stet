@@ -44,6 +44,7 @@ pub fn handle_connection(edit connection: listener.Connection, plan: Plan, token
       Refusal(reason) => connection.send("ERR {reason.words()}\n")
       error.Error(cause) => {
         Log.line("can't save a change: {cause}")
+        carry_out_waiting_stops(edit connection, plan, caller) catch _ {}  // It's closing anyway.
         connection.send("ERR down\n")
       }
       listener.EndReason(reason) => fail reason
@@ -88,6 +89,28 @@ fn answer_request(
   // A status that was held back until the next request had been saved could be out of date.
   connection.send("{reply}\n")
   connection.flush()
+}
+
+// A failed save closes its connection, but mustn't cost a WITHDRAW or ABORT that was waiting behind
+// it. So those are carried out, with no reply. Other requests may have counted on the save.
+fn carry_out_waiting_stops(edit connection: listener.Connection, plan: Plan, caller: Name) {
+  claim before commands.run(_, _, _, command) { command is :withdraw(_) | :abort(_) }
+
+  var watcher: Watcher? = none
+  loop {
+    while not watching.has_line(connection) {
+      if connection.wait_for_more_input_or(live.changed, 0s, () => false) is not :input { return }
+    }
+
+    line = connection.read_line(max_line_size)
+    {
+      if protocol.parse(line) is :command(:withdraw(_) | :abort(_)) {
+        _ = respond(plan, caller, line, edit watcher)
+      }
+    } catch Refusal(reason) {
+      if reason is :unknown_command { return }
+    }
+  }
 }
 
 // Reads the first line and answers it. Returns the caller's name, or none if they're turned away.
