@@ -335,6 +335,53 @@ test "a run begins once it's saved, and a second start is judged after that" {
   })
 }
 
+test "settings, starts and finishes keep their order, and each reply has its own status" {
+  with_every_phase_open(() => {
+    turns = [
+      ("SET target foil", "OK revision=1 withdrawn=- back=0 {all_open}"),
+      ("START", "ERR running 1"),
+      ("FINISH 1", "OK run=1 state=finished"),
+      ("SET target gas", "OK revision=2 withdrawn=- back=0 run=1 state=finished"),
+      ("START", "OK run=2 state=running {at_start}"),
+      ("FINISH 2", "ERR early cool"),
+    ]
+
+    for i in 0..turns.size { sign_in("turn{i}", "director") }
+    set_disk_fault(:slow(4s))
+    for i, (request, _) in turns { send_held_up("turn{i}", request) }
+    for i, (_, reply) in turns { expect receive("turn{i}", 5s) == reply }
+  })
+}
+
+test "a finish and a refusal don't need the disk, but confirming a setting's value does" {
+  with_every_phase_open(() => {
+    set_disk_fault(:error)
+    expect send("director", "SET energy 7J") == "ERR down"
+    expect send_at_once("cooling", "SET energy 7J") == "ERR forbidden"
+    expect send_at_once("deputy", "START") == "ERR running 1"
+    expect send_at_once("deputy", "FINISH 1") == "OK run=1 state=finished"
+    expect send("deputy", "SET energy 5J") == "ERR down"
+  })
+}
+
+test "a setting that's being saved takes effect even if its caller hangs up" {
+  with_every_phase_open(() => {
+    begin_slow_save("SET energy 7J", 4s)
+    close("director")
+    expect send("deputy", "FINISH 1") == "ERR early align"
+    expect send("deputy", "GET energy") == "OK revision=2 value=7J"
+  })
+}
+
+test "a shutdown doesn't let a run be finished past a setting that's being saved" {
+  with_every_phase_open(() => {
+    begin_slow_save("SET energy 7J", 9s)
+    send_held_up("deputy", "FINISH 1")
+    send_sigterm()
+    expect receive("deputy") == ""  // The time for shutting down ran out first.
+  })
+}
+
 test "a watcher hears of an expiry, and gets its heartbeat, while a setting is being saved" {
   with_every_phase_open(() => {
     _ = send("instruments", "WITHDRAW 1.5")
@@ -735,6 +782,29 @@ test "whatever fails, a run's number isn't used again once anyone has seen it" {
       expect next == "OK run=1 state=running {at_start}"
       expect not started.starts_with("OK") and not seen.starts_with("OK")
     }
+  })
+}
+
+test "whatever fails, a revision that anyone has seen is kept, and isn't seen with old readiness" {
+  with_server(() => {
+    for line in ["SET coolant 18C", "START"] { _ = send("director", line) }
+    expect send("cooling", "READY 1 cool 86400000 coolant@1").ends_with(cooled)
+    changed = "OK revision=2 value=16C"
+    set_disk_fault(:slow(300ms), optional: true)
+    (_, seen) = simulate(
+      () => tasks.all(
+        () => send("director", "SET coolant 16C"),
+        () => List.filled_by(5, _ => send("visitor", "GET coolant\nSTATUS")),
+      )
+    )
+
+    after_change = seen.filter(replies => replies.starts_with(changed))
+    expect not after_change.any(replies => replies.contains("open=cool"))
+
+    power_loss()
+    set_disk_fault(:ok)
+    start([])
+    expect after_change.is_empty() or send_afresh("after", "GET coolant") == changed
   })
 }
 
