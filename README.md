@@ -85,7 +85,7 @@ A request is a line of words, of at most 8,192 bytes. Its reply is `OK` with `na
 | `unset SETTING`, `no_such_setting SETTING`, `no_such_phase PHASE` | It has no value yet, or isn't in the plan |
 | `sign_in_first`, `bad_token`, `try_later`, `unknown_command`, `too_long`, `full`, `down` | The server also closes the connection |
 
-After `ERR down` or no reply, a request may or may not have taken effect, so check before you go on. In particular, wait for a `SET` to get `OK` before you change the real equipment, and send a `WITHDRAW` or `ABORT` again.
+After `ERR down` or no reply, a request may or may not have taken effect, so check before you go on. A `SET` that got `ERR down` may still turn up after a restart, if the disk hadn't recovered by then. In particular, wait for a `SET` to get `OK` before you change the real equipment, and send a `WITHDRAW` or `ABORT` again.
 
 ## What's proved
 These hold for any plan and any order of calls.
@@ -105,19 +105,26 @@ These hold for any plan and any order of calls.
 - `GET` gives the setting's value and revision. During a run, the board has a line for each participant of each phase, with their standing declaration, or else the recorded cause of their last withdrawal, or else `waiting`.
 - A command is carried out exactly when the rules above allow it for its caller. A declaration is made in the caller's name, with the phase, lease and basis that they gave. No command makes anyone else ready, or extends their lease.
 
-**A connection** (src/talk.stet, src/state.stet and src/watching.stet)
-- Apart from leases ending, only a connection's commands change the barrier. Each is the one that the parser made of the line, and is run in the name that the check of that connection's token returned. Its `OK` reply is sent as it was made.
+**A connection** (src/talk.stet, src/turns.stet, src/live.stet and src/watching.stet)
+- Apart from leases ending, only a connection's commands change the barrier. Each is the one that the parser made of the line, and is run in the name that the check of that connection's token returned. What it leaves becomes the shared barrier. Its `OK` reply is sent as it was made, unless it was waiting behind an `ERR down`.
 - A command sees no declaration that had expired by a time that was read while it was handled.
-- A status, the board or the news is read from the barrier after any wait for the disk, and counts no lease that had ended by then.
-- When a watcher looks, it's sent the news, unless it already has that version or an expiry has to be carried out first. It's given a time to look again that's no later than the end of any lease. Two states of a barrier have the same version only if no run began or ended, and no declaration was made or withdrawn, between them.
+- A status, the board or the news is read from the barrier after any wait for a turn, and counts no lease that had ended by then.
+- When a watcher looks, it's sent the news, unless it already has that version. It's given a time to look again that's no later than the end of any lease. Two states of a barrier have the same version only if no run began or ended, and no declaration was made or withdrawn, between them.
 
-These take the libraries at their word, such as the store and the check of a token.
+**The disk** (src/main.stet, src/turns.stet and src/state.stet)
+- The code that serves clients never calls the store or opens a file. `SET`, `START` and `FINISH` always wait for a turn, and no other request does. Only `SET` and `START` ask for a save.
+- A `SET` or `START` changes the barrier only after its save has succeeded, so one that fails undoes nothing.
+
+These take the libraries at their word, such as the store, the mailboxes between tasks and the check of a token.
 
 **Checked on every save:** saved run numbers and revisions never go back.
 
+**Checked on every change:** the barrier's run and settings stay as they were, or become those that were just saved.
+
 **Only tested:**
 - Parsing, which token is whose, the reason that an `ERR` gives, and how an id or a state is spelled.
-- That each request starts from the barrier that the last one left, even when they race, that reads and news wait behind earlier changes, and that confirmed settings and run numbers survive crashes and bad disks.
-- That a watcher is woken at once, even by changes that cancel out, and gets its heartbeat. That its requests keep their turn while the disk is slow. That `withdrawals` in the news is the number there have been.
+- That each request starts from the barrier that the last one left, even when they race, and that the revisions and run numbers that anyone has seen survive crashes and bad disks.
+- That other requests and the news go on at once while the disk is slow, hung, full or failing. That turns are taken in order of arrival. That a `WITHDRAW` or `ABORT` behind its connection's failed save is carried out.
+- That a watcher is woken at once, even by changes that cancel out, and gets its heartbeat. That `withdrawals` in the news is the number there have been.
 
-Random rehearsals, of the example and of random plans, compare each reply, the board and the news with a separate model. They run on the barrier alone, and through the whole server with power failures. test/ runs the built server, with 1,000 declarations and through a kill.
+Random rehearsals, of the example and of random plans, compare each reply, the board and the news with a separate model. They run on the barrier alone, and through the whole server with power failures and with saves that are slow or fail. test/ runs the built server, with 1,000 declarations, through a kill and, where strace can run, on a disk that hangs.

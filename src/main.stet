@@ -31,6 +31,8 @@ claim never uses Barrier.retract except [commands.run]
 claim never uses commands.run except [talk.handle_connection, turns.serve]
 claim never uses turns.ask except [talk.handle_connection]
 claim never uses Turns except [turns.ask, turns.serve]
+claim never uses Live.put except [live.change_as_saved]
+claim never uses state.save except [turns.serve]
 
 data Options is cli.Cli {
   listen: net.Address,  // where clients connect

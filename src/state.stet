@@ -50,6 +50,12 @@ pub locked port Saves = mailbox.Mailbox<Frozen<Barrier>, error.Error?>
 
 // Returns once the barrier's run and settings are on disk.
 pub fn save(barrier: Barrier) {
+  claim if succeeds {
+    any mailbox.call<Frozen<Barrier>, error.Error?>(_, sent, _) returned failure {
+      identical(sent.value, barrier) and failure is none
+    }
+  }
+
   if mailbox.call(Saves, Frozen.of(barrier)) is some(cause) { fail cause }
 }
 
@@ -64,6 +70,9 @@ pub fn serve_saves() {
 }
 
 fn write(barrier: Barrier) -> error.Error? {
+  claim if result is none { saved_state.Database.change returned _ }
+  claim before State.keep(_, kept) { identical(kept, barrier) }
+
   database.change(rules.no_caller(), (state, _) => state.keep(barrier)) catch cause { return cause }
   none
 }

@@ -5,6 +5,7 @@ import tasks
 import server/auth_throttle
 import server/config
 import server/listener
+import ./barrier { Barrier }
 import ./commands
 import ./live
 import ./plan { Plan }
@@ -14,7 +15,6 @@ import ./state
 import ./terms { Name }
 import ./turns
 import ./watching { Watcher }
-import ./barrier { Barrier }
 
 pub const options: listener.Options = listener.Options {
   request_read_timeout: 30s,

@@ -53,7 +53,11 @@ fn carry_out(plan: Plan, caller: Name, command: Command) -> Text {
 
   // FINISH doesn't need the disk. The others change nothing until they've been saved.
   claim before state.save { command is not :finish(_) }
-  claim before live.Live.put { command is :finish(_) or state.save returned _ }
+  claim before live.Live.put(barrier) {
+    command is :finish(_) or any state.save(saved) returned _ {
+      barrier.run == saved.run and barrier.settings == saved.settings
+    }
+  }
 
   // The outcome describes the step at which it took effect, and not the trial.
   claim if succeeds { last commands.run returned result }
