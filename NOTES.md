@@ -21,7 +21,7 @@
 - Nobody may declare for a phase that the group hasn't reached. They may renew a declaration that they made before it stepped back.
 - A declaration relies only on what it names, directly or through others. Any other setting can change without withdrawing it.
 - A watcher that falls behind isn't cut off for that. Like any client, it's dropped once it has read nothing for a minute with the network's buffers full.
-- Run numbers and revisions may be used again if the data is lost, cut short or put back from an older copy. That's the limit of rules 3 and 6.
+- Run numbers and revisions may be used again if the data is lost, cut short or put back from an older copy. That's the limit of rules 3, 6 and 10.
 - Giving a setting the value that it already has isn't a change, and withdraws nothing. Changing it and then changing it back is two changes. Values are compared as text, so `5J` and `5.0J` differ.
 - Settings carry over from one run to the next. One that's dropped from the plan keeps its revision, in case it comes back.
 - A declaration may rely on any standing declaration, even one for a later phase.

@@ -85,7 +85,7 @@ A request is a line of words, of at most 8,192 bytes. Its reply is `OK` with `na
 | `unset SETTING`, `no_such_setting SETTING`, `no_such_phase PHASE` | It has no value yet, or isn't in the plan |
 | `sign_in_first`, `bad_token`, `try_later`, `unknown_command`, `too_long`, `full`, `down` | The server also closes the connection |
 
-After `ERR down` or no reply, a request may or may not have taken effect, so check before you go on. A `SET` that got `ERR down` may still turn up after a restart, if the disk hadn't recovered by then. In particular, wait for a `SET` to get `OK` before you change the real equipment, and send a `WITHDRAW` or `ABORT` again.
+After `ERR down` or no reply, a request may or may not have taken effect, so check before you go on, and send a `WITHDRAW` or `ABORT` again. `GET` and `STATUS` can't settle a `SET` or `START`, which may still be waiting for the disk, or turn up after a restart if the disk hadn't recovered. So send a `START` again, and `SET` the value that you want until it gets `OK`. Wait for that before you change the real equipment.
 
 ## What's proved
 These hold for any plan and any order of calls.

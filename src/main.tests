@@ -368,6 +368,7 @@ test "a setting that's being saved takes effect even if its caller hangs up" {
   with_every_phase_open(() => {
     begin_slow_save("SET energy 7J", 4s)
     close("director")
+    expect send_at_once("deputy", "GET energy") == "OK revision=1 value=5J"
     expect send("deputy", "FINISH 1") == "ERR early align"
     expect send("deputy", "GET energy") == "OK revision=2 value=7J"
   })
@@ -756,7 +757,9 @@ test "whatever fails, a confirmed change is kept, and readiness never outlives i
     expect send("cooling", "READY 1 cool 86400000 coolant@1").ends_with(cooled)
     reply = simulate(() => send("director", "SET coolant 16C"))
 
-    setting = send_afresh("after", "GET coolant")
+    // If the reply was lost, the SET may still be under way. This waits behind it.
+    expect send_afresh("after", "FINISH 9") == "ERR wrong_run"
+    setting = send("after", "GET coolant")
     if setting == "OK revision=2 value=16C" {
       expect not send("after", "STATUS").contains("open=cool")
     } else {
