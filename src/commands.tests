@@ -292,7 +292,7 @@ test "the board shows nothing of an earlier run" {
 // Takes random steps in both, and returns the replies.
 fn compare_with_model(plan_json: [u8], seed: u64) -> List<Text> {
   started = Clock.monotonic()
-  var it = Rehearsal { plan: json.decode<Plan>(plan_json), now: started }
+  var it = Rehearsal { plan: helpers.read_plan(plan_json), now: started }
   var expected = Model(json.decode<model_plans.Plan>(plan_json), tick_ms: 100)
   var rng = random.new(seed), replies = List<Text>()
   for _ in 0..200 {

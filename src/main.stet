@@ -15,6 +15,7 @@ import ./barrier { Barrier }
 import ./commands
 import ./live { Live, LiveBarrier }
 import ./plan { Plan }
+import ./plan_file { PlanFile }
 import ./state { Saves, database }
 import ./talk
 import ./terms { Name }
@@ -38,6 +39,11 @@ data Options is cli.Cli {
   listen: net.Address,  // where clients connect
   plan: cli.File,       // the JSON file that lists the phases, settings and operators
   data: cli.File?,      // the folder for saved data (data by default)
+}
+
+fn read_plan(path: Path) -> Plan {
+  file = settings.json_file<PlanFile>(path)
+  file.to_plan() catch fault { fail config.exit_error(2, fault.text()) }
 }
 
 // Someone in the plan who has no token could never sign in, and would hold their phase forever.
@@ -73,7 +79,7 @@ fn serve(address: net.Address, plan: Plan, tokens: config.Tokens) {
 fn main() {
   system.private_file_modes()  // so that this machine's other users can't read what it saves
   options = cli.read<Options>("barrier")
-  plan = settings.json_file<Plan>(options.plan.path())
+  plan = read_plan(options.plan.path())
   tokens = config.tokens_from_env("TOKENS")
   check_tokens(tokens, plan)
 

@@ -1,5 +1,6 @@
-// The plan is the operator's file. It lists the phases and the settings, and says who may do what.
+// The plan lists the phases and the settings, and says who may do what, and on what terms.
 import json { Json }
+import ./declarations { Lease, Seat }
 import ./terms { Name }
 
 // An optional participant may declare readiness, which others can rely on, but never holds a phase.
@@ -10,21 +11,37 @@ pub data Phase is Json { name: Name, required: List<Name>, optional: List<Name> 
 // Operators may change any setting, so they needn't be in `set_by`.
 pub data PlannedSetting is Json { name: Name, set_by: List<Name> = [] }
 
-pub data Plan is Json {
-  operators: List<Name>,
-  settings: List<PlannedSetting> = [],
-  phases: List<Phase>,
-}
-  where not operators.is_empty(), "needs an operator",
-    not phases.is_empty(), "needs a phase",
-    are_distinct(phases.map(phase => phase.name)), "lists a phase twice",
-    are_distinct(settings.map(setting => setting.name)), "lists a setting twice"
+// Something that a declaration has to name: a setting, or the declaration that stands in a seat.
+pub type Need = setting(Name) | declaration(Seat)
 
-fn are_distinct(names: [Name]) -> Bool { Set.of(names).size == names.size }
+pub Need is Shown {
+  fn text(self) -> Text {
+    match self {
+      :setting(name) => name
+      :declaration(seat) => "{seat.phase}/{seat.participant}"
+    }
+  }
+}
+
+// What the plan asks of a seat's declaration.
+pub data Terms { needs: List<Need>, max_lease: Lease }
+
+pub data Plan {
+  operators: List<Name>,
+  settings: List<PlannedSetting>,
+  phases: List<Phase>,
+  terms: Map<Seat, Terms> = Map(),  // for the seats that have an entry
+} where not phases.is_empty()
+
+pub fn are_distinct(names: [Name]) -> Bool { Set.of(names).size == names.size }
 
 pub fn Phase.includes(self, name: Name) -> Bool { @required.has(name) or @optional.has(name) }
 
 pub fn Plan.has_setting(self, name: Name) -> Bool { @settings.any(setting => setting.name == name) }
+
+const no_terms = Terms { needs: [], max_lease: 24h }
+
+pub fn Plan.terms_of(self, seat: Seat) -> read Terms { @terms.get(seat) else no_terms }
 
 pub fn Plan.may_set(self, caller: Name, name: Name) -> Bool {
   @operators.has(caller)
