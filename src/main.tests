@@ -454,6 +454,39 @@ test "whatever is sent behind a save that fails, exactly the withdrawals and abo
   })
 }
 
+// ## Terms
+
+test "bad terms stop the server from starting, and it says whose they are and why" {
+  (from, to, entry, reason) = each(
+    ("60000}", `60000}, {"who": "timing"}`, "timing in phase cool", "aren't in that phase"),
+    ("60000", "0", "cooling in phase cool", "must be 1 to 86400000"),
+    (`"cool/cooling"`, `"cool/cooling", "power"`, "timing in phase align", "isn't in the plan"),
+    (`"cool/cooling"`, `"cool/cooling", "cool/timing"`, "timing in phase align", "in the plan"),
+    (`"cool/cooling"`, `"cool/cooling", "cool/"`, "timing in phase align", "malformed"),
+    (`"cool/cooling"`, `"cool/cooling", "energy"`, "timing in phase align", "repeated"),
+    (`["target"]`, `["target", "arm/timing"]`, "instruments in phase align", "later"),
+    (`"energy"]`, `"energy", "align/instruments"]`, "instruments in phase arm", "optional"),
+    (`"cool/cooling"`, `"cool/cooling", "align/alignment"`, "alignment in phase align", "circle"),
+    (`"cool/cooling"`, `"cool/cooling", "align/timing"`, "timing in phase align", "circle"),
+  )
+
+  scenarios.run(
+    main,
+    settings: [tokens_setting(callers), "--listen", "127.0.0.1:8090", "--plan", "plan.json"],
+    files: [
+      ("plan.json", helpers.terms_plan_json),
+      ("bad.json", helpers.terms_plan_json.replace(from, to)),
+    ],
+    () => {
+      send_sigterm()
+      since = checkpoint()
+      start(["--listen", "127.0.0.1:8090", "--plan", "bad.json"])
+      expect since.exit_codes() == [2]
+      expect since.log_lines().any(line => line.contains(entry) and line.contains(reason))
+    },
+  )
+}
+
 // ## Races
 
 test "a declaration that races with a change to its setting is refused or withdrawn" {

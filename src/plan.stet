@@ -39,6 +39,14 @@ pub fn Phase.includes(self, name: Name) -> Bool { @required.has(name) or @option
 
 pub fn Plan.has_setting(self, name: Name) -> Bool { @settings.any(setting => setting.name == name) }
 
+pub fn Plan.find_phase(self, name: Name) -> Size? {
+  @phases.find_where(phase => phase.name == name)
+}
+
+pub fn Plan.has_seat(self, seat: Seat) -> Bool {
+  @find_phase(seat.phase) is some(position) and @phases[position].includes(seat.participant)
+}
+
 const no_terms = Terms { needs: [], max_lease: 24h }
 
 pub fn Plan.terms_of(self, seat: Seat) -> read Terms { @terms.get(seat) else no_terms }

@@ -1,5 +1,6 @@
 // Makes a Plan from the operator's file, or says what's wrong with it.
 import format
+import graph
 import json { Json }
 import ./declarations { Seat }
 import ./plan { Need, Phase, Plan, PlannedSetting, Terms, are_distinct }
@@ -57,6 +58,8 @@ pub fn PlanFile.to_plan(self) -> Plan {
     }
   }
 
+  check_needs(plan)
+  check_for_circles(plan)
   plan
 }
 
@@ -89,4 +92,53 @@ fn parse_need(word: Str) -> Need? {
   name = try Name.of(first)
   participant = second else return :setting(name)
   :declaration(Seat { phase: name, participant: try Name.of(participant) })
+}
+
+// ## Needs that could stop a run from finishing
+
+fn check_needs(plan: Plan) {
+  for seat, terms in plan.terms {
+    for need in terms.needs {
+      if fault_in_need(plan, seat, need) is some(reason) { fail bad_entry(seat, reason) }
+    }
+  }
+}
+
+fn fault_in_need(plan: Plan, seat: Seat, need: Need) -> LogLine? {
+  match need {
+    :setting(name) if not plan.has_setting(name) => "the need {need} isn't in the plan"
+    :declaration(other) if not plan.has_seat(other) => "the need {need} isn't in the plan"
+    :declaration(other) if position_of(plan, other) > position_of(plan, seat) =>
+      "the need {need} is of a later phase"
+    :declaration(other) if is_required(plan, seat) and not is_required(plan, other) =>
+      "the need {need} is optional, so a required participant can't wait for it"
+    else => none
+  }
+}
+
+fn position_of(plan: Plan, seat: Seat) -> Size {
+  plan.find_phase(seat.phase) else panic("the seat is in the plan")
+}
+
+fn is_required(plan: Plan, seat: Seat) -> Bool {
+  plan.phases[position_of(plan, seat)].required.has(seat.participant)
+}
+
+// A seat with no entry needs nothing, so only those with entries can be on a circle.
+fn check_for_circles(plan: Plan) {
+  var edges = List<(Int, Int)>()
+  for from in 0..plan.terms.size {
+    for need in plan.terms.value_at(from).needs {
+      if need is :declaration(other) and plan.terms.position(other) is some(to) {
+        edges.push((from, to))
+      }
+    }
+  }
+
+  needs = graph.Graph.from_edges(plan.terms.size, edges) else panic("each edge joins two entries")
+  _ = needs.reverse_toposort() catch circle {
+    seats = circle.nodes.map(node => copy plan.terms.key_at(node))
+    path = (seats + [seats[0]]).map(seat => "{Need.declaration(seat)}").join(" needs ")
+    fail bad_entry(seats[0], "the needs go round in a circle: {path}")
+  }
 }

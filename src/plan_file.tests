@@ -85,3 +85,55 @@ test "an entry has at most 80 needs" {
   knobs = names.map(name => "\{\"name\":\"{name}\"}").join(",")
   expect problem(`{"name":"cool","required":["a"],"terms":[` + entry + "]}", knobs) == found
 }
+
+test "a need has to be in the plan" {
+  need = each("power", "cool", "cool/timing", "fire/timing")
+  expect problem_with_need("cool/cooling", need)
+    == "for timing in phase align: the need {need} isn't in the plan"
+}
+
+test "a need can be of the same phase, but not of a later one" {
+  expect problem_after(`["target"]`, `["target", "align/alignment", "align/timing"]`) == "none"
+  expect problem_after(`["target"]`, `["target", "arm/timing"]`)
+    == "for instruments in phase align: the need arm/timing is of a later phase"
+}
+
+test "only an optional participant can need an optional declaration" {
+  expect problem_with_need("energy", "align/instruments")
+    .starts_with("for instruments in phase arm: the need align/instruments is optional")
+
+  // It's the role in the entry's phase that counts, and cooling is required in another.
+  align = `{"name":"align","required":["a"],"optional":["b","cooling"],`
+    + `"terms":[{"who":"cooling","needs":["align/b"]}]}`
+  expect problem("{cool},{align}") == "none"
+}
+
+test "needs can't go round in a circle" {
+  expect problem_with_need("cool/cooling", "align/timing")
+    == `for timing in phase align: the needs go round in a circle: `
+      + `"align/timing needs align/timing"`
+  expect problem_with_need("cool/cooling", "align/alignment")
+    == `for alignment in phase align: the needs go round in a circle: `
+      + `"align/alignment needs align/timing needs align/alignment"`
+}
+
+// Each optional participant needs the next, and the first only leads into the circle.
+test "a long circle is found, and is blamed on an entry that's on it" {
+  names = List.filled_by(500, i => Name.of("p{i}") else panic("it's a name"))
+  last_need = each("cool/a", "cool/p1")
+  entries = List.filled_by(names.size, i => {
+    Entry { who: names[i], needs: [names.get(i + 1).map(next => "cool/{next}") else last_need] }
+  })
+
+  found = problem(
+    `{"name":"cool","required":["a"],`
+      + "\"optional\":{json.encode(names)},\"terms\":{json.encode(entries)}}"
+  )
+  if last_need == "cool/a" {
+    expect found == "none"
+  } else {
+    expect found.contains(
+      `for p1 in phase cool: the needs go round in a circle: "cool/p1 needs cool/p2 `
+    )
+  }
+}
