@@ -3,7 +3,7 @@
 part barrier_specs
 
 import ./declarations { Basis, Declaration, Id, Lease, Loss, Seat, Withdrawal }
-import ./plan { Phase, Plan }
+import ./plan { Need, Phase, Plan, Terms }
 import ./refusal { Refusal }
 import ./terms { Name, Setting, Value }
 
@@ -209,7 +209,8 @@ pub fn Barrier.declare(
   claim succeeds
     == (is_under_way(old self, run)
       and can_take_seat(old self, plan, seat)
-      and is_current(old self, plan, basis))
+      and is_current(old self, plan, basis)
+      and meets_terms(old @standing, plan, seat, lease, basis))
   claim if succeeds {
     @standing
       == old @standing
@@ -221,6 +222,7 @@ pub fn Barrier.declare(
   @check_run(run)
   @check_seat(plan, seat)
   @check_basis(plan, basis)
+  @check_terms(plan, seat, lease, basis)
 
   @issued += 1
   id = Id { run, serial: @issued }
@@ -255,6 +257,28 @@ fn Barrier.check_basis(self, plan: Plan, basis: Basis) {
   ids = Set.of(@standing.map(declaration => declaration.id))
   for id in basis.supports {
     if not ids.has(id) { fail Refusal.not_standing(id) }
+  }
+}
+
+// The basis has to name each need itself. One that's only relied on through a support may never
+// have been seen.
+fn Barrier.check_terms(self, plan: Plan, seat: Seat, lease: Lease, basis: Basis) {
+  claim succeeds == meets_terms(@standing, plan, seat, lease, basis)
+
+  terms = plan.terms_of(seat)
+  missing = terms.needs.filter(need => not @is_named(need, basis))
+  if not missing.is_empty() { fail Refusal.missing(missing) }
+  if lease > terms.max_lease { fail Refusal.lease_too_long(terms.max_lease) }
+}
+
+fn Barrier.is_named(self, need: Need, basis: Basis) -> Bool {
+  claim result == names_need(@standing, basis, need)
+
+  match need {
+    :setting(name) => basis.readings.any(reading => reading.name == name)
+    :declaration(seat) => @standing.first_where(declaration => declaration.seat == seat)
+        is some(seated)
+      and basis.supports.has(seated.id)
   }
 }
 

@@ -87,6 +87,27 @@ pub spec fn is_current(barrier: Barrier, plan: Plan, basis: Basis) -> Bool {
     }
 }
 
+spec fn names_need(standing: [Declaration], basis: Basis, need: Need) -> Bool {
+  match need {
+    :setting(name) => any reading in basis.readings { reading.name == name }
+    :declaration(seat) => any declaration in standing {
+      declaration.seat == seat and basis.supports.has(declaration.id)
+    }
+  }
+}
+
+// A seat with no entry takes any lease and any basis.
+pub spec fn meets_terms(
+  standing: [Declaration],
+  plan: Plan,
+  seat: Seat,
+  lease: Lease,
+  basis: Basis,
+) -> Bool {
+  terms = plan.terms.get(seat) else return true
+  lease <= terms.max_lease and every need in terms.needs { names_need(standing, basis, need) }
+}
+
 // However declarations are lost, that never moves the group forward.
 pub proof fn a_loss_opens_nothing(before: Barrier, after: Barrier, plan: Plan) {
   require every declaration in after.standing { before.standing.has(declaration) }

@@ -3,7 +3,7 @@ part commands_specs
 
 import ./barrier {
   Barrier, all_are_ready, can_take_seat, holders, is_current, is_owner, is_standing, is_under_way,
-  open_count, withdrawn_ids, withdrew_exactly,
+  meets_terms, open_count, withdrawn_ids, withdrew_exactly,
 }
 import ./declarations { Cause, Declaration, Id, Seat }
 import ./plan { Phase, Plan }

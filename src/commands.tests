@@ -287,6 +287,51 @@ test "the board shows nothing of an earlier run" {
   expect it.send("visitor", "BOARD").count(" waiting") == 6
 }
 
+// ## Terms
+
+// Run 1 has just started, on the example plan with terms, and every setting has a value.
+fn with_terms() -> Rehearsal {
+  var it = Rehearsal { plan: helpers.read_plan(helpers.terms_plan_json), now: Clock.monotonic() }
+  for line in ["SET energy 5J", "SET target foil", "SET coolant 18C", "START"] {
+    it.must("director", line)
+  }
+
+  it
+}
+
+test "a declaration that's refused for its terms changes nothing" {
+  var it = with_terms()
+  board = it.send("visitor", "BOARD")
+  expect it.send("cooling", "READY 1 cool 60001 energy@1") == "ERR missing coolant"
+  expect it.send("cooling", "READY 1 cool 60001 coolant@1") == "ERR lease_too_long 60000"
+  expect it.send("visitor", "BOARD") == board
+  expect it.send("cooling", "READY 1 cool 60000 energy@1 coolant@1").starts_with("OK id=1.1 ")
+  expect it.send("cooling", "READY 1 cool 60001") == "ERR already 1.1"
+}
+
+test "a need isn't met by its participant's declaration for another phase" {
+  var it = with_terms()
+  it.must("cooling", "READY 1 cool 60000 coolant@1")        // 1.1
+  it.must("timing", "READY 1 align 60000 energy@1 1.1")     // 1.2
+  it.must("alignment", "READY 1 align 60000 target@1 1.2")  // 1.3
+  it.must("timing", "READY 1 arm 60000 1.2")                // 1.4
+  it.must("alignment", "WITHDRAW 1.3")
+  expect it.send("alignment", "READY 1 align 60000 target@1 1.4") == "ERR missing align/timing"
+}
+
+test "the longest lease also ends what needs it, and runs from the last renewal" {
+  var it = with_terms()
+  it.must("cooling", "READY 1 cool 60000 coolant@1")
+  it.must("timing", "READY 1 align 86400000 energy@1 1.1")
+  it.now += 59s
+  it.must("cooling", "RENEW 1.1")
+  it.now += 59s
+  expect it.position() == "phase=align holding=alignment"
+  it.now += 1s
+  expect it.position() == "phase=cool holding=cooling"
+  expect it.standing() == "-"
+}
+
 // ## Against the model
 
 // Takes random steps in both, and returns the replies.
@@ -317,9 +362,11 @@ fn compare_on_example_plan(seed: u64) -> List<Text> {
   compare_with_model(helpers.example_plan_json, seed)
 }
 
-fn compare_on_random_plan(seed: u64) -> List<Text> {
+fn compare_on_random_plan(seed: u64, has_terms: Bool = false) -> List<Text> {
   var rng = random.new(seed)
-  compare_with_model(json.encode(model_plans.random_plan(edit rng)), seed)
+  var plan = model_plans.random_plan(edit rng)
+  if has_terms { plan.add_random_terms(edit rng, tick_ms: 100) }
+  compare_with_model(json.encode(plan), seed)
 }
 
 test "random rehearsals agree with the model" (seed: u64) { _ = compare_on_example_plan(seed) }
@@ -344,4 +391,17 @@ test "the random rehearsals get far enough to be worth comparing" {
   expect replies.any(
     reply => reply.words().any(word => word.starts_with("withdrawn=") and word.count(",") >= 3)
   )
+}
+
+test "rehearsals of random plans with terms agree with the model" (seed: u64) {
+  _ = compare_on_random_plan(seed, has_terms: true)
+}
+
+test "the random rehearsals with terms get far enough to be worth comparing" {
+  replies = List
+    .filled_by(20, seed => u64(seed))
+    .flat_map(seed => compare_on_random_plan(seed, has_terms: true))
+  for wanted in ["finished", "back=3", "missing energy", "missing align/", "lease_too_long"] {
+    expect replies.any(reply => reply.contains(wanted))
+  }
 }

@@ -70,9 +70,10 @@ pub spec fn is_allowed(barrier: Barrier, plan: Plan, caller: Name, command: Comm
     :set(name, _) => any planned in plan.settings {
       planned.name == name and (is_operator or planned.set_by.has(caller))
     }
-    :ready(run, phase, _, basis) => is_under_way(barrier, run)
+    :ready(run, phase, lease, basis) => is_under_way(barrier, run)
       and can_take_seat(barrier, plan, Seat { phase, participant: caller })
       and is_current(barrier, plan, basis)
+      and meets_terms(barrier.standing, plan, Seat { phase, participant: caller }, lease, basis)
     :renew(id) => is_owner(barrier.standing, id, caller)
     :withdraw(id) =>
       is_owner(barrier.standing, id, caller) or (is_operator and is_standing(barrier.standing, id))

@@ -874,7 +874,8 @@ test "the server agrees with the model, through pauses and power failures" (
   is_watched: Bool,
 ) {
   var rng = random.new(seed)
-  plan = model_plans.random_plan(edit rng)
+  var plan = model_plans.random_plan(edit rng)
+  if each(false, true) { plan.add_random_terms(edit rng, tick_ms) }
   with_plan(json.encode(plan), () => {
     var expected = Model(plan, tick_ms, stagger_ms: 10), news: Text? = none
     for _ in 0..80 {
@@ -903,7 +904,8 @@ test "the server agrees with the model, through pauses and power failures" (
 // Other requests go on for four ticks, and a slow save ends just after the last of them.
 test "the server agrees with the model at once, whatever becomes of a save" (seed: u64) {
   var rng = random.new(seed)
-  plan = model_plans.random_plan(edit rng)
+  var plan = model_plans.random_plan(edit rng)
+  if each(false, true) { plan.add_random_terms(edit rng, tick_ms) }
   with_plan(json.encode(plan), () => {
     var expected = Model(plan, tick_ms, stagger_ms: 10)
     var news = last_line(send("visitor", "WATCH"))

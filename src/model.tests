@@ -2,7 +2,7 @@
 // withdraws anything: it keeps every declaration that was ever made, and asks each time whether one
 // still stands.
 import random
-import ./model_plans { Phase, Plan, callers, phase_names, setting_names }
+import ./model_plans { Entry, Phase, Plan, callers, phase_names, setting_names }
 
 data Record {
   run: Int,
@@ -104,6 +104,28 @@ pub fn Model.restart(edit self) { @state = "idle" }
 fn Model.setback_since(self, before: Model) -> Text {
   withdrawn = before.standing().filter(id => not @standing().has(id))
   "withdrawn={listed(withdrawn)} back={before.open() - @open()}"
+}
+
+// ## Terms
+
+fn Model.entry(self, phase: Str, who: Str) -> Entry {
+  entries = @plan.phases.filter(each => each.name == phase).flat_map(each => each.terms)
+  entries.first_where(entry => entry.who == who) else Entry { who }
+}
+
+// The position in the history of the standing declaration that a need is for, if there is one.
+fn Model.find_needed(self, need: Str) -> Size? {
+  @history.find_where(record => need == "{record.phase}/{record.who}" and @stands(record))
+}
+
+fn Model.fault_in_terms(self, record: Record) -> Text? {
+  entry = @entry(record.phase, record.who)
+  named = record.readings.map(reading => reading.0)
+    + record.supports.map(at => "{@history[at].phase}/{@history[at].who}")
+  missing = entry.needs.filter(need => not named.has(need))
+  if not missing.is_empty() { return "missing {listed(missing)}" }
+  if record.lease_ms > entry.max_lease_ms { return "lease_too_long {entry.max_lease_ms}" }
+  none
 }
 
 // ## The board
@@ -336,6 +358,7 @@ fn Model.declare(edit self, edit rng: random.Rng) -> Exchange {
   }
 
   if not faults.is_empty() { return refused(record.who, line, faults) }
+  if @fault_in_terms(record) is some(fault) { return refused(record.who, line, [fault]) }
 
   @history.push(record)
   accepted(record.who, line, "id={record.id} {@status()}")
@@ -367,6 +390,12 @@ fn Model.random_record(self, edit rng: random.Rng, phase: Str, who: Str) -> Reco
 
   if not @standing().is_empty() {
     for _ in 0..rng.below(3) { supports.push(@pick_record(edit rng)) }
+  }
+
+  for need in @entry(phase, who).needs {
+    if rng.below(12) == 0 { continue }
+    if @revision(need) > 0 { readings.push((need, @revision(need))) }
+    if @find_needed(need) is some(at) { supports.push(at) }
   }
 
   Record {

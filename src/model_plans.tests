@@ -2,7 +2,15 @@
 import json { Json }
 import random
 
-pub data Phase is Json { name: Text, required: List<Text>, optional: List<Text> = [] }
+pub data Entry is Json { who: Text, needs: List<Text> = [], max_lease_ms: Int = 86_400_000 }
+
+pub data Phase is Json {
+  name: Text,
+  required: List<Text>,
+  optional: List<Text> = [],
+  terms: List<Entry> = [],
+}
+
 pub data Setting is Json { name: Text, set_by: List<Text> = [] }
 pub data Plan is Json { operators: List<Text>, settings: List<Setting>, phases: List<Phase> }
 
@@ -34,4 +42,26 @@ pub fn random_plan(edit rng: random.Rng) -> Plan {
   }
 
   plan
+}
+
+// Gives most participants an entry. Each needs only those that come before it in a random order, so
+// there's no circle, and then the entries are shuffled.
+pub fn Plan.add_random_terms(edit self, edit rng: random.Rng, tick_ms: Int) {
+  var for_anyone = @settings.map(setting => copy setting.name), for_optional = List<Text>()
+  for edit phase in @phases {
+    var members = phase.required + phase.optional
+    rng.shuffle(edit members)
+    for who in members {
+      is_required = phase.required.has(who)
+      allowed = if is_required { copy for_anyone } else { for_anyone + for_optional }
+      var entry = Entry { who, needs: some_of(edit rng, allowed, 0, 3) }
+      if rng.below(2) == 0 { entry.max_lease_ms = tick_ms * (25 + rng.below(15)) }
+      if rng.below(4) > 0 { phase.terms.push(entry) }
+
+      edit needs = if is_required { for_anyone } else { for_optional }
+      needs.push("{phase.name}/{who}")
+    }
+
+    rng.shuffle(edit phase.terms)
+  }
 }

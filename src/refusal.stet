@@ -1,5 +1,6 @@
 // Why a request was refused. The client gets "ERR" and then the text below.
-import ./declarations { Id }
+import ./declarations { Id, Lease }
+import ./plan { Need }
 
 pub type Refusal =
   | unknown_command
@@ -13,7 +14,9 @@ pub type Refusal =
   | not_standing(Id)  // This declaration has been withdrawn, or was never made.
   | stale(Text)       // This setting isn't at the revision that was named.
   | no_such_setting(Text)
-  | unset(Text)  // This setting has no value yet.
+  | unset(Text)            // This setting has no value yet.
+  | missing(List<Need>)    // The basis leaves out these needs.
+  | lease_too_long(Lease)  // This is the longest that the caller's terms allow.
 
 pub fn Refusal.words(self) -> Text {
   match self {
@@ -29,5 +32,7 @@ pub fn Refusal.words(self) -> Text {
     :stale(name) => "stale {name}"
     :no_such_setting(name) => "no_such_setting {name}"
     :unset(name) => "unset {name}"
+    :missing(needs) => "missing {needs.map(need => "{need}").join(",")}"
+    :lease_too_long(limit) => "lease_too_long {limit.ms()}"
   }
 }
