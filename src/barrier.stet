@@ -230,15 +230,17 @@ pub fn Barrier.declare(
   id
 }
 
+pub fn Barrier.declaration_in(self, seat: Seat) -> read Declaration? {
+  @standing.first_where(declaration => declaration.seat == seat)
+}
+
 fn Barrier.check_seat(self, plan: Plan, seat: Seat) {
   claim succeeds == can_take_seat(self, plan, seat)
 
   position = plan.phases.find_where(phase => phase.name == seat.phase)
     else fail Refusal.no_such_phase(seat.phase)
   if not plan.phases[position].includes(seat.participant) { fail Refusal.forbidden }
-  if @standing.first_where(declaration => declaration.seat == seat) is some(earlier) {
-    fail Refusal.already(earlier.id)
-  }
+  if @declaration_in(seat) is some(earlier) { fail Refusal.already(earlier.id) }
 
   open = @progress(plan).open
   if position > open { fail Refusal.early(plan.phases[open].name) }
@@ -276,9 +278,7 @@ fn Barrier.is_named(self, need: Need, basis: Basis) -> Bool {
 
   match need {
     :setting(name) => basis.readings.any(reading => reading.name == name)
-    :declaration(seat) => @standing.first_where(declaration => declaration.seat == seat)
-        is some(seated)
-      and basis.supports.has(seated.id)
+    :declaration(seat) => @declaration_in(seat) is some(seated) and basis.supports.has(seated.id)
   }
 }
 

@@ -6,8 +6,9 @@ import ./barrier {
   meets_terms, open_count, withdrawn_ids, withdrew_exactly,
 }
 import ./declarations { Cause, Declaration, Id, Seat }
-import ./plan { Phase, Plan }
+import ./plan { Need, Phase, Plan }
 import ./protocol { Command, Query }
+import ./refusal { Refusal }
 import ./terms { Name }
 
 // Returns the outcome, which is the start of the reply. `with_status` finishes it.
@@ -74,6 +75,10 @@ pub fn answer(barrier: Barrier, plan: Plan, query: Query) -> Text {
     }
   }
 
+  claim if query is :needs(seat) {
+    if plan.has_seat(seat) { succeeds and result == needs_of(barrier, plan, seat) } else { fails }
+  }
+
   match query {
     :status => "OK {status(barrier, plan)}"
     :board => {
@@ -84,6 +89,7 @@ pub fn answer(barrier: Barrier, plan: Plan, query: Query) -> Text {
       setting = barrier.setting(plan, name)
       "OK revision={setting.revision} value={setting.value}"
     }
+    :needs(seat) => needs(barrier, plan, seat)
   }
 }
 
@@ -115,6 +121,34 @@ fn status(barrier: Barrier, plan: Plan) -> Text {
   // Once every phase is open, the group stays at the last.
   current = plan.phases[min(progress.open, plan.phases.size - 1)]
   "{run} phase={current.name} holding={list(progress.holding)} open={list(open)}"
+}
+
+fn needs(barrier: Barrier, plan: Plan, seat: Seat) -> Text {
+  claim succeeds == plan.has_seat(seat)
+  claim if succeeds { result == needs_of(barrier, plan, seat) }
+
+  if plan.find_phase(seat.phase) is none { fail Refusal.no_such_phase(seat.phase) }
+  if not plan.has_seat(seat) { fail Refusal.no_such_participant(seat.participant) }
+
+  terms = plan.terms_of(seat)
+  heading =
+    "OK lines={terms.needs.size} max_lease_ms={terms.max_lease.ms()} {status(barrier, plan)}"
+  ([heading] + terms.needs.map(need => describe_need(barrier, need))).join("\n")
+}
+
+fn describe_need(barrier: Barrier, need: Need) -> Text {
+  claim result == need_line(barrier, need)
+
+  match need {
+    :setting(name) => {
+      setting = barrier.settings.get(name) else return "{need} unset"
+      "{need} basis={name}@{setting.revision} value={setting.value}"
+    }
+    :declaration(seat) => {
+      declaration = barrier.declaration_in(seat) else return "{need} waiting"
+      "{need} basis={declaration.id}"
+    }
+  }
 }
 
 // A line for each seat in the plan, or none if no run is under way.

@@ -401,7 +401,10 @@ test "the random rehearsals with terms get far enough to be worth comparing" {
   replies = List
     .filled_by(20, seed => u64(seed))
     .flat_map(seed => compare_on_random_plan(seed, has_terms: true))
-  for wanted in ["finished", "back=3", "missing energy", "missing align/", "lease_too_long"] {
-    expect replies.any(reply => reply.contains(wanted))
-  }
+  wanted = [
+    "finished", "back=3", "missing energy", "missing align/", "lease_too_long",
+    "no_such_participant", "energy unset", "energy basis=", "/timing waiting", "/timing basis=",
+  ]
+
+  expect wanted.filter(words => not replies.any(reply => reply.contains(words))) == []
 }

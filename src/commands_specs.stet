@@ -110,6 +110,29 @@ pub spec fn was_carried_out(
   }
 }
 
+// ## Needs
+
+spec fn needs_of(barrier: Barrier, plan: Plan, seat: Seat) -> [u8] {
+  terms =
+    plan.terms.get(seat) else return "OK lines=0 max_lease_ms=86400000 " + status_of(barrier, plan)
+  heading =
+    "OK lines={terms.needs.size} max_lease_ms={terms.max_lease.ms()} " + status_of(barrier, plan)
+  ([heading] + terms.needs.map(need => need_line(barrier, need))).join("\n")
+}
+
+spec fn need_line(barrier: Barrier, need: Need) -> [u8] {
+  "{need} " + match need {
+    :setting(name) => match barrier.settings.get(name) {
+      some(setting) => "basis={name}@{setting.revision} value={setting.value}"
+      none => "unset"
+    }
+    :declaration(seat) => match barrier.standing.first_where(each => each.seat == seat) {
+      some(declaration) => "basis={declaration.id}"
+      none => "waiting"
+    }
+  }
+}
+
 // ## The board
 
 spec fn board_of(barrier: Barrier, plan: Plan) -> [[u8]] {

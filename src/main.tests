@@ -487,6 +487,29 @@ test "bad terms stop the server from starting, and it says whose they are and wh
   )
 }
 
+test "NEEDS doesn't wait for a setting that's being saved, and its basis is good until then" {
+  with_plan(helpers.terms_plan_json, () => {
+    for line in ["SET coolant 18C", "START"] { _ = send("director", line) }
+    heading = "OK lines=1 max_lease_ms=60000 run=1 state=running {at_start}"
+    begin_slow_save("SET coolant 16C", 4s)
+    expect send_at_once("visitor", "NEEDS cool cooling")
+      == "{heading}\ncoolant basis=coolant@1 value=18C"
+    expect send_at_once("cooling", "READY 1 cool 60000 coolant@1").starts_with("OK id=1.1 ")
+    expect receive("director", 4s).starts_with("OK revision=2 withdrawn=1.1 ")
+    expect send("visitor", "NEEDS cool cooling") == "{heading}\ncoolant basis=coolant@2 value=16C"
+  })
+}
+
+test "NEEDS doesn't offer a declaration whose lease ended while nobody was looking" {
+  with_plan(helpers.terms_plan_json, () => {
+    for line in ["SET coolant 18C", "START"] { _ = send("director", line) }
+    _ = send("cooling", "READY 1 cool 2000 coolant@1")
+    expect send("timing", "NEEDS align timing").ends_with("\ncool/cooling basis=1.1")
+    wait(2s)
+    expect send("timing", "NEEDS align timing").ends_with("\ncool/cooling waiting")
+  })
+}
+
 // ## Races
 
 test "a declaration that races with a change to its setting is refused or withdrawn" {
@@ -517,6 +540,30 @@ test "a declaration that races with an abort doesn't count in the next run" {
       )
       expect send("visitor", "STATUS") == "OK run=2 state=running {at_start}"
     })
+  })
+}
+
+test "NEEDS is all of one moment, though it races with a change" {
+  with_plan(helpers.terms_plan_json, () => {
+    for line in ["SET coolant 18C", "SET energy 5J", "SET target foil", "START"] {
+      _ = send("director", line)
+    }
+
+    _ = send("cooling", "READY 1 cool 60000 coolant@1")
+    _ = send("timing", "READY 1 align 60000 energy@1 1.1")
+    _ = send("alignment", "READY 1 align 60000 target@1 1.2")
+    (_, seen) = simulate(
+      only: [],
+      () => tasks.all(
+        () => send("director", "SET energy 7J"),
+        () => send("instruments", "NEEDS arm instruments"),
+      ),
+    )
+
+    heading = "OK lines=2 max_lease_ms=30000 run=1 state=running"
+    before = "phase=arm holding=timing,instruments open=cool,align\nalign/alignment basis=1.3"
+    expect seen == "{heading} {before}\nenergy basis=energy@1 value=5J"
+      or seen == "{heading} {cooled}\nalign/alignment waiting\nenergy basis=energy@2 value=7J"
   })
 }
 

@@ -118,6 +118,15 @@ fn Model.find_needed(self, need: Str) -> Size? {
   @history.find_where(record => need == "{record.phase}/{record.who}" and @stands(record))
 }
 
+fn Model.state_of_need(self, need: Str) -> Text {
+  if need.has('/') {
+    return @find_needed(need).map(at => "basis={@history[at].id}") else "waiting"
+  }
+
+  (_, value) = @changes.last_where(change => change.0 == need) else return "unset"
+  "basis={need}@{@revision(need)} value={value}"
+}
+
 fn Model.fault_in_terms(self, record: Record) -> Text? {
   entry = @entry(record.phase, record.who)
   named = record.readings.map(reading => reading.0)
@@ -226,6 +235,7 @@ pub fn Model.step(edit self, edit rng: random.Rng) -> Exchange {
     7..=8 if not @history.is_empty() => @withdraw(edit rng)
     9..=16 if not @history.is_empty() => @renew(edit rng)
     17 => @get(edit rng)
+    18 => @needs(edit rng)
     else => @declare(edit rng)
   }
 }
@@ -302,6 +312,24 @@ fn Model.get(self, edit rng: random.Rng) -> Exchange {
   (_, value) = @changes.last_where(change => change.0 == name)
     else return refused(caller, line, [@why_no_value(name)])
   accepted(caller, line, "revision={@revision(name)} value={value}")
+}
+
+fn Model.needs(self, edit rng: random.Rng) -> Exchange {
+  caller = pick(edit rng, callers)
+  likely = pick(edit rng, @plan.phases)
+  name = usually(edit rng, likely.name, phase_names)
+  who = usually(edit rng, pick(edit rng, likely.required + likely.optional), callers)
+  line = "NEEDS {name} {who}"
+  phase = @plan.phases.first_where(each => each.name == name)
+    else return refused(caller, line, ["no_such_phase {name}"])
+  if not (phase.required + phase.optional).has(who) {
+    return refused(caller, line, ["no_such_participant {who}"])
+  }
+
+  entry = @entry(name, who)
+  var reply = "lines={entry.needs.size} max_lease_ms={entry.max_lease_ms} {@status()}"
+  for need in entry.needs { reply.add("\n{need} {@state_of_need(need)}") }
+  accepted(caller, line, reply)
 }
 
 fn Model.why_no_value(self, name: Str) -> Text {

@@ -1,18 +1,18 @@
 // Parses a line into a request. README.md describes each one.
-import ./declarations { Basis, Id, Lease, Reading }
+import ./declarations { Basis, Id, Lease, Reading, Seat }
 import ./refusal { Refusal }
 import ./terms { Name, Value }
 
 pub const max_line_size = 8_192
 
 const verbs: List<Text> = [
-  "STATUS", "WATCH", "BOARD", "GET", "START", "ABORT", "FINISH", "SET", "READY", "RENEW",
+  "STATUS", "WATCH", "BOARD", "GET", "NEEDS", "START", "ABORT", "FINISH", "SET", "READY", "RENEW",
   "WITHDRAW",
 ]
 
 // A query only reads, and a command may change the barrier.
 pub type Request = query(Query) | command(Command) | watch
-pub type Query = status | board | get(Name)
+pub type Query = status | board | get(Name) | needs(Seat)
 
 pub type Command =
   | start
@@ -34,6 +34,8 @@ pub fn parse(line: [u8]) -> Request fails Refusal {
     ["WATCH"] => :watch
     ["BOARD"] => :query(:board)
     ["GET", name] => :query(:get(parse_name(name)))
+    ["NEEDS", phase, participant] =>
+      :query(:needs(Seat { phase: parse_name(phase), participant: parse_name(participant) }))
     ["START"] => :command(:start)
     ["ABORT", run] => :command(:abort(parse_number(run)))
     ["FINISH", run] => :command(:finish(parse_number(run)))

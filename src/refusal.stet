@@ -9,6 +9,7 @@ pub type Refusal =
   | running(Int)  // A run can't start until this one ends.
   | wrong_run     // The run that it names isn't under way.
   | no_such_phase(Text)
+  | no_such_participant(Text)
   | early(Text)       // The group is still at this earlier phase.
   | already(Id)       // The caller has this declaration for the phase.
   | not_standing(Id)  // This declaration has been withdrawn, or was never made.
@@ -26,6 +27,7 @@ pub fn Refusal.words(self) -> Text {
     :running(run) => "running {run}"
     :wrong_run => "wrong_run"
     :no_such_phase(name) => "no_such_phase {name}"
+    :no_such_participant(name) => "no_such_participant {name}"
     :early(name) => "early {name}"
     :already(id) => "already {id}"
     :not_standing(id) => "not_standing {id}"
