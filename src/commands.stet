@@ -164,21 +164,26 @@ fn board(barrier: Barrier, plan: Plan) -> List<Text> {
   }
 
   for done, phase in plan.phases {
-    invariant lines == plan.phases[..done].flat_map(each => lines_of(barrier, each))
+    invariant lines == plan.phases[..done].flat_map(each => lines_of(barrier, plan, each))
 
     spec earlier = lines
     for position, participant in phase.required + phase.optional {
-      invariant lines == earlier + lines_of(barrier, phase)[..position]
+      invariant lines == earlier + lines_of(barrier, plan, phase)[..position]
 
       seat = Seat { phase: phase.name, participant }
       role = if position < phase.required.size { "required" } else { "optional" }
       readiness = if seated.get(seat) is some(declaration) {
         describe(declaration)
       } else {
-        describe_empty(barrier, seat)
+        blocked = plan.terms_of(seat).needs.filter(need => match need {
+          :setting(name) => not barrier.settings.has(name)
+          :declaration(other) => not seated.has(other)
+        })
+
+        describe_empty(barrier, seat) + describe_blocked(blocked)
       }
 
-      prove readiness == readiness_of(barrier, seat)
+      prove readiness == readiness_of(barrier, plan, seat)
       lines.push("{phase.name} {participant} {role} {readiness}")
     }
   }
@@ -197,6 +202,10 @@ fn describe(declaration: Declaration) -> Text {
 fn describe_empty(barrier: Barrier, seat: Seat) -> Text {
   withdrawal = barrier.withdrawals.get(seat) else return "waiting"
   "withdrawn id={withdrawal.id} cause={describe_cause(withdrawal.cause)}"
+}
+
+fn describe_blocked(blocked: [Need]) -> Text {
+  if blocked.is_empty() { "" } else { " blocked={list(blocked.map(need => "{need}"))}" }
 }
 
 table describe_cause(cause: Cause) -> Text {

@@ -404,6 +404,7 @@ test "the random rehearsals with terms get far enough to be worth comparing" {
   wanted = [
     "finished", "back=3", "missing energy", "missing align/", "lease_too_long",
     "no_such_participant", "energy unset", "energy basis=", "/timing waiting", "/timing basis=",
+    "waiting blocked=", "expired blocked=",
   ]
 
   expect wanted.filter(words => not replies.any(reply => reply.contains(words))) == []

@@ -137,23 +137,38 @@ spec fn need_line(barrier: Barrier, need: Need) -> [u8] {
 
 spec fn board_of(barrier: Barrier, plan: Plan) -> [[u8]] {
   if barrier.stage is not :running { return [] }
-  plan.phases.flat_map(phase => lines_of(barrier, phase))
+  plan.phases.flat_map(phase => lines_of(barrier, plan, phase))
 }
 
-spec fn lines_of(barrier: Barrier, phase: Phase) -> [[u8]] {
-  phase.required.map(name => line_of(barrier, phase.name, name, "required"))
-    + phase.optional.map(name => line_of(barrier, phase.name, name, "optional"))
+spec fn lines_of(barrier: Barrier, plan: Plan, phase: Phase) -> [[u8]] {
+  phase.required.map(name => line_of(barrier, plan, phase.name, name, "required"))
+    + phase.optional.map(name => line_of(barrier, plan, phase.name, name, "optional"))
 }
 
-spec fn line_of(barrier: Barrier, phase: Name, participant: Name, role: Str) -> [u8] {
-  "{phase} {participant} {role} " + readiness_of(barrier, Seat { phase, participant })
+spec fn line_of(barrier: Barrier, plan: Plan, phase: Name, participant: Name, role: Str) -> [u8] {
+  "{phase} {participant} {role} " + readiness_of(barrier, plan, Seat { phase, participant })
 }
 
-spec fn readiness_of(barrier: Barrier, seat: Seat) -> [u8] {
+spec fn readiness_of(barrier: Barrier, plan: Plan, seat: Seat) -> [u8] {
   if barrier.standing.first_where(declaration => declaration.seat == seat) is some(declaration) {
     return ready_words(declaration)
   }
 
+  terms = plan.terms.get(seat) else return empty_words(barrier, seat)
+  blocked = terms.needs.filter(need => not is_available(barrier, need))
+  if blocked.is_empty() { return empty_words(barrier, seat) }
+  empty_words(barrier, seat) + " blocked=" + listed(blocked.map(need => "{need}"))
+}
+
+// The need is neither unset nor waiting.
+spec fn is_available(barrier: Barrier, need: Need) -> Bool {
+  match need {
+    :setting(name) => barrier.settings.has(name)
+    :declaration(seat) => any declaration in barrier.standing { declaration.seat == seat }
+  }
+}
+
+spec fn empty_words(barrier: Barrier, seat: Seat) -> [u8] {
   withdrawal = barrier.withdrawals.get(seat) else return "waiting"
   "withdrawn id={withdrawal.id} cause=" + match withdrawal.cause {
     :expired => "expired"

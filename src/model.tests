@@ -176,8 +176,10 @@ fn Model.basis(self, record: Record) -> List<Text> {
 }
 
 fn Model.readiness(self, phase: Str, who: Str) -> Text {
-  record = @latest(phase, who) else return "waiting"
-  if record.cause is some(cause) { return "withdrawn id={record.id} cause={cause}" }
+  blocked = @entry(phase, who).needs.filter(need => @state_of_need(need) is "unset" | "waiting")
+  ending = if blocked.is_empty() { "" } else { " blocked={listed(blocked)}" }
+  record = @latest(phase, who) else return "waiting{ending}"
+  if record.cause is some(cause) { return "withdrawn id={record.id} cause={cause}{ending}" }
   "ready id={record.id} lease_ms={record.lease_ms} basis={listed(@basis(record))}"
 }
 
