@@ -5,6 +5,7 @@ import ./helpers
 import ./model { Model }
 import ./model_plans
 import ./protocol
+import ./terms { Setting }
 
 type Rehearsal {
   plan: Plan = helpers.example_plan(),
@@ -332,6 +333,60 @@ test "the longest lease also ends what needs it, and runs from the last renewal"
   expect it.standing() == "-"
 }
 
+// Declares with just the basis and the lease that NEEDS gives, unless a need is unset or waiting.
+fn Rehearsal.declare_as_needed(edit self, phase: Name, who: Name) {
+  if @barrier.declaration_in(Seat { phase, participant: who }) is not none { return }
+  reply = @send(who, "NEEDS {phase} {who}")
+  basis = reply.words().filter_map(word => word.strip_prefix("basis="))
+  if basis.size < reply.lines().size - 1 { return }
+
+  lease = reply.words().filter_map(word => word.strip_prefix("max_lease_ms="))[0]
+  line = "READY {@barrier.run} {phase} {lease} {basis.join(" ")}"
+  expect line.size <= protocol.max_line_size
+  @must(who, line)
+}
+
+// Finishes the run that's under way, with no help from any optional participant.
+fn Rehearsal.finish(edit self) {
+  plan = copy @plan
+  for setting in plan.settings {
+    if not @barrier.settings.has(setting.name) { @must(plan.operators[0], "SET {setting.name} v0") }
+  }
+
+  for phase in plan.phases {
+    for _ in phase.required {
+      for who in phase.required { @declare_as_needed(phase.name, who) }
+    }
+  }
+
+  @must(plan.operators[0], "FINISH {@barrier.run}")
+}
+
+test "a READY for the most needs fits in a line, with the longest names and numbers" {
+  names = List.filled_by(80, i => Name.of("k{i}".pad_end(64, '_')) else panic("it's a name"))
+  phase = model_plans.Phase {
+    name: names[0],
+    required: ["timing"],
+    terms: [model_plans.Entry { who: "timing", needs: names.map(name => "{name}") }],
+  }
+
+  plan = model_plans.Plan {
+    operators: ["director"],
+    settings: names.map(name => model_plans.Setting { name }),
+    phases: [phase],
+  }
+
+  settings = Map.of(names, name => (name, Setting { value: "5J", revision: Int.max_value() }))
+  var it = Rehearsal {
+    plan: helpers.read_plan(json.encode(plan)),
+    barrier: Barrier(Int.max_value() - 1, settings),
+    now: Clock.monotonic(),
+  }
+
+  it.must("director", "START")
+  it.finish()
+}
+
 // ## Against the model
 
 // Takes random steps in both, and returns the replies.
@@ -355,6 +410,8 @@ fn compare_with_model(plan_json: [u8], seed: u64) -> List<Text> {
     replies.extend([reply, board])
   }
 
+  // Wherever the steps have left a run, it can still be finished.
+  if it.barrier.stage is :running { it.finish() }
   replies
 }
 

@@ -1,5 +1,6 @@
 // Takes the built server through a large rehearsal over real sockets: 50 subsystems, 20 phases and
 // 200 settings, with every subsystem watching. Each declaration names as much as a line can hold.
+// Then it does the same on a plan with terms, where each subsystem needs all of those after it.
 import exec
 import io
 import json
@@ -41,10 +42,23 @@ fn check_has(reply: Str, wanted: Str) {
   if not reply.contains(wanted) { panic("expected {wanted} in {reply}") }
 }
 
-fn plan_text(subsystems: [Text]) -> Text {
+data Entry is json.Json { who: Text, needs: List<Text> }
+
+fn entries(phase: Int, subsystems: [Text]) -> List<Entry> {
+  List.filled_by(subsystems.size, i => {
+    later = subsystems[i + 1..].map(name => "phase{phase}/{name}")
+    Entry { who: subsystems[i], needs: ["energy"] + later }
+  })
+}
+
+fn plan_text(subsystems: [Text], has_terms: Bool) -> Text {
   required = json.encode(subsystems)
-  phases = List.filled_by(phase_count, i => "\{\"name\":\"phase{i}\",\"required\":{required}}")
-  knobs = List.filled_by(setting_count, i => "\{\"name\":\"knob{i}\"}")
+  phases = List.filled_by(phase_count, i => {
+    terms = if has_terms { ",\"terms\":{json.encode(entries(i, subsystems))}" } else { "" }
+    "\{\"name\":\"phase{i}\",\"required\":{required}{terms}}"
+  })
+
+  knobs = List.filled_by(setting_count, i => "\{\"name\":\"knob{i}\"}") + [`{"name":"energy"}`]
   "\{\"operators\":[\"director\"],\"settings\":[{knobs.join(",")}],\"phases\":[{phases.join(",")}]}"
 }
 
@@ -97,23 +111,74 @@ fn rehearse(port: net.Port, subsystems: [Text]) {
   })
 }
 
-fn main() {
+// Declares with just the basis that NEEDS gives.
+fn Client.declare_as_needed(edit self, phase: Int, name: Str) {
+  heading = @ask("NEEDS phase{phase} {name}")
+  count = heading.words().get(1)?.strip_prefix("lines=")?.to_int() else panic("got {heading}")
+  var request = "READY 1 phase{phase} 600000"
+  for _ in 0..count {
+    line = @read()
+    basis = line.words().get(1)?.strip_prefix("basis=") else panic("no basis in {line}")
+    request.add(" {basis}")
+  }
+
+  _ = @ask(request)
+}
+
+fn rehearse_terms(port: net.Port, subsystems: [Text]) {
+  var director = Client(port, "director"), clients = subsystems.map(name => Client(port, name))
+  for request in ["SET energy 5J", "START"] { _ = director.ask(request) }
+  for edit client in clients { _ = client.ask("WATCH") }
+
+  total = phase_count * subsystem_count
+  timed("a board on which nearly all are blocked", () => {
+    check_has(director.ask("BOARD"), "lines={total} ")
+    blocked = List.filled_by(total, _ => director.read()).count(line => line.contains(" blocked="))
+    if blocked != total - phase_count { panic("{blocked} were blocked") }
+  })
+
+  timed("{total} declarations on their needs", () => {
+    for phase in 0..phase_count {
+      for i, name in reverse subsystems { clients[i].declare_as_needed(phase, name) }
+    }
+  })
+
+  ids = List.filled_by(total, i => "1.{i + 1}").join(",")
+  check_has(director.ask("SET energy 7J"), " withdrawn={ids} back={phase_count} ")
+}
+
+fn run_server(has_terms: Bool) {
   program = Env.get("PROGRAM") else panic("PROGRAM isn't set")
   port = settings.port("PORT") else panic("PORT isn't set")
   subsystems = List.filled_by(subsystem_count, i => "subsystem{i}")
-  io.save("plan.json", plan_text(subsystems))
+  io.save("plan.json", plan_text(subsystems, has_terms))
   tokens = (subsystems + ["director"]).map(name => "{name}:{token_of(name)}").join(",")
 
-  command = exec.any_program(program, ["--listen", "127.0.0.1:{port}", "--plan", "plan.json"])
+  data = if has_terms { "terms-data" } else { "data" }
+  command = exec.any_program(program, [
+    "--listen",
+    "127.0.0.1:{port}",
+    "--plan",
+    "plan.json",
+    "--data",
+    data,
+  ])
   options = exec.Start {
     output: :pipe,
     error: :inherit,
     env: [exec.Variable { name: "TOKENS", value: tokens }],
   }
 
+  began = Clock.monotonic()
   :started(server) = exec.start(command, options) else panic("the server didn't start")
   if Exec.stream(server, :output)?.next() is none { panic("the server didn't start") }
+  if Clock.monotonic() - began > 5s { panic("the server took too long to start") }
 
-  rehearse(port, subsystems)
+  if has_terms { rehearse_terms(port, subsystems) } else { rehearse(port, subsystems) }
   if exec.stop(server, :term, 10s) is not :exited(0) { panic("the server didn't stop cleanly") }
+}
+
+fn main() {
+  run_server(has_terms: false)
+  run_server(has_terms: true)
 }
