@@ -3,7 +3,7 @@
 part barrier_specs
 
 import ./declarations { Basis, Declaration, Id, Lease, Loss, Seat, Withdrawal }
-import ./plan { Need, Phase, Plan, Terms }
+import ./plan { Need, Phase, Plan, has_need, Terms }
 import ./refusal { Refusal }
 import ./terms { Name, Setting, Value }
 
@@ -46,6 +46,13 @@ pub type Barrier {
   claim every declaration in @standing {
     every id in declaration.basis.supports {
       id.serial < declaration.id.serial and is_standing(@standing, id)
+    }
+  }
+
+  // **Terms.** Declarations that meet their terms go on meeting them. `declare` checks a new one's.
+  claim every method except [declare] {
+    every plan: Plan {
+      if all_meet_terms(old @standing, plan) { all_meet_terms(@standing, plan) }
     }
   }
 
@@ -218,6 +225,7 @@ pub fn Barrier.declare(
   }
 
   claim if succeeds { @issued == old @issued + 1 } else { identical(self, old self) }
+  claim if all_meet_terms(old @standing, plan) { all_meet_terms(@standing, plan) }
 
   @check_run(run)
   @check_seat(plan, seat)

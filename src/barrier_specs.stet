@@ -108,6 +108,28 @@ pub spec fn meets_terms(
   lease <= terms.max_lease and every need in terms.needs { names_need(standing, basis, need) }
 }
 
+// This is true of a new barrier, and each command and each passing of time keeps it true.
+pub spec fn all_meet_terms(standing: [Declaration], plan: Plan) -> Bool {
+  every declaration in standing {
+    meets_terms(standing, plan, declaration.seat, declaration.lease, declaration.basis)
+  }
+}
+
+// No declaration outlasts a change to a setting that it needs, or a declaration that it needs.
+pub proof fn nothing_outlasts_a_need(before: Barrier, after: Barrier, plan: Plan, loss: Loss) {
+  require all_meet_terms(before.standing, plan)
+  require withdrew_exactly(before.standing, after.standing, loss)
+  claim every declaration in after.standing {
+    if loss is :setting(name) { not has_need(plan, declaration.seat, :setting(name)) }
+  }
+
+  claim every declaration in after.standing {
+    every other in before.standing {
+      if has_need(plan, declaration.seat, :declaration(other.seat)) { after.standing.has(other) }
+    }
+  }
+}
+
 // However declarations are lost, that never moves the group forward.
 pub proof fn a_loss_opens_nothing(before: Barrier, after: Barrier, plan: Plan) {
   require every declaration in after.standing { before.standing.has(declaration) }

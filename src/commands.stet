@@ -2,8 +2,8 @@
 part commands_specs
 
 import ./barrier {
-  Barrier, all_are_ready, can_take_seat, holders, is_current, is_owner, is_standing, is_under_way,
-  meets_terms, open_count, withdrawn_ids, withdrew_exactly,
+  Barrier, all_are_ready, all_meet_terms, can_take_seat, holders, is_current, is_owner, is_standing,
+  is_under_way, meets_terms, open_count, withdrawn_ids, withdrew_exactly,
 }
 import ./declarations { Cause, Declaration, Id, Seat }
 import ./plan { Need, Phase, Plan }
@@ -20,6 +20,15 @@ pub fn run(edit barrier: Barrier, plan: Plan, caller: Name, command: Command) ->
   // Whatever the command is, nobody else becomes ready by it, or stays ready for longer.
   claim every declaration in barrier.standing {
     declaration.seat.participant == caller or (old barrier.standing).has(declaration)
+  }
+
+  // Nor does it leave anyone ready outside their terms, or for more than their longest lease.
+  claim if all_meet_terms(old barrier.standing, plan) { all_meet_terms(barrier.standing, plan) }
+  claim if all_meet_terms(old barrier.standing, plan) {
+    every declaration in barrier.standing {
+      (old barrier.standing).has(declaration)
+        or declaration.expires <= barrier.now + plan.terms_of(declaration.seat).max_lease
+    }
   }
 
   var fields: List<Text> = ["OK"]

@@ -51,6 +51,10 @@ const no_terms = Terms { needs: [], max_lease: 24h }
 
 pub fn Plan.terms_of(self, seat: Seat) -> read Terms { @terms.get(seat) else no_terms }
 
+pub spec fn has_need(plan: Plan, seat: Seat, need: Need) -> Bool {
+  plan.terms.get(seat) is some(terms) and terms.needs.has(need)
+}
+
 pub fn Plan.may_set(self, caller: Name, name: Name) -> Bool {
   @operators.has(caller)
     or @settings.any(setting => setting.name == name and setting.set_by.has(caller))
