@@ -1,12 +1,12 @@
 // Carries out each request on a Barrier, and words the reply.
-part commands_specs
+part commands_specs, commands_proofs
 
 import ./barrier {
   Barrier, all_are_ready, all_meet_terms, can_take_seat, holders, is_current, is_owner, is_standing,
   is_under_way, meets_terms, open_count, withdrawn_ids, withdrew_exactly,
 }
-import ./declarations { Cause, Declaration, Id, Seat }
-import ./plan { Need, Phase, Plan }
+import ./declarations { Basis, Cause, Declaration, Id, Lease, Seat }
+import ./plan { Need, Phase, Plan, has_need, is_workable }
 import ./protocol { Command, Query }
 import ./refusal { Refusal }
 import ./terms { Name }

@@ -1,4 +1,6 @@
 // The plan lists the phases and the settings, and says who may do what, and on what terms.
+part plan_specs
+
 import json { Json }
 import ./declarations { Lease, Seat }
 import ./terms { Name }
@@ -50,10 +52,6 @@ pub fn Plan.has_seat(self, seat: Seat) -> Bool {
 const no_terms = Terms { needs: [], max_lease: 24h }
 
 pub fn Plan.terms_of(self, seat: Seat) -> read Terms { @terms.get(seat) else no_terms }
-
-pub spec fn has_need(plan: Plan, seat: Seat, need: Need) -> Bool {
-  plan.terms.get(seat) is some(terms) and terms.needs.has(need)
-}
 
 pub fn Plan.may_set(self, caller: Name, name: Name) -> Bool {
   @operators.has(caller)

@@ -3,7 +3,10 @@ import format
 import graph
 import json { Json }
 import ./declarations { Seat }
-import ./plan { Need, Phase, Plan, PlannedSetting, Terms, are_distinct }
+import ./plan {
+  Need, Phase, Plan, PlannedSetting, Terms, are_distinct, has_sound_needs, is_sound, is_workable,
+  puts_needs_first,
+}
 import ./terms { Name }
 
 // A READY that names this many fits in a line, however long the names and numbers are.
@@ -44,6 +47,10 @@ fn bad_entry(seat: Seat, take reason: LogLine) -> BadEntry {
 }
 
 pub fn PlanFile.to_plan(self) -> Plan {
+  claim if succeeds {
+    any order: List<Seat> { is_workable(result, order) }
+  }
+
   phases = @phases.map(written => written.phase.value)
   var plan = Plan { operators: @operators, settings: @settings, phases }
   for position, phase in phases {
@@ -59,7 +66,7 @@ pub fn PlanFile.to_plan(self) -> Plan {
   }
 
   check_needs(plan)
-  check_for_circles(plan)
+  _ = order_by_needs(plan)
   plan
 }
 
@@ -97,6 +104,8 @@ fn parse_need(word: Str) -> Need? {
 // ## Needs that could stop a run from finishing
 
 fn check_needs(plan: Plan) {
+  claim succeeds == has_sound_needs(plan)
+
   for seat, terms in plan.terms {
     for need in terms.needs {
       if fault_in_need(plan, seat, need) is some(reason) { fail bad_entry(seat, reason) }
@@ -105,6 +114,8 @@ fn check_needs(plan: Plan) {
 }
 
 fn fault_in_need(plan: Plan, seat: Seat, need: Need) -> LogLine? {
+  claim (result is none) == is_sound(plan, seat, need)
+
   match need {
     :setting(name) if not plan.has_setting(name) => "the need {need} isn't in the plan"
     :declaration(other) if not plan.has_seat(other) => "the need {need} isn't in the plan"
@@ -124,21 +135,60 @@ fn is_required(plan: Plan, seat: Seat) -> Bool {
   plan.phases[position_of(plan, seat)].required.has(seat.participant)
 }
 
-// A seat with no entry needs nothing, so only those with entries can be on a circle.
-fn check_for_circles(plan: Plan) {
+// Fails if the needs go round in a circle. A seat with no entry can't be on one, so it's left out.
+fn order_by_needs(plan: Plan) -> List<Seat> {
+  claim if succeeds { puts_needs_first(plan, result) }
+
+  edges = edges_of(plan)
+  needs = graph.Graph.from_edges(plan.terms.size, edges) else panic("each edge joins two entries")
+  order = needs.reverse_toposort() catch circle {
+    seats = circle.nodes.map(node => copy plan.terms.key_at(node))
+    path = (seats + [seats[0]]).map(seat => "{Need.declaration(seat)}").join(" needs ")
+    fail bad_entry(seats[0], "the needs go round in a circle: {path}")
+  }
+
+  prove every at in 0..order.size {
+    every to in 0..plan.terms.size {
+      if edges.has((Int(order[at]), to)) {
+        any earlier in 0..at { order[earlier] == to }
+      }
+    }
+  }
+
+  order.map(node => copy plan.terms.key_at(node))
+}
+
+// Pairs each entry with those that it needs, by their positions.
+fn edges_of(plan: Plan) -> List<(Int, Int)> {
+  claim has_edges(result, plan, plan.terms.size)
+
   var edges = List<(Int, Int)>()
   for from in 0..plan.terms.size {
-    for need in plan.terms.value_at(from).needs {
+    invariant has_edges(edges, plan, from)
+
+    needs = plan.terms.value_at(from).needs
+    for done, need in needs {
+      invariant has_edges(edges, plan, from)
+      invariant every to in 0..plan.terms.size {
+        if needs[..done].has(:declaration(plan.terms.key_at(to))) { edges.has((from, to)) }
+      }
+
       if need is :declaration(other) and plan.terms.position(other) is some(to) {
         edges.push((from, to))
       }
     }
   }
 
-  needs = graph.Graph.from_edges(plan.terms.size, edges) else panic("each edge joins two entries")
-  _ = needs.reverse_toposort() catch circle {
-    seats = circle.nodes.map(node => copy plan.terms.key_at(node))
-    path = (seats + [seats[0]]).map(seat => "{Need.declaration(seat)}").join(" needs ")
-    fail bad_entry(seats[0], "the needs go round in a circle: {path}")
+  edges
+}
+
+// The edges include all of those from the first `count` entries.
+spec fn has_edges(edges: [(Int, Int)], plan: Plan, count: Int) -> Bool {
+  count <= plan.terms.size and every from in 0..count {
+    every to in 0..plan.terms.size {
+      if plan.terms.value_at(from).needs.has(:declaration(plan.terms.key_at(to))) {
+        edges.has((from, to))
+      }
+    }
   }
 }
