@@ -170,12 +170,6 @@ pub proof fn same_readiness_same_progress(later: Barrier, earlier: Barrier, plan
   } by {
     same_holders(later, earlier, phase)
   }
-
-  prove every phase: Name {
-    every name: Name {
-      is_ready(later.standing, phase, name) == is_ready(earlier.standing, phase, name)
-    }
-  }
 }
 
 proof fn same_holders(later: Barrier, earlier: Barrier, phase: Phase) {

@@ -62,7 +62,6 @@ pub proof fn someone_can_go_ahead(barrier: Barrier, plan: Plan, order: [Seat]) {
 
   position = open_count(barrier.standing, plan)
   held = plan.phases.get(position) else return
-  prove plan.phases.find_where(phase => phase.name == held.name) == position
 
   // It's a holder who has no entry, or else the first holder in the order.
   if held.required.first_where(name => {
@@ -83,7 +82,6 @@ pub proof fn someone_can_go_ahead(barrier: Barrier, plan: Plan, order: [Seat]) {
 
   prove any seat in order { is_holding(barrier, held, seat) }
   first = order.find_where(seat => is_holding(barrier, held, seat)) else return
-  prove every earlier in 0..first { not is_holding(barrier, held, order[earlier]) }
   prove every other: Seat {
     if has_need(plan, order[first], :declaration(other)) { not is_holding(barrier, held, other) }
   }

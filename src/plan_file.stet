@@ -164,11 +164,8 @@ fn edges_of(plan: Plan) -> List<(Int, Int)> {
 
   var edges = List<(Int, Int)>()
   for from in 0..plan.terms.size {
-    invariant has_edges(edges, plan, from)
-
     needs = plan.terms.value_at(from).needs
     for done, need in needs {
-      invariant has_edges(edges, plan, from)
       invariant every to in 0..plan.terms.size {
         if needs[..done].has(:declaration(plan.terms.key_at(to))) { edges.has((from, to)) }
       }
