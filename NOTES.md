@@ -36,4 +36,5 @@
 - `ERR down` closes the connection. A `WITHDRAW` or `ABORT` that had reached the server behind the failed `SET` or `START` is carried out, with no reply. The other requests behind it are dropped, since they may have counted on the save.
 - A request has arrived once its connection takes it up. So one that's waiting behind the same connection's `SET`, `START` or `FINISH` has no place in their order yet.
 - The server doesn't start if someone in the plan has no token. The plan and the tokens are read only at startup.
+- A connection may use 64 MiB, and is cut off if its `BOARD` needs more. With 80 blocked needs each and the longest names, 2,000 lines fit and 4,000 don't.
 - A name is a lower-case letter, and then at most 63 lower-case letters, digits, `_` or `-`.

@@ -16,7 +16,7 @@ Then, in another bash:
     printf 'AUTH d-0123456789abcdef\nSTATUS\n' >&3
     head -2 <&3
 
-- **The plan** ([example-plan.json](example-plan.json)) lists the operators, the settings and the phases in order. Operators start and end runs, and may change any setting. Others may change those that list them in `set_by`. A phase's `optional` participants may declare and be relied on, but never hold it.
+- **The plan** ([example-plan.json](example-plan.json)) lists the operators, the settings and the phases in order. Operators start and end runs, and may change any setting. Others may change those that list them in `set_by`. A phase's `optional` participants may declare and be relied on, but never hold it. A phase may also have [terms](#terms).
 - **TOKENS** gives everyone in the plan a token. Anyone else who has one may only read. Use random tokens, and a trusted network or a tunnel, since nothing is encrypted.
 - **The data folder** keeps the settings and the number of the latest run. A restart ends the run. After the first start, set `DATA_THERE=1`, so that the server won't count runs from 1 again if the folder goes missing.
 - **If the data is lost, cut short or put back from an older copy,** run numbers and revisions may be used again, and the server may not notice. A late `READY` could then count in the wrong run, or for the wrong value. So have every subsystem forget its run, ids and revisions before the next `START`.
@@ -43,6 +43,45 @@ Each caller has a connection of its own, and has sent `AUTH`.
 
 Timing relied on the energy, and instruments relied on timing, so both were withdrawn. Cooling and alignment are still ready.
 
+## Terms
+In that rehearsal, each subsystem chose what to rely on, and for how long. A phase's `terms` let the plan insist:
+
+    {
+      "operators": ["director"],
+      "settings": [{ "name": "energy" }, { "name": "coolant", "set_by": ["cooling"] }],
+      "phases": [
+        { "name": "cool", "required": ["cooling"], "terms": [
+          { "who": "cooling", "needs": ["coolant"], "max_lease_ms": 60000 }
+        ] },
+        { "name": "align", "required": ["timing", "alignment"], "terms": [
+          { "who": "timing", "needs": ["energy", "cool/cooling"] },
+          { "who": "alignment", "needs": ["align/timing"] }
+        ] }
+      ]
+    }
+
+A need is a setting, or `phase/participant` for that participant's declaration for that phase. Left out, `needs` is empty and `max_lease_ms` is 86400000, as they are for a participant with no entry. Terms bind optional participants too.
+
+A `READY` has to name each need in its own basis, and relying on one through another declaration isn't enough. It may name more, and the server never adds to it. `NEEDS` says what to get ready for:
+
+    timing> NEEDS align timing
+    OK lines=2 max_lease_ms=86400000 run=1 state=running phase=align holding=timing,alignment open=cool
+    energy basis=energy@1 value=5J
+    cool/cooling basis=1.1
+    timing> READY 1 align 60000 1.1
+    ERR missing energy
+    timing> READY 1 align 60000 energy@1 1.1
+    OK id=1.2 run=1 state=running phase=align holding=alignment open=cool
+
+The line is `energy unset` if the setting has no value, and `cool/cooling waiting` if no declaration stands there. Needs are always listed in the order of their entry.
+
+**Bad terms** stop the server from starting, with exit code 2 and a message that gives the entry's phase and participant, and the reason:
+- An entry for someone who isn't in the phase, or a second one for them.
+- A need that's malformed, repeated, not in the plan or of a later phase.
+- More than 80 needs, or a `max_lease_ms` outside 1 to 86400000.
+- A required participant's need for an optional declaration.
+- Needs that go round in a circle.
+
 ## The protocol
 A request is a line of words, of at most 8,192 bytes. Its reply is `OK` with `name=value` fields, or `ERR` with a reason. Lists have commas, and an empty one is `-`. A connection's requests are carried out one at a time, so if it's waiting for a `SET`, `START` or `FINISH`, send an urgent `WITHDRAW` or `ABORT` on another.
 
@@ -51,10 +90,11 @@ A request is a line of words, of at most 8,192 bytes. Its reply is `OK` with `na
 | `AUTH token` | Signs in. It has to be the first line | `name` |
 | `STATUS` | Says where the group is | the status |
 | `WATCH` | Asks for news, as below | |
-| `BOARD` | Shows each participant of each phase as `waiting`, `ready` with its basis, or `withdrawn` with the cause | `lines` and the status, and then that many lines |
+| `BOARD` | Shows each participant of each phase as `waiting`, `ready` with its basis, or `withdrawn` with the cause. A `waiting` or `withdrawn` line ends with `blocked`, the needs that are unset or waiting, if there are any | `lines` and the status, and then that many lines |
 | `GET setting` | Reads a setting | `revision`, `value` |
+| `NEEDS phase participant` | Gives that participant's terms, and the basis for each need, all as of one moment. Anyone may ask, with or without a run | `lines`, `max_lease_ms` and the status, and then a line for each need |
 | `SET setting value` | Changes it. A value is up to 256 printable ASCII characters, with no spaces | `revision`, `withdrawn`, `back`, the status |
-| `READY run phase lease_ms basis…` | Declares the caller ready, for up to a day. Each word of the basis is `setting@revision` or a declaration's id | `id`, the status |
+| `READY run phase lease_ms basis…` | Declares the caller ready, for up to a day, or less if its terms say so. Each word of the basis is `setting@revision` or a declaration's id | `id`, the status |
 | `RENEW id` | Starts the lease of the caller's declaration again | the status |
 | `WITHDRAW id` | Takes the caller's declaration back. An operator may take back anyone's | `withdrawn`, `back`, the status |
 | `START` | Begins the next run | the status |
@@ -83,6 +123,9 @@ A request is a line of words, of at most 8,192 bytes. Its reply is `OK` with `na
 | `stale SETTING` | The setting isn't at that revision |
 | `not_standing ID` | That declaration has been withdrawn, or was never made |
 | `unset SETTING`, `no_such_setting SETTING`, `no_such_phase PHASE` | It has no value yet, or isn't in the plan |
+| `no_such_participant NAME` | `NEEDS` named someone who isn't in that phase |
+| `missing NEEDS` | The basis leaves out these needs. The reasons above come first |
+| `lease_too_long LIMIT` | The lease is over the caller's `max_lease_ms`. `missing` comes first |
 | `sign_in_first`, `bad_token`, `try_later`, `unknown_command`, `too_long`, `full`, `down` | The server also closes the connection |
 
 After `ERR down` or no reply, a request may or may not have taken effect, so check before you go on, and send a `WITHDRAW` or `ABORT` again. `GET` and `STATUS` can't settle a `SET` or `START`, which may still be waiting for the disk, or turn up after a restart if the disk hadn't recovered. So send a `START` again, and `SET` the value that you want until it gets `OK`. Wait for that before you change the real equipment.
@@ -96,14 +139,21 @@ These hold for any plan and any order of calls.
 - A changed setting, an expiry or a `WITHDRAW` removes exactly the declarations that relied on it, directly or through others. None of these ever opens a phase.
 - Each withdrawal is recorded with a true cause: its own lease ended, a setting that it named changed, it was taken back, or a support of it fell too. If several leases ended unseen, the cause is one that was already true when it fell. Which is named when two came at once is only tested.
 - A run begins with nobody ready and no phase open. A withdrawn declaration or an ended run never comes back.
-- A declaration is accepted exactly when its run is under way, the group has reached its phase, its participant belongs there and has none standing for it, and its whole basis is current.
+- A declaration is accepted exactly when its run is under way, the group has reached its phase, its participant belongs there and has none standing for it, its whole basis is current, and it meets its terms: it names each need, and its lease is within the limit.
+- No command and no passing of time leaves a declaration standing outside its terms. None outlasts a change to a setting that it needs or the loss of a declaration that it needs, or is made or renewed for more than its longest lease.
 - Only a declaration's owner can renew it, only they or an operator can take it back, only an operator can start or end a run, and only those whom the plan allows can change a setting.
 - A setting never changes without getting a higher revision.
 
 **What a caller is told** (src/commands.stet, against the wording in src/commands_specs.stet)
 - The run, the state, the phase, the holders and the open phases in each status are the barrier's, in a reply or in news. `withdrawn` lists exactly what the command removed, and `back` is how many phases it closed. `id` and `revision` are those that it left.
-- `GET` gives the setting's value and revision. During a run, the board has a line for each participant of each phase, with their standing declaration, or else the recorded cause of their last withdrawal, or else `waiting`.
+- `GET` gives the setting's value and revision. During a run, the board has a line for each participant of each phase, with their standing declaration, or else the recorded cause of their last withdrawal, or else `waiting`. `blocked` lists exactly their needs that are unset or waiting.
+- `NEEDS` gives the participant's longest lease, and for each need in order, the current revision and value or the standing declaration's id, if there is one.
 - A command is carried out exactly when the rules above allow it for its caller. A declaration is made in the caller's name, with the phase, lease and basis that they gave. No command makes anyone else ready, or extends their lease.
+
+**Terms can't leave a run stuck** (src/plan_file.stet and src/commands_proofs.stet)
+- In a plan that's accepted, each need is in the plan and isn't of a later phase, no required participant needs an optional declaration, and there's no circle.
+- If `NEEDS` has a basis for every need, a `READY` with just those isn't refused for its basis.
+- Once every setting has a value, at least one of those who hold the group has all of their needs, and may declare. That repeating this finishes the run is only tested, with no lease ending on the way.
 
 **A connection** (src/talk.stet, src/turns.stet, src/live.stet and src/watching.stet)
 - Apart from leases ending, only a connection's commands change the barrier. Each is the one that the parser made of the line, and is run in the name that the check of that connection's token returned. What it leaves becomes the shared barrier. Its `OK` reply is sent as it was made, unless it was waiting behind an `ERR down`.
@@ -122,9 +172,10 @@ These take the libraries at their word, such as the store, the mailboxes between
 **Checked on every change:** the barrier's run and settings stay as they were, or become those that were just saved.
 
 **Only tested:**
-- Parsing, which token is whose, the reason that an `ERR` gives, and how an id or a state is spelled.
+- Parsing, which token is whose, the reason that an `ERR` gives, and how an id, a need or a state is spelled.
+- That the terms are those in the plan's file, that good terms are accepted and malformed entries aren't, and the message for bad ones. That a `READY` for 80 needs fits in a line.
 - That each request starts from the barrier that the last one left, even when they race, and that the revisions and run numbers that anyone has seen survive crashes and bad disks.
 - That other requests and the news go on at once while the disk is slow, hung, full or failing. That turns are taken in order of arrival. That a `WITHDRAW` or `ABORT` behind its connection's failed save is carried out.
 - That a watcher is woken at once, even by changes that cancel out, and gets its heartbeat. That `withdrawals` in the news is the number there have been.
 
-Random rehearsals, of the example and of random plans, compare each reply, the board and the news with a separate model. They run on the barrier alone, and through the whole server with power failures and with saves that are slow or fail. test/ runs the built server, with 1,000 declarations, through a kill and, where strace can run, on a disk that hangs.
+Random rehearsals, of the example and of random plans with and without terms, compare each reply, the board and the news with a separate model. They run on the barrier alone, and through the whole server with power failures and with saves that are slow or fail. test/ runs the built server, with 1,000 declarations, through a kill and, where strace can run, on a disk that hangs.
