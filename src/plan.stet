@@ -33,7 +33,11 @@ pub data Plan {
   settings: List<PlannedSetting>,
   phases: List<Phase>,
   terms: Map<Seat, Terms> = Map(),  // for the seats that have an entry
-} where not phases.is_empty()
+}
+  where not operators.is_empty(),
+    not phases.is_empty(),
+    are_distinct(phases.map(phase => phase.name)),
+    are_distinct(settings.map(setting => setting.name))
 
 pub fn are_distinct(names: [Name]) -> Bool { Set.of(names).size == names.size }
 
