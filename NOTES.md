@@ -1,7 +1,7 @@
 # Notes
 
 ## Open questions
-- **Should `max_lease_ms` have a higher floor?** A plan may set it as low as 1, and the server accepts that. Rule 12 then holds only for subsystems that can declare or renew that fast, which no real network allows. The alternative is to refuse such a plan.
+None.
 
 ## Rules that must always hold
 1. A phase is open only when everyone who is required for it, and for each phase before it, is ready under the current settings. When they all are, it's open.
@@ -17,6 +17,8 @@
 11. No declaration stands unless it meets its terms. So it never outlasts a change to a setting that it needs, the loss of a declaration that it needs, or its longest lease without a renewal.
 12. Under any plan that the server accepts, a run that's under way can still be brought to its finish.
 13. If nothing has changed since `NEEDS` gave a basis for every need, a `READY` with just those is never refused for its basis.
+14. No declaration stands that relies on a setting with no value.
+15. Once an `UNSET` has got `OK`, only a later `SET` gives that setting a value, even after a crash.
 
 ## Other rules
 - A restart ends the run, and an operator starts the next. Settings and the count of runs are saved.
@@ -24,17 +26,19 @@
 - Nobody may declare for a phase that the group hasn't reached. They may renew a declaration that they made before it stepped back.
 - A declaration relies only on what it names, directly or through others. Any other setting can change without withdrawing it.
 - A watcher that falls behind isn't cut off for that. Like any client, it's dropped once it has read nothing for a minute with the network's buffers full.
-- Run numbers and revisions may be used again if the data is lost, cut short or put back from an older copy. That's the limit of rules 3, 6 and 10.
+- Run numbers and revisions may be used again if the data is lost, cut short or put back from an older copy. A cleared setting may then have its old value again. That's the limit of rules 3, 6, 10 and 15.
 - Giving a setting the value that it already has isn't a change, and withdraws nothing. Changing it and then changing it back is two changes. Values are compared as text, so `5J` and `5.0J` differ.
+- Clearing a setting uses up a revision, like any change, and its count never starts again. So `SET`, `UNSET` and `SET` leave it at revision 3, even with the same value. An `UNSET` that changes nothing uses none.
 - Settings carry over from one run to the next. One that's dropped from the plan keeps its revision, in case it comes back.
 - A declaration may rely on any standing declaration, even one for a later phase, or an optional one. Only the plan's needs are limited.
 - Terms go by a participant's role in the entry's phase. One who is optional there may need an optional declaration, even if they're required in another phase.
+- `max_lease_ms` may be as low as 1. It's up to the plan's author to choose a limit that their subsystems can keep.
 - A lease runs on the steady clock, so changing the date doesn't affect it. Nor does closing the connection.
 - The cause on the board is what brought a declaration down first, however long it was before anyone looked. If its own lease ended, or a setting that it named changed, just as a support fell, the support isn't blamed.
 - An open phase closes again if it loses someone, until the run is finished. That includes the last.
-- A `SET` or `START` that the rules refuse gets its usual reason, whatever the disk is doing. A `SET` that changes nothing gets `ERR down` while the disk is failing, since an earlier one may have left another value there.
-- `ERR down` closes the connection. A `WITHDRAW` or `ABORT` that had reached the server behind the failed `SET` or `START` is carried out, with no reply. The other requests behind it are dropped, since they may have counted on the save.
-- A request has arrived once its connection takes it up. So one that's waiting behind the same connection's `SET`, `START` or `FINISH` has no place in their order yet.
+- A `SET`, `UNSET` or `START` that the rules refuse gets its usual reason, whatever the disk is doing. A `SET` or `UNSET` that changes nothing gets `ERR down` while the disk is failing, since an earlier one may have left another value there.
+- `ERR down` closes the connection. A `WITHDRAW` or `ABORT` that had reached the server behind the failed `SET`, `UNSET` or `START` is carried out, with no reply. The other requests behind it are dropped, since they may have counted on the save.
+- A request has arrived once its connection takes it up. So one that's waiting behind the same connection's `SET`, `UNSET`, `START` or `FINISH` has no place in their order yet.
 - The server doesn't start if someone in the plan has no token. The plan and the tokens are read only at startup.
 - A connection may use 64 MiB, and is cut off if its `BOARD` needs more. With 80 blocked needs each and the longest names, 2,000 lines fit and 4,000 don't.
 - A name is a lower-case letter, and then at most 63 lower-case letters, digits, `_` or `-`.
