@@ -171,9 +171,12 @@ fn Barrier.check_run(self, run: Int) {
 
 // ## Settings
 
-pub fn Barrier.setting(self, plan: Plan, name: Name) -> Setting {
+// Returns the setting's value and revision.
+pub fn Barrier.setting(self, plan: Plan, name: Name) -> (Str, Int) {
   if not plan.has_setting(name) { fail Refusal.no_such_setting(name) }
-  @settings.get(name) else fail Refusal.unset(name)
+  setting = @settings.get(name) else fail Refusal.unset(name)
+  value = setting.value else fail Refusal.unset(name)
+  (value, setting.revision)
 }
 
 // Returns what was withdrawn. Giving a setting the value that it already has isn't a change.
@@ -259,9 +262,8 @@ fn Barrier.check_basis(self, plan: Plan, basis: Basis) {
   claim succeeds == is_current(self, plan, basis)
 
   for reading in basis.readings {
-    if @setting(plan, reading.name).revision != reading.revision {
-      fail Refusal.stale(reading.name)
-    }
+    (_, revision) = @setting(plan, reading.name)
+    if revision != reading.revision { fail Refusal.stale(reading.name) }
   }
 
   ids = Set.of(@standing.map(declaration => declaration.id))

@@ -79,10 +79,16 @@ pub spec fn can_take_seat(barrier: Barrier, plan: Plan, seat: Seat) -> Bool {
     and every earlier in 0..position { all_are_ready(barrier.standing, plan.phases[earlier]) }
 }
 
+// The setting has been set, and hasn't been cleared since.
+pub spec fn has_value(barrier: Barrier, name: Name) -> Bool {
+  barrier.settings.get(name) is some(setting) and setting.value is not none
+}
+
 pub spec fn is_current(barrier: Barrier, plan: Plan, basis: Basis) -> Bool {
   (every id in basis.supports { is_standing(barrier.standing, id) })
     and every reading in basis.readings {
       plan.has_setting(reading.name)
+        and has_value(barrier, reading.name)
         and barrier.settings.get(reading.name)?.revision == reading.revision
     }
 }

@@ -2,8 +2,8 @@
 part commands_specs, commands_proofs
 
 import ./barrier {
-  Barrier, all_are_ready, all_meet_terms, can_take_seat, holders, is_current, is_owner, is_standing,
-  is_under_way, meets_terms, open_count, withdrawn_ids, withdrew_exactly,
+  Barrier, all_are_ready, all_meet_terms, can_take_seat, has_value, holders, is_current, is_owner,
+  is_standing, is_under_way, meets_terms, open_count, withdrawn_ids, withdrew_exactly,
 }
 import ./declarations { Basis, Cause, Declaration, Id, Lease, Seat }
 import ./plan { Need, Phase, Plan, has_need, is_workable }
@@ -39,7 +39,8 @@ pub fn run(edit barrier: Barrier, plan: Plan, caller: Name, command: Command) ->
     :set(name, value) => {
       was_open = barrier.progress(plan).open
       withdrawn = barrier.set(plan, caller, name, value)
-      fields.push("revision={barrier.setting(plan, name).revision}")
+      (_, revision) = barrier.setting(plan, name)
+      fields.push("revision={revision}")
       fields.push(setback(withdrawn, was_open, barrier.progress(plan).open))
     }
     :ready(run, phase, lease, basis) => {
@@ -77,8 +78,9 @@ pub fn answer(barrier: Barrier, plan: Plan, query: Query) -> Text {
 
   claim if query is :get(name) {
     if plan.settings.any(planned => planned.name == name)
-        and barrier.settings.get(name) is some(setting) {
-      succeeds and result == "OK revision={setting.revision} value={setting.value}"
+        and barrier.settings.get(name) is some(setting)
+        and setting.value is some(value) {
+      succeeds and result == "OK revision={setting.revision} value={value}"
     } else {
       fails
     }
@@ -95,8 +97,8 @@ pub fn answer(barrier: Barrier, plan: Plan, query: Query) -> Text {
       (["OK lines={lines.size} {status(barrier, plan)}"] + lines).join("\n")
     }
     :get(name) => {
-      setting = barrier.setting(plan, name)
-      "OK revision={setting.revision} value={setting.value}"
+      (value, revision) = barrier.setting(plan, name)
+      "OK revision={revision} value={value}"
     }
     :needs(seat) => needs(barrier, plan, seat)
   }
@@ -151,7 +153,8 @@ fn describe_need(barrier: Barrier, need: Need) -> Text {
   match need {
     :setting(name) => {
       setting = barrier.settings.get(name) else return "{need} unset"
-      "{need} basis={name}@{setting.revision} value={setting.value}"
+      value = setting.value else return "{need} unset"
+      "{need} basis={name}@{setting.revision} value={value}"
     }
     :declaration(seat) => {
       declaration = barrier.declaration_in(seat) else return "{need} waiting"
@@ -185,7 +188,7 @@ fn board(barrier: Barrier, plan: Plan) -> List<Text> {
         describe(declaration)
       } else {
         blocked = plan.terms_of(seat).needs.filter(need => match need {
-          :setting(name) => not barrier.settings.has(name)
+          :setting(name) => barrier.settings.get(name)?.value is none
           :declaration(other) => not seated.has(other)
         })
 

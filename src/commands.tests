@@ -333,6 +333,27 @@ test "the longest lease also ends what needs it, and runs from the last renewal"
   expect it.standing() == "-"
 }
 
+test "a setting that has a revision but no value is shown like one that was never set" {
+  plan = helpers.read_plan(helpers.terms_plan_json)
+  var settings = Map<Name, Setting>()
+  settings["coolant"] = Setting { value: none, revision: 2 }
+  var cleared = Rehearsal { plan, barrier: Barrier(0, settings), now: Clock.monotonic() }
+  var never_set = Rehearsal { plan, now: Clock.monotonic() }
+  cleared.must("director", "START")
+  never_set.must("director", "START")
+
+  (line, ending) = each(
+    ("GET coolant", "ERR unset coolant"),
+    ("READY 1 cool 60000 coolant@1", "ERR unset coolant"),
+    ("READY 1 cool 60000 coolant@2", "ERR unset coolant"),
+    ("NEEDS cool cooling", "coolant unset"),
+    ("BOARD", "waiting blocked=coolant"),
+  )
+  reply = cleared.send("cooling", line)
+  expect reply == never_set.send("cooling", line)
+  expect reply.lines().any(shown => shown.ends_with(ending))
+}
+
 // Declares with just the basis and the lease that NEEDS gives, unless a need is unset or waiting.
 fn Rehearsal.declare_as_needed(edit self, phase: Name, who: Name) {
   if @barrier.declaration_in(Seat { phase, participant: who }) is not none { return }
@@ -350,7 +371,9 @@ fn Rehearsal.declare_as_needed(edit self, phase: Name, who: Name) {
 fn Rehearsal.finish(edit self) {
   plan = copy @plan
   for setting in plan.settings {
-    if not @barrier.settings.has(setting.name) { @must(plan.operators[0], "SET {setting.name} v0") }
+    if @barrier.settings.get(setting.name)?.value is none {
+      @must(plan.operators[0], "SET {setting.name} v0")
+    }
   }
 
   for phase in plan.phases {

@@ -49,7 +49,7 @@ spec fn can_go_ahead(barrier: Barrier, plan: Plan, phase: Name, participant: Nam
 }
 
 spec fn has_every_setting(barrier: Barrier, plan: Plan) -> Bool {
-  every setting in plan.settings { barrier.settings.has(setting.name) }
+  every setting in plan.settings { has_value(barrier, setting.name) }
 }
 
 // An operator may give any setting a value. From then on, until every phase is open, someone who is

@@ -123,8 +123,9 @@ spec fn needs_of(barrier: Barrier, plan: Plan, seat: Seat) -> [u8] {
 spec fn need_line(barrier: Barrier, need: Need) -> [u8] {
   "{need} " + match need {
     :setting(name) => match barrier.settings.get(name) {
-      some(setting) => "basis={name}@{setting.revision} value={setting.value}"
-      none => "unset"
+      some(setting) if setting.value is some(value) =>
+        "basis={name}@{setting.revision} value={value}"
+      else => "unset"
     }
     :declaration(seat) => match barrier.standing.first_where(each => each.seat == seat) {
       some(declaration) => "basis={declaration.id}"
@@ -163,7 +164,7 @@ spec fn readiness_of(barrier: Barrier, plan: Plan, seat: Seat) -> [u8] {
 // The need is neither unset nor waiting.
 spec fn is_available(barrier: Barrier, need: Need) -> Bool {
   match need {
-    :setting(name) => barrier.settings.has(name)
+    :setting(name) => has_value(barrier, name)
     :declaration(seat) => any declaration in barrier.standing { declaration.seat == seat }
   }
 }

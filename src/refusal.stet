@@ -15,7 +15,7 @@ pub type Refusal =
   | not_standing(Id)  // This declaration has been withdrawn, or was never made.
   | stale(Text)       // This setting isn't at the revision that was named.
   | no_such_setting(Text)
-  | unset(Text)            // This setting has no value yet.
+  | unset(Text)            // This setting has no value.
   | missing(List<Need>)    // The basis leaves out these needs.
   | lease_too_long(Lease)  // This is the longest that the caller's terms allow.
 

@@ -14,5 +14,6 @@ fn is_name(text: Str) -> Bool {
 // A setting's value is one word of printable ASCII, which the server only compares.
 pub type Value = Text where 1 <= it.size <= 256 and it.bytes.all(c => c is '!'..='~')
 
-// The revision counts the setting's changes, so a value that comes back gets a new one.
-pub data Setting { value: Value, revision: Int }
+// The revision counts the setting's changes, so a value that comes back gets a new one. That's why
+// a setting that has been cleared is still kept, with no value.
+pub data Setting { value: Value?, revision: Int }
