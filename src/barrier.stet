@@ -179,8 +179,9 @@ pub fn Barrier.setting(self, plan: Plan, name: Name) -> (Str, Int) {
   (value, setting.revision)
 }
 
-// Returns what was withdrawn. Giving a setting the value that it already has isn't a change.
-pub fn Barrier.set(edit self, plan: Plan, caller: Name, name: Name, value: Value) -> Set<Id> {
+// Gives a setting this value, or clears it, and returns what was withdrawn. Leaving it as it was
+// isn't a change.
+pub fn Barrier.set(edit self, plan: Plan, caller: Name, name: Name, value: Value?) -> Set<Id> {
   claim succeeds == any planned in plan.settings {
     planned.name == name and (plan.operators.has(caller) or planned.set_by.has(caller))
   }

@@ -39,8 +39,11 @@ pub fn run(edit barrier: Barrier, plan: Plan, caller: Name, command: Command) ->
     :set(name, value) => {
       was_open = barrier.progress(plan).open
       withdrawn = barrier.set(plan, caller, name, value)
-      (_, revision) = barrier.setting(plan, name)
-      fields.push("revision={revision}")
+      if value is not none {
+        (_, revision) = barrier.setting(plan, name)
+        fields.push("revision={revision}")
+      }
+
       fields.push(setback(withdrawn, was_open, barrier.progress(plan).open))
     }
     :ready(run, phase, lease, basis) => {

@@ -163,6 +163,27 @@ test "changing a setting back doesn't bring back the readiness for its old value
   it.must("timing", "READY 1 align 60000 energy@3")
 }
 
+test "clearing a setting that has no value uses up no revision" {
+  var it = Rehearsal()
+  expect it.send("director", "UNSET target").starts_with("OK withdrawn=- back=0 ")
+  expect it.send("director", "SET target foil").starts_with("OK revision=1 ")
+  for _ in 0..2 { it.must("director", "UNSET target") }
+  expect it.send("director", "SET target foil").starts_with("OK revision=3 ")
+}
+
+test "only an operator or a setting's owner may clear it, even if it has no value" {
+  var it = Rehearsal()
+  expect it.send(each("timing", "visitor"), "UNSET coolant") == "ERR forbidden"
+  it.must(each("cooling", "director"), "UNSET coolant")
+}
+
+test "no SET clears a setting" {
+  var it = all_ready()
+  expect it.send("director", "SET target") == "ERR bad_arguments"
+  it.must("director", "SET target none")
+  expect it.send("visitor", "GET target") == "OK revision=2 value=none"
+}
+
 test "declarations for later phases that didn't rely on the change count again once it's made good" {
   var it = Rehearsal()
   it.must("cooling", "SET coolant 18C")

@@ -44,8 +44,8 @@ pub spec fn is_outcome(
   match command {
     :start | :abort(_) | :finish(_) | :renew(_) => outcome == "OK"
     :ready(_, _, _, _) => after.standing.last() is some(made) and outcome == "OK id={made.id}"
-    :withdraw(_) => outcome == "OK " + setback_of(before, after, plan)
-    :set(name, _) => after.settings.get(name) is some(setting)
+    :withdraw(_) | :set(_, none) => outcome == "OK " + setback_of(before, after, plan)
+    :set(name, some(_)) => after.settings.get(name) is some(setting)
       and outcome == "OK revision={setting.revision} " + setback_of(before, after, plan)
   }
 }

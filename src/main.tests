@@ -3,8 +3,8 @@ import json
 import random
 import tasks
 import server/scenarios {
-  DiskFault, checkpoint, close, move_clock, power_loss, send_sigterm, set_disk_fault, start, wait,
-  write_bytes, write_bytes_until,
+  DiskFault, checkpoint, close, kill, move_clock, power_loss, send_sigterm, set_disk_fault, start,
+  wait, write_bytes, write_bytes_until,
 }
 import ./helpers
 import ./model { Model }
@@ -632,6 +632,148 @@ test "NEEDS doesn't offer a declaration whose lease ended while nobody was looki
     expect send("timing", "NEEDS align timing").ends_with("\ncool/cooling basis=1.1")
     wait(2s)
     expect send("timing", "NEEDS align timing").ends_with("\ncool/cooling waiting")
+  })
+}
+
+// ## Clearing a setting
+
+const awaiting_alignment = "run=1 state=running phase=align holding=alignment open=cool"
+const target_cleared = "OK withdrawn=1.3,1.4 back=2 {awaiting_alignment}"
+
+// Every phase is open, on the example plan with a need for the target. The deputy is a second
+// connection with the director's token.
+fn with_target_in_use(scenario: fn()) {
+  optional = `"optional": ["instruments"]`
+  terms = `"terms": [{"who": "alignment", "needs": ["target"]}]`
+  with_plan(helpers.example_plan_json.replace(optional, "{optional}, {terms}"), () => {
+    sign_in("deputy", "director")
+
+    // An UNSET that's refused changes nothing.
+    play("""
+      director> SET energy 5J
+      OK revision=1 withdrawn=- back=0 run=0 state=idle
+      director> SET target foil
+      OK revision=1 withdrawn=- back=0 run=0 state=idle
+      cooling> SET coolant 18C
+      OK revision=1 withdrawn=- back=0 run=0 state=idle
+      director> START
+      OK run=1 state=running phase=cool holding=cooling open=-
+      cooling> READY 1 cool 60000 coolant@1
+      OK id=1.1 run=1 state=running phase=align holding=timing,alignment open=cool
+      timing> READY 1 align 60000 energy@1
+      OK id=1.2 run=1 state=running phase=align holding=alignment open=cool
+      alignment> READY 1 align 60000 target@1
+      OK id=1.3 run=1 state=running phase=arm holding=timing,instruments open=cool,align
+      instruments> READY 1 arm 60000 1.3
+      OK id=1.4 run=1 state=running phase=arm holding=timing open=cool,align
+      timing> READY 1 arm 60000 1.2
+      OK id=1.5 run=1 state=running phase=arm holding=- open=cool,align,arm
+      cooling> UNSET target
+      ERR forbidden
+      cooling> UNSET power
+      ERR no_such_setting power
+      director> UNSET
+      ERR bad_arguments
+      director> UNSET target foil
+      ERR bad_arguments
+      director> STATUS
+      OK run=1 state=running phase=arm holding=- open=cool,align,arm
+      """)
+
+    scenario()
+  })
+}
+
+test "a rehearsal in which settings are cleared" {
+  with_target_in_use(() => {
+    // The target is cleared, and a watcher hears of it at once.
+    expect send("visitor", "WATCH") == "OK\nNEWS {all_open} withdrawals=0"
+    play("""
+      director> UNSET target
+      OK withdrawn=1.3,1.4 back=2 run=1 state=running phase=align holding=alignment open=cool
+      director> BOARD
+      OK lines=6 run=1 state=running phase=align holding=alignment open=cool
+      cool cooling required ready id=1.1 lease_ms=60000 basis=coolant@1
+      align timing required ready id=1.2 lease_ms=60000 basis=energy@1
+      align alignment required withdrawn id=1.3 cause=setting:target blocked=target
+      align instruments optional waiting
+      arm timing required ready id=1.5 lease_ms=60000 basis=1.2
+      arm instruments required withdrawn id=1.4 cause=declaration:1.3
+      """)
+    expect receive("visitor") == "NEWS {awaiting_alignment} withdrawals=2"
+
+    // Alignment can't go ahead without one.
+    play("""
+      alignment> GET target
+      ERR unset target
+      alignment> NEEDS align alignment
+      OK lines=1 max_lease_ms=86400000 run=1 state=running phase=align holding=alignment open=cool
+      target unset
+      alignment> READY 1 align 60000 target@1
+      ERR unset target
+      alignment> READY 1 align 60000
+      ERR missing target
+      """)
+
+    // Clearing it again is no change.
+    play("""
+      director> UNSET target
+      OK withdrawn=- back=0 run=1 state=running phase=align holding=alignment open=cool
+      """)
+
+    // A subsystem clears a setting that the plan gives it.
+    play("""
+      cooling> UNSET coolant
+      OK withdrawn=1.1 back=1 run=1 state=running phase=cool holding=cooling open=-
+      """)
+
+    // It stays cleared through a restart and a new run.
+    if each(true, false) { kill() } else { power_loss() }
+    start_again()
+    play("""
+      director> GET target
+      ERR unset target
+      director> GET energy
+      OK revision=1 value=5J
+      director> UNSET energy
+      OK withdrawn=- back=0 run=1 state=idle
+      director> START
+      OK run=2 state=running phase=cool holding=cooling open=-
+      timing> GET energy
+      ERR unset energy
+      """)
+
+    // The next foil is another target, so readiness for the last one doesn't count for it.
+    play("""
+      cooling> READY 2 cool 60000
+      OK id=2.1 run=2 state=running phase=align holding=timing,alignment open=cool
+      director> SET target foil
+      OK revision=3 withdrawn=- back=0 run=2 state=running phase=align holding=timing,alignment open=cool
+      alignment> READY 2 align 60000 target@1
+      ERR stale target
+      alignment> READY 2 align 60000 target@3
+      OK id=2.2 run=2 state=running phase=align holding=timing open=cool
+      """)
+  })
+}
+
+test "a setting is cleared once that's saved, and a run can't be finished past it" {
+  with_target_in_use(() => {
+    begin_slow_save("UNSET target", 4s)
+    send_held_up("deputy", "FINISH 1")
+    expect send_at_once("visitor", "GET target") == "OK revision=1 value=foil"
+    expect receive("director", 4s) == target_cleared
+    expect receive("deputy") == "ERR early align"
+  })
+}
+
+test "an UNSET that can't be saved closes its connection, and withdraws nothing" {
+  with_target_in_use(() => {
+    set_disk_fault(each(:error, :full))
+    reply = write_bytes("director", "UNSET target\n", 10s)
+    expect reply.bytes() == "ERR down\n" and reply.is_closed()
+    expect send("deputy", "GET target") == "OK revision=1 value=foil"
+    expect send("deputy", "STATUS") == "OK {all_open}"
   })
 }
 

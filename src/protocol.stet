@@ -6,8 +6,8 @@ import ./terms { Name, Value }
 pub const max_line_size = 8_192
 
 const verbs: List<Text> = [
-  "STATUS", "WATCH", "BOARD", "GET", "NEEDS", "START", "ABORT", "FINISH", "SET", "READY", "RENEW",
-  "WITHDRAW",
+  "STATUS", "WATCH", "BOARD", "GET", "NEEDS", "START", "ABORT", "FINISH", "SET", "UNSET", "READY",
+  "RENEW", "WITHDRAW",
 ]
 
 // A query only reads, and a command may change the barrier.
@@ -18,7 +18,7 @@ pub type Command =
   | start
   | abort(run: Int)
   | finish(run: Int)
-  | set(Name, Value)
+  | set(Name, Value?)  // UNSET is a SET with no value.
   | ready(run: Int, phase: Name, lease: Lease, basis: Basis)
   | renew(Id)
   | withdraw(Id)
@@ -40,6 +40,7 @@ pub fn parse(line: [u8]) -> Request fails Refusal {
     ["ABORT", run] => :command(:abort(parse_number(run)))
     ["FINISH", run] => :command(:finish(parse_number(run)))
     ["SET", name, value] => :command(:set(parse_name(name), parse_value(value)))
+    ["UNSET", name] => :command(:set(parse_name(name), none))
     ["READY", run, phase, lease, ..] => {
       basis = parse_basis(words[4..])
       :command(:ready(parse_number(run), parse_name(phase), parse_lease(lease), basis))

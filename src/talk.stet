@@ -158,7 +158,7 @@ fn respond(plan: Plan, caller: Name, line: [u8], edit watcher: Watcher?) -> Text
     name == caller and protocol.parse(line) returns request and request == :command(command)
   }
 
-  // These three always take turns, and no other request waits for one.
+  // SET, UNSET, START and FINISH always take turns, and no other request waits for one.
   claim before commands.run(_, _, _, command) { command is not (:set(_, _) | :start | :finish(_)) }
   claim before turns.ask(_, command) { command is :set(_, _) | :start | :finish(_) }
 

@@ -1,5 +1,5 @@
-// SET and START have to be saved, and FINISH mustn't overtake them. So one task carries out all
-// three, in order of arrival. It outlives their connections, so whatever it saves takes effect.
+// SET, UNSET and START have to be saved, and FINISH mustn't overtake them. So one task carries out
+// all four, in order of arrival. It outlives their connections, so whatever it saves takes effect.
 import error
 import tasks
 import server/mailbox
