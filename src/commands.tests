@@ -433,7 +433,7 @@ test "a READY for the most needs fits in a line, with the longest names and numb
 
 // ## Against the model
 
-// Takes random steps in both, and returns the replies.
+// Takes random steps in both, and returns each request with its reply, and the board after it.
 fn compare_with_model(plan_json: [u8], seed: u64) -> List<Text> {
   started = Clock.monotonic()
   var it = Rehearsal { plan: helpers.read_plan(plan_json), now: started }
@@ -451,7 +451,7 @@ fn compare_with_model(plan_json: [u8], seed: u64) -> List<Text> {
     expect news(it.barrier, it.plan) == expected.news()
     board = it.send("visitor", "BOARD")
     expect board == expected.board()
-    replies.extend([reply, board])
+    replies.extend(["{exchange.line}: {reply}", board])
   }
 
   // Wherever the steps have left a run, it can still be finished.
@@ -492,6 +492,7 @@ test "the random rehearsals get far enough to be worth comparing" {
   expect replies.any(
     reply => reply.words().any(word => word.starts_with("withdrawn=") and word.count(",") >= 3)
   )
+  expect replies.any(reply => reply.starts_with("UNSET ") and reply.contains(" back=1 "))
 }
 
 test "rehearsals of random plans with terms agree with the model" (seed: u64) {

@@ -1214,8 +1214,8 @@ test "the server agrees with the model, through pauses and power failures" (
   })
 }
 
-// Each round has some requests on a healthy disk, and then a SET or a START that meets a fault.
-// Other requests go on for four ticks, and a slow save ends just after the last of them.
+// Each round has some requests on a healthy disk, and then a SET, an UNSET or a START that meets a
+// fault. Other requests go on for four ticks, and a slow save ends just after the last of them.
 test "the server agrees with the model at once, whatever becomes of a save" (seed: u64) {
   var rng = random.new(seed)
   var plan = model_plans.random_plan(edit rng)

@@ -24,7 +24,7 @@ pub type Model {
   pub readonly now_ms: Int = 0,
   run: Int = 0,
   state: Text = "idle",
-  changes: List<(Text, Text)> = [],  // each new value that a setting has been given
+  changes: List<(Text, Text?)> = [],  // each new value of a setting, or none if it was cleared
   history: List<Record> = [],
 }
 
@@ -49,13 +49,20 @@ fn Model.is_operator(self, caller: Text) -> Bool { @plan.operators.has(caller) }
 
 fn Model.revision(self, name: Str) -> Int { @changes.count(change => change.0 == name) }
 
+fn Model.value(self, name: Str) -> Text? {
+  (_, value) = try @changes.last_where(change => change.0 == name)
+  value
+}
+
+fn Model.has_value(self, name: Str) -> Bool { @value(name) is not none }
+
 fn Model.is_current(self, run: Int) -> Bool { @state == "running" and run == @run }
 
 fn Model.stands(self, record: Record) -> Bool {
   @is_current(record.run)
     and not record.is_taken_back
     and @now_ms < record.renewed_ms + record.lease_ms
-    and record.readings.all(((name, revision)) => revision > 0 and revision == @revision(name))
+    and record.readings.all(((name, revision)) => @has_value(name) and revision == @revision(name))
     and record.supports.all(at => @stands(@history[at]))
 }
 
@@ -123,7 +130,7 @@ fn Model.state_of_need(self, need: Str) -> Text {
     return @find_needed(need).map(at => "basis={@history[at].id}") else "waiting"
   }
 
-  (_, value) = @changes.last_where(change => change.0 == need) else return "unset"
+  value = @value(need) else return "unset"
   "basis={need}@{@revision(need)} value={value}"
 }
 
@@ -238,6 +245,7 @@ pub fn Model.step(edit self, edit rng: random.Rng) -> Exchange {
     9..=16 if not @history.is_empty() => @renew(edit rng)
     17 => @get(edit rng)
     18 => @needs(edit rng)
+    19 => @unset(edit rng)
     else => @declare(edit rng)
   }
 }
@@ -247,18 +255,22 @@ pub fn Model.step_during_save(edit self, edit rng: random.Rng) -> Exchange {
   loop {
     var trial = copy self
     exchange = trial.step(edit rng)
-    if not ["SET", "START", "FINISH"].any(verb => exchange.line.starts_with(verb)) {
+    if not ["SET", "UNSET", "START", "FINISH"].any(verb => exchange.line.starts_with(verb)) {
       self = trial
       return exchange
     }
   }
 }
 
-// Carries out a SET or a START. The request depends only on the seed and the plan, so a test can
-// try it on a copy to see what to send, and carry it out when its save has ended.
+// Carries out a SET, an UNSET or a START. The request depends only on the seed and the plan, so a
+// test can try it on a copy to see what to send, and carry it out when its save has ended.
 pub fn Model.save(edit self, seed: Int) -> Exchange {
   var rng = random.new(u64(seed))
-  if rng.below(3) == 0 { @start(edit rng) } else { @set(edit rng) }
+  match rng.below(4) {
+    0 => @start(edit rng)
+    1 => @unset(edit rng)
+    else => @set(edit rng)
+  }
 }
 
 fn Model.start(edit self, edit rng: random.Rng) -> Exchange {
@@ -289,30 +301,36 @@ fn Model.end(edit self, edit rng: random.Rng) -> Exchange {
 }
 
 fn Model.set(edit self, edit rng: random.Rng) -> Exchange {
+  value = "v{rng.below(3)}"
+  @change(edit rng, value)
+}
+
+fn Model.unset(edit self, edit rng: random.Rng) -> Exchange { @change(edit rng, none) }
+
+fn Model.change(edit self, edit rng: random.Rng, value: Text?) -> Exchange {
   name = pick(edit rng, setting_names)
   planned = @plan.settings.first_where(setting => setting.name == name)
   allowed = @plan.operators + (planned?.set_by else [])
   caller = usually(edit rng, pick(edit rng, allowed), callers)
-  value = "v{rng.below(3)}"
-  line = "SET {name} {value}"
+  line = if value is some(word) { "SET {name} {word}" } else { "UNSET {name}" }
   if planned is none { return refused(caller, line, ["no_such_setting {name}"]) }
   if not allowed.has(caller) { return refused(caller, line, ["forbidden"]) }
 
   before = copy self
-  if @changes.last_where(change => change.0 == name) != (name, value) {
+  if @value(name) != value {
     @changes.push((name, value))
     @note_causes()
   }
 
-  accepted(caller, line, "revision={@revision(name)} {@setback_since(before)} {@status()}")
+  revision = if value is none { "" } else { "revision={@revision(name)} " }
+  accepted(caller, line, "{revision}{@setback_since(before)} {@status()}")
 }
 
 fn Model.get(self, edit rng: random.Rng) -> Exchange {
   caller = pick(edit rng, callers)
   name = pick(edit rng, setting_names)
   line = "GET {name}"
-  (_, value) = @changes.last_where(change => change.0 == name)
-    else return refused(caller, line, [@why_no_value(name)])
+  value = @value(name) else return refused(caller, line, [@why_no_value(name)])
   accepted(caller, line, "revision={@revision(name)} value={value}")
 }
 
@@ -397,7 +415,7 @@ fn Model.declare(edit self, edit rng: random.Rng) -> Exchange {
 fn Model.faults_in_basis(self, record: Record) -> List<Text> {
   var faults = List<Text>()
   for (name, revision) in record.readings {
-    if @revision(name) == 0 {
+    if not @has_value(name) {
       faults.push(@why_no_value(name))
     } else if revision != @revision(name) {
       faults.push("stale {name}")
@@ -414,7 +432,7 @@ fn Model.faults_in_basis(self, record: Record) -> List<Text> {
 fn Model.random_record(self, edit rng: random.Rng, phase: Str, who: Str) -> Record {
   var readings = List<(Text, Int)>(), supports = List<Size>()
   for name in setting_names {
-    if rng.below(if @revision(name) > 0 { 4 } else { 20 }) > 0 { continue }
+    if rng.below(if @has_value(name) { 4 } else { 20 }) > 0 { continue }
     readings.push((name, usually(edit rng, @revision(name), [max(@revision(name) - 1, 0)])))
   }
 
