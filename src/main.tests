@@ -777,6 +777,52 @@ test "an UNSET that can't be saved closes its connection, and withdraws nothing"
   })
 }
 
+test "behind an UNSET that fails, an abort is carried out and another UNSET isn't" {
+  with_target_in_use(() => {
+    begin_slow_save("UNSET target\nUNSET energy\nABORT 1", 2s)
+    set_disk_fault(:error)
+    expect receive("director", 2s) == "ERR down"
+
+    set_disk_fault(:ok)
+    wait(1m)
+    expect send("deputy", "STATUS") == "OK run=1 state=aborted"
+    expect send("deputy", "GET energy") == "OK revision=1 value=5J"
+  })
+}
+
+test "an UNSET of a setting with no value waits behind a SET that's being saved, and clears it" {
+  with_every_phase_open(() => {
+    begin_slow_save("SET target foil", 4s)
+    send_held_up("deputy", "UNSET target")
+    expect receive("director", 4s) == "OK revision=1 withdrawn=- back=0 {all_open}"
+    expect send_at_once("instruments", "READY 1 align 60000 target@1") == "OK id=1.6 {all_open}"
+    expect receive("deputy", 5s) == "OK withdrawn=1.6 back=0 {all_open}"
+    expect send("deputy", "GET target") == "ERR unset target"
+  })
+}
+
+// The failed SET may have left its value on the disk, so even an UNSET that changes nothing needs
+// it.
+test "a SET that failed doesn't turn up after a restart, once an UNSET has been confirmed" {
+  with_server(() => {
+    for name in ["deputy", "another"] { sign_in(name, "director") }
+    if each(false, true) {
+      for line in ["SET target foil", "UNSET target"] { _ = send("director", line) }
+    }
+
+    set_disk_fault(:error)
+    expect send("director", "SET target gas") == "ERR down"
+    expect send("deputy", "UNSET target") == "ERR down"
+
+    set_disk_fault(:ok)
+    wait(1m)
+    expect send("another", "UNSET target") == "OK {before_any_run}"
+    if each(true, false) { kill() } else { power_loss() }
+    start_again()
+    expect send("visitor", "GET target") == "ERR unset target"
+  })
+}
+
 // ## Races
 
 test "a declaration that races with a change to its setting is refused or withdrawn" {
@@ -794,6 +840,24 @@ test "a declaration that races with a change to its setting is refused or withdr
       expect was_refused or was_withdrawn
       expect send("visitor", "STATUS") == "OK run=1 state=running {at_start}"
     })
+  })
+}
+
+test "a declaration that races with the clearing of its setting is refused or withdrawn" {
+  with_server(() => {
+    for line in ["SET coolant 18C", "START"] { _ = send("director", line) }
+    (declared, cleared) = simulate(
+      only: [],
+      () => tasks.all(
+        () => send("cooling", "READY 1 cool 60000 coolant@1"),
+        () => send("director", "UNSET coolant"),
+      ),
+    )
+
+    was_refused = declared == "ERR unset coolant" and cleared.contains("withdrawn=- back=0")
+    was_withdrawn = declared.starts_with("OK id=1.1") and cleared.contains("withdrawn=1.1 back=1")
+    expect was_refused or was_withdrawn
+    expect send("visitor", "STATUS") == "OK run=1 state=running {at_start}"
   })
 }
 
@@ -1116,6 +1180,43 @@ test "whatever fails, a confirmed change is kept, and readiness never outlives i
     power_loss()
     start([])
     expect send_afresh("last", "GET coolant") == setting
+  })
+}
+
+test "whatever fails, a confirmed UNSET is kept, and the old revision isn't used again" {
+  with_server(() => {
+    for line in ["SET coolant 18C", "START"] { _ = send("director", line) }
+    expect send("cooling", "READY 1 cool 86400000 coolant@1").ends_with(cooled)
+    reply = simulate(() => send("director", "UNSET coolant"))
+
+    // If the reply was lost, the UNSET may still be under way. This waits behind it.
+    expect send_afresh("after", "FINISH 9") == "ERR wrong_run"
+    setting = send("after", "GET coolant")
+    is_cleared = setting == "ERR unset coolant"
+    if is_cleared {
+      expect not send("after", "STATUS").contains("open=cool")
+    } else {
+      expect setting == "OK revision=1 value=18C" and not reply.starts_with("OK")
+    }
+
+    power_loss()
+    start([])
+    expect send_afresh("last", "GET coolant") == setting
+    revision = if is_cleared { 3 } else { 2 }
+    expect send("last", "SET coolant 16C").starts_with("OK revision={revision} ")
+  })
+}
+
+test "whatever became of the request before it, a confirmed UNSET outlasts a crash" {
+  with_server(() => {
+    _ = send("director", "SET energy 5J")
+    (request, name) = each(("SET target foil", "target"), ("UNSET energy", "energy"))
+    _ = simulate(() => send("director", request))
+
+    expect send_afresh("after", "UNSET {name}") == "OK {before_any_run}"
+    if each(true, false) { kill() } else { power_loss() }
+    start([])
+    expect send_afresh("last", "GET {name}") == "ERR unset {name}"
   })
 }
 

@@ -22,6 +22,12 @@ test "a save can't give a setting a new value without a higher revision, or remo
   expect not may_save(state => { _ = state.settings.remove("energy") })
 }
 
+test "a save can't clear a setting without a higher revision" {
+  (revision, is_saved) = each((0, false), (2, false), (3, true))
+  expect may_save(state => state.settings.put("energy", Setting { value: none, revision }))
+    == is_saved
+}
+
 test "a setting's first revision is at least 1" {
   (revision, is_saved) = each((0, false), (1, true))
   expect may_save(state => state.settings.put("target", Setting { value: "foil", revision }))
