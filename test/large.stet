@@ -137,14 +137,16 @@ fn rehearse_terms(port: net.Port, subsystems: [Text]) {
     if blocked != total - phase_count { panic("{blocked} were blocked") }
   })
 
-  timed("{total} declarations on their needs", () => {
-    for phase in 0..phase_count {
-      for i, name in reverse subsystems { clients[i].declare_as_needed(phase, name) }
-    }
-  })
+  for round, change in ["SET energy 7J", "UNSET energy"] {
+    timed("{total} declarations on their needs", () => {
+      for phase in 0..phase_count {
+        for i, name in reverse subsystems { clients[i].declare_as_needed(phase, name) }
+      }
+    })
 
-  ids = List.filled_by(total, i => "1.{i + 1}").join(",")
-  check_has(director.ask("SET energy 7J"), " withdrawn={ids} back={phase_count} ")
+    ids = List.filled_by(total, i => "1.{round * total + i + 1}").join(",")
+    timed(change, () => check_has(director.ask(change), " withdrawn={ids} back={phase_count} "))
+  }
 }
 
 fn run_server(has_terms: Bool) {

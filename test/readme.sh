@@ -1,6 +1,7 @@
 #!/bin/bash
 # Runs README.md's rehearsal on the built server. Then it checks that a lease ends on the real
-# clock, and that a kill ends the run but keeps the settings. The test runner sets PROGRAM and PORT.
+# clock, and that a kill ends the run but keeps the settings, even a cleared one. The test runner
+# sets PROGRAM and PORT.
 set -e
 trap 'kill "$pid" 2> /dev/null || true' EXIT
 
@@ -27,6 +28,12 @@ start_server() {
     (exec 3<> "/dev/tcp/127.0.0.1/$PORT") 2> /dev/null && break
     sleep 0.1
   done
+}
+
+kill_and_restart() {
+  kill -9 "$pid"
+  wait "$pid" 2> /dev/null || true
+  start_server
 }
 
 expect_line() {
@@ -63,12 +70,16 @@ sleep 0.3
 ask cooling 'WATCH' 'OK'
 expect_line 'NEWS run=1 state=running phase=align holding=timing open=cool withdrawals=3'
 
-kill -9 "$pid"
-wait "$pid" 2> /dev/null || true
-start_server
+kill_and_restart
 ask timing 'GET energy' 'OK revision=2 value=7J'
 ask director 'START' 'OK run=2 state=running phase=cool holding=cooling open=-'
 ask cooling 'READY 1 cool 60000' 'ERR wrong_run'
+
+ask director 'UNSET energy' \
+  'OK withdrawn=- back=0 run=2 state=running phase=cool holding=cooling open=-'
+kill_and_restart
+ask timing 'GET energy' 'ERR unset energy'
+ask director 'SET energy 7J' 'OK revision=4 withdrawn=- back=0 run=2 state=idle'
 
 kill "$pid"
 wait "$pid" || { echo "the server didn't exit cleanly on SIGTERM"; exit 1; }
