@@ -40,6 +40,11 @@ pub type Barrier {
     }
   }
 
+  // **Set.** No standing declaration names a setting that has no value.
+  claim every declaration in @standing {
+    every reading in declaration.basis.readings { @settings.get(reading.name)?.value is not none }
+  }
+
   // **Supported.** Its supports are older declarations that are standing too, so the same is true
   // of everything that it relies on through them.
   claim declarations.is_oldest_first(@standing)

@@ -31,6 +31,13 @@ pub fn run(edit barrier: Barrier, plan: Plan, caller: Name, command: Command) ->
     }
   }
 
+  // Only a SET of that very setting gives a value to one that has none.
+  claim every name: Name {
+    if has_value(barrier, name) and not has_value(old barrier, name) {
+      succeeds and command is :set(named, some(_)) and named == name
+    }
+  }
+
   var fields: List<Text> = ["OK"]
   match command {
     :start => barrier.start(plan, caller)
