@@ -1,6 +1,6 @@
 # Experiment Readiness Barrier
 
-A TCP server that takes a facility's subsystems through the phases of an experiment. Each subsystem declares that it's ready for a phase, and names the settings and the other declarations that it relied on. A phase opens when all of its required participants are ready. When a setting changes, a lease ends or a declaration is taken back, the server withdraws whatever relied on it, and the group steps back to the first phase that has lost someone.
+A TCP server that takes a facility's subsystems through the phases of an experiment. Each subsystem declares that it's ready for a phase, and names the settings and the other declarations that it relied on. A phase opens when all of its required participants are ready. When a setting changes or is cleared, a lease ends or a declaration is taken back, the server withdraws whatever relied on it, and the group steps back to the first phase that has lost someone.
 
 NOTES.md has the rules, and the choices that were made where SPEC.md is silent.
 
@@ -19,7 +19,7 @@ Then, in another bash:
 - **The plan** ([example-plan.json](example-plan.json)) lists the operators, the settings and the phases in order. Operators start and end runs, and may change any setting. Others may change those that list them in `set_by`. A phase's `optional` participants may declare and be relied on, but never hold it. A phase may also have [terms](#terms).
 - **TOKENS** gives everyone in the plan a token. Anyone else who has one may only read. Use random tokens, and a trusted network or a tunnel, since nothing is encrypted.
 - **The data folder** keeps the settings and the number of the latest run. A restart ends the run. After the first start, set `DATA_THERE=1`, so that the server won't count runs from 1 again if the folder goes missing.
-- **If the data is lost, cut short or put back from an older copy,** run numbers and revisions may be used again, and the server may not notice. A late `READY` could then count in the wrong run, or for the wrong value. So have every subsystem forget its run, ids and revisions before the next `START`.
+- **If the data is lost, cut short or put back from an older copy,** run numbers and revisions may be used again, and the server may not notice. A cleared setting may have its old value again, and a late `READY` could count in the wrong run, or for the wrong value. So have every subsystem forget its run, ids and revisions before the next `START`.
 
 ## A rehearsal
 Each caller has a connection of its own, and has sent `AUTH`.
@@ -82,8 +82,22 @@ The line is `energy unset` if the setting has no value, and `cool/cooling waitin
 - A required participant's need for an optional declaration.
 - Needs that go round in a circle.
 
+## Clearing a setting
+A shot uses up its target. `UNSET` says that there's none for now, and withdraws whatever relied on it, with the same causes on the board as after a `SET`:
+
+    director> UNSET target
+    OK withdrawn=1.3,1.4 back=2 run=1 state=running phase=align holding=alignment open=cool
+    alignment> READY 1 align 60000 target@1
+    ERR unset target
+    director> SET target foil
+    OK revision=3 withdrawn=- back=0 run=1 state=running phase=align holding=alignment open=cool
+
+Until that `SET`, the setting is shown like one that was never set, through new runs and restarts. Clearing it uses up a revision, and the count goes on, so a late `READY` for the last foil can't count for the next. Clearing one that has no value is no change.
+
+A cleared setting holds a phase only if the [terms](#terms) make someone need it. Otherwise they can declare without naming it. Once a setting has been cleared, a build from before `UNSET` refuses the data folder.
+
 ## The protocol
-A request is a line of words, of at most 8,192 bytes. Its reply is `OK` with `name=value` fields, or `ERR` with a reason. Lists have commas, and an empty one is `-`. A connection's requests are carried out one at a time, so if it's waiting for a `SET`, `START` or `FINISH`, send an urgent `WITHDRAW` or `ABORT` on another.
+A request is a line of words, of at most 8,192 bytes. Its reply is `OK` with `name=value` fields, or `ERR` with a reason. Lists have commas, and an empty one is `-`. A connection's requests are carried out one at a time, so if it's waiting for a `SET`, `UNSET`, `START` or `FINISH`, send an urgent `WITHDRAW` or `ABORT` on another.
 
 | Request | What it does | Reply |
 |-|-|-|
@@ -94,6 +108,7 @@ A request is a line of words, of at most 8,192 bytes. Its reply is `OK` with `na
 | `GET setting` | Reads a setting | `revision`, `value` |
 | `NEEDS phase participant` | Gives that participant's terms, and the basis for each need, all as of one moment. Anyone may ask, with or without a run | `lines`, `max_lease_ms` and the status, and then a line for each need |
 | `SET setting value` | Changes it. A value is up to 256 printable ASCII characters, with no spaces | `revision`, `withdrawn`, `back`, the status |
+| `UNSET setting` | [Takes its value away](#clearing-a-setting). It's allowed and refused as `SET` is | `withdrawn`, `back`, the status |
 | `READY run phase lease_ms basis…` | Declares the caller ready, for up to a day, or less if its terms say so. Each word of the basis is `setting@revision` or a declaration's id | `id`, the status |
 | `RENEW id` | Starts the lease of the caller's declaration again | the status |
 | `WITHDRAW id` | Takes the caller's declaration back. An operator may take back anyone's | `withdrawn`, `back`, the status |
@@ -103,12 +118,12 @@ A request is a line of words, of at most 8,192 bytes. Its reply is `OK` with `na
 
 **The status** is `run` and `state`, which is `running`, `aborted`, `finished`, or `idle` if no run has begun since the server started. A running one also has `phase`, the first that isn't open, `holding`, who isn't ready for it, and `open`, the phases that are. Once they all are, `phase` is the last and `holding` is `-`. `back` is the number of phases that a request closed. The status is worked out just before the reply is sent, so it also shows what happened while the request waited for the disk.
 
-**Only `SET` and `START` need the disk.** They and `FINISH` take turns in order of arrival, and each is judged when its turn comes, so a run can't be finished past a `SET` that's being saved. Every other request, the end of a lease and the news go on at once, whether the disk is slow, full or failing.
-- A `SET` takes effect in one step, once it has been saved and before its `OK`. Until then everyone sees the old value and revision, and may declare on them. That step withdraws whatever then relies on the setting, and is what `withdrawn` and `back` describe.
+**Only `SET`, `UNSET` and `START` need the disk.** They and `FINISH` take turns in order of arrival, and each is judged when its turn comes, so a run can't be finished past a `SET` or `UNSET` that's being saved. Every other request, the end of a lease and the news go on at once, whether the disk is slow, full or failing.
+- A `SET` or `UNSET` takes effect in one step, once it has been saved and before its `OK`. Until then everyone sees the old value and revision, and may declare on them. That step withdraws whatever then relies on the setting, and is what `withdrawn` and `back` describe.
 - A `START` begins its run once it has been saved. Until then, a request that names that run gets `wrong_run`.
-- If either can't be saved, it gets `ERR down`, and undoes nothing that was carried out while it waited. Its connection is closed. A `WITHDRAW` or `ABORT` that was waiting on that connection is still carried out, with no reply, and its other requests aren't.
+- If one of them can't be saved, it gets `ERR down`, and undoes nothing that was carried out while it waited. Its connection is closed. A `WITHDRAW` or `ABORT` that was waiting on that connection is still carried out, with no reply, and its other requests aren't.
 
-**After `WATCH`,** the server sends `NEWS` and the status at once, after each change to the run or its declarations other than a renewal, and at least every 5 seconds. News comes between replies, so the connection can still be used, though its news waits behind its own `SET`, `START` or `FINISH`. A slow reader first gets the old news that's already on its way, which may be thousands of lines, and then skips to the latest. So during a run, news also has `withdrawals`, the number there have been. If the news stops, treat every phase as closed.
+**After `WATCH`,** the server sends `NEWS` and the status at once, after each change to the run or its declarations other than a renewal, and at least every 5 seconds. News comes between replies, so the connection can still be used, though its news waits behind its own `SET`, `UNSET`, `START` or `FINISH`. A slow reader first gets the old news that's already on its way, which may be thousands of lines, and then skips to the latest. So during a run, news also has `withdrawals`, the number there have been. If the news stops, treat every phase as closed.
 
 **A watcher that may be behind** should send `STATUS` on the same connection, and act on nothing that comes before the reply. It isn't cut off for falling behind, and nothing in the news says how old it is.
 
@@ -122,31 +137,32 @@ A request is a line of words, of at most 8,192 bytes. Its reply is `OK` with `na
 | `already ID` | The caller has that declaration for the phase. To change its basis, withdraw it first |
 | `stale SETTING` | The setting isn't at that revision |
 | `not_standing ID` | That declaration has been withdrawn, or was never made |
-| `unset SETTING`, `no_such_setting SETTING`, `no_such_phase PHASE` | It has no value yet, or isn't in the plan |
+| `unset SETTING`, `no_such_setting SETTING`, `no_such_phase PHASE` | It has no value, or isn't in the plan |
 | `no_such_participant NAME` | `NEEDS` named someone who isn't in that phase |
 | `missing NEEDS` | The basis leaves out these needs. The reasons above come first |
 | `lease_too_long LIMIT` | The lease is over the caller's `max_lease_ms`. `missing` comes first |
 | `sign_in_first`, `bad_token`, `try_later`, `unknown_command`, `too_long`, `full`, `down` | The server also closes the connection |
 
-After `ERR down` or no reply, a request may or may not have taken effect, so check before you go on, and send a `WITHDRAW` or `ABORT` again. `GET` and `STATUS` can't settle a `SET` or `START`, which may still be waiting for the disk, or turn up after a restart if the disk hadn't recovered. So send a `START` again, and `SET` the value that you want until it gets `OK`. Wait for that before you change the real equipment.
+After `ERR down` or no reply, a request may or may not have taken effect, so check before you go on, and send a `WITHDRAW` or `ABORT` again. `GET` and `STATUS` can't settle a `SET`, `UNSET` or `START`, which may still be waiting for the disk, or turn up after a restart if the disk hadn't recovered. So send a `START` again, and repeat the `SET` or `UNSET` that you want until it gets `OK`. Wait for that before you change the real equipment.
 
 ## What's proved
 These hold for any plan and any order of calls.
 
 **The barrier** (src/barrier.stet and src/declarations.stet)
 - A phase is open exactly when everyone who is required for it, and for each phase before it, has a standing declaration. Those who are named as holding it are exactly those who don't.
-- Every standing declaration belongs to the run that's under way, hasn't expired by the time that the barrier was last given, names only current revisions, and rests only on other standing declarations.
-- A changed setting, an expiry or a `WITHDRAW` removes exactly the declarations that relied on it, directly or through others. None of these ever opens a phase.
+- Every standing declaration belongs to the run that's under way, hasn't expired by the time that the barrier was last given, names only current revisions of settings that have a value, and rests only on other standing declarations.
+- A changed or cleared setting, an expiry or a `WITHDRAW` removes exactly the declarations that relied on it, directly or through others. None of these ever opens a phase.
 - Each withdrawal is recorded with a true cause: its own lease ended, a setting that it named changed, it was taken back, or a support of it fell too. If several leases ended unseen, the cause is one that was already true when it fell. Which is named when two came at once is only tested.
 - A run begins with nobody ready and no phase open. A withdrawn declaration or an ended run never comes back.
 - A declaration is accepted exactly when its run is under way, the group has reached its phase, its participant belongs there and has none standing for it, its whole basis is current, and it meets its terms: it names each need, and its lease is within the limit.
 - No command and no passing of time leaves a declaration standing outside its terms. None outlasts a change to a setting that it needs or the loss of a declaration that it needs, or is made or renewed for more than its longest lease.
-- Only a declaration's owner can renew it, only they or an operator can take it back, only an operator can start or end a run, and only those whom the plan allows can change a setting.
-- A setting never changes without getting a higher revision.
+- Only a declaration's owner can renew it, only they or an operator can take it back, only an operator can start or end a run, and only those whom the plan allows can change or clear a setting.
+- A setting never changes without getting a higher revision, even when it's cleared.
+- `UNSET` leaves a setting with no value, and while the server runs, only a `SET` of that setting gives it one. That it stays cleared through a restart or a crash is only tested.
 
 **What a caller is told** (src/commands.stet, against the wording in src/commands_specs.stet)
 - The run, the state, the phase, the holders and the open phases in each status are the barrier's, in a reply or in news. `withdrawn` lists exactly what the command removed, and `back` is how many phases it closed. `id` and `revision` are those that it left.
-- `GET` gives the setting's value and revision. During a run, the board has a line for each participant of each phase, with their standing declaration, or else the recorded cause of their last withdrawal, or else `waiting`. `blocked` lists exactly their needs that are unset or waiting.
+- `GET` gives the setting's value and revision, and is refused if it has no value. During a run, the board has a line for each participant of each phase, with their standing declaration, or else the recorded cause of their last withdrawal, or else `waiting`. `blocked` lists exactly their needs that are unset or waiting.
 - `NEEDS` gives the participant's longest lease, and for each need in order, the current revision and value or the standing declaration's id, if there is one.
 - A command is carried out exactly when the rules above allow it for its caller. A declaration is made in the caller's name, with the phase, lease and basis that they gave. No command makes anyone else ready, or extends their lease.
 
@@ -162,8 +178,8 @@ These hold for any plan and any order of calls.
 - When a watcher looks, it's sent the news, unless it already has that version. It's given a time to look again that's no later than the end of any lease. Two states of a barrier have the same version only if no run began or ended, and no declaration was made or withdrawn, between them.
 
 **The disk** (src/main.stet, src/turns.stet and src/state.stet)
-- The code that serves clients never calls the store or opens a file. `SET`, `START` and `FINISH` always wait for a turn, and no other request does. Only `SET` and `START` ask for a save.
-- A `SET` or `START` changes the barrier only after its save has succeeded, so one that fails undoes nothing.
+- The code that serves clients never calls the store or opens a file. `SET`, `UNSET`, `START` and `FINISH` always wait for a turn, and no other request does. Only `SET`, `UNSET` and `START` ask for a save.
+- A `SET`, `UNSET` or `START` changes the barrier only after its save has succeeded, so one that fails undoes nothing.
 
 These take the libraries at their word, such as the store, the mailboxes between tasks and the check of a token.
 
@@ -174,7 +190,7 @@ These take the libraries at their word, such as the store, the mailboxes between
 **Only tested:**
 - Parsing, which token is whose, the reason that an `ERR` gives, and how an id, a need or a state is spelled.
 - That the terms are those in the plan's file, that good terms are accepted and malformed entries aren't, and the message for bad ones. That a `READY` for 80 needs fits in a line.
-- That each request starts from the barrier that the last one left, even when they race, and that the revisions and run numbers that anyone has seen survive crashes and bad disks.
+- That each request starts from the barrier that the last one left, even when they race, and that a confirmed `UNSET`, and the revisions and run numbers that anyone has seen, survive crashes and bad disks.
 - That other requests and the news go on at once while the disk is slow, hung, full or failing. That turns are taken in order of arrival. That a `WITHDRAW` or `ABORT` behind its connection's failed save is carried out.
 - That a watcher is woken at once, even by changes that cancel out, and gets its heartbeat. That `withdrawals` in the news is the number there have been.
 
