@@ -113,4 +113,13 @@ proof fn only_holders_block(
   require is_holding(barrier, plan.phases[position], seat) and has_need(plan, seat, need)
   claim is_available(barrier, need)
     or (need is :declaration(other) and is_holding(barrier, plan.phases[position], other))
+
+  // No two phases share a name, so the seat's phase is the one that's held.
+  prove plan.phases.find_where(phase => phase.name == seat.phase) == position
+
+  // A declaration that it needs is required there, or in an earlier phase, where all are ready.
+  :declaration(other) = need else return
+  its = plan.phases.find_where(phase => phase.name == other.phase) else return
+  prove its <= position and plan.phases[its].required.has(other.participant)
+  prove if its < position { all_are_ready(barrier.standing, plan.phases[its]) }
 }
