@@ -146,25 +146,27 @@ A request is a line of words, of at most 8,192 bytes. Its reply is `OK` with `na
 After `ERR down` or no reply, a request may or may not have taken effect, so check before you go on, and send a `WITHDRAW` or `ABORT` again. `GET` and `STATUS` can't settle a `SET`, `UNSET` or `START`, which may still be waiting for the disk, or turn up after a restart if the disk hadn't recovered. So send a `START` again, and repeat the `SET` or `UNSET` that you want until it gets `OK`. Wait for that before you change the real equipment.
 
 ## What's proved
-These hold for any plan and any order of calls.
+These hold for any plan and any order of calls. The *barrier* is the server's record of the run, the settings and the declarations. A declaration *stands* until it's withdrawn or its run ends.
+
+The proofs cover one change to the barrier at a time. That each change starts from what the last one left, even when requests race or wait for the disk, is only tested. So is what survives a restart or a crash.
 
 **The barrier** (src/barrier.stet and src/declarations.stet)
 - A phase is open exactly when everyone who is required for it, and for each phase before it, has a standing declaration. Those who are named as holding it are exactly those who don't.
-- Every standing declaration belongs to the run that's under way, hasn't expired by the time that the barrier was last given, names only current revisions of settings that have a value, and rests only on other standing declarations.
+- Every standing declaration belongs to the run that's under way, hadn't expired when the barrier was last told the time, names only current revisions of settings that have a value, and rests only on other standing declarations.
 - A changed or cleared setting, an expiry or a `WITHDRAW` removes exactly the declarations that relied on it, directly or through others. None of these ever opens a phase.
-- Each withdrawal is recorded with a true cause: its own lease ended, a setting that it named changed, it was taken back, or a support of it fell too. If several leases ended unseen, the cause is one that was already true when it fell. Which is named when two came at once is only tested.
+- Each withdrawal is recorded with a true cause: its own lease ended, a setting that it named changed, it was taken back, or a declaration that it named was withdrawn too. If several leases ended while nobody was looking, nothing that happened after a withdrawal is blamed for it. Which cause is named when two came at once is only tested.
 - A run begins with nobody ready and no phase open. A withdrawn declaration or an ended run never comes back.
 - A declaration is accepted exactly when its run is under way, the group has reached its phase, its participant belongs there and has none standing for it, its whole basis is current, and it meets its terms: it names each need, and its lease is within the limit.
 - No command and no passing of time leaves a declaration standing outside its terms. None outlasts a change to a setting that it needs or the loss of a declaration that it needs, or is made or renewed for more than its longest lease.
 - Only a declaration's owner can renew it, only they or an operator can take it back, only an operator can start or end a run, and only those whom the plan allows can change or clear a setting.
 - A setting never changes without getting a higher revision, even when it's cleared.
-- `UNSET` leaves a setting with no value, and while the server runs, only a `SET` of that setting gives it one. That it stays cleared through a restart or a crash is only tested.
+- `UNSET` leaves a setting with no value, and no command but a `SET` of that setting gives it one.
 
 **What a caller is told** (src/commands.stet, against the wording in src/commands_specs.stet)
-- The run, the state, the phase, the holders and the open phases in each status are the barrier's, in a reply or in news. `withdrawn` lists exactly what the command removed, and `back` is how many phases it closed. `id` and `revision` are those that it left.
+- The run, the state, the phase, the holders and the open phases in each status are the barrier's, in a reply or in news. `withdrawn` lists exactly what the command removed, and `back` is how many phases it closed. `id` is the new declaration's, and `revision` is the setting's after the `SET`.
 - `GET` gives the setting's value and revision, and is refused if it has no value. During a run, the board has a line for each participant of each phase, with their standing declaration, or else the recorded cause of their last withdrawal, or else `waiting`. `blocked` lists exactly their needs that are unset or waiting.
 - `NEEDS` gives the participant's longest lease, and for each need in order, the current revision and value or the standing declaration's id, if there is one.
-- A command is carried out exactly when the rules above allow it for its caller. A declaration is made in the caller's name, with the phase, lease and basis that they gave. No command makes anyone else ready, or extends their lease.
+- A command is accepted exactly when the rules above allow it for its caller, though its save may still fail. A declaration is made in the caller's name, with the phase, lease and basis that they gave. No command makes anyone else ready, or extends their lease.
 
 **Terms can't leave a run stuck** (src/plan_file.stet and src/commands_proofs.stet)
 - In a plan that's accepted, each need is in the plan and isn't of a later phase, no required participant needs an optional declaration, and there's no circle.
@@ -172,14 +174,15 @@ These hold for any plan and any order of calls.
 - Once every setting has a value, at least one of those who hold the group has all of their needs, and may declare. That repeating this finishes the run is only tested, with no lease ending on the way.
 
 **A connection** (src/talk.stet, src/turns.stet, src/live.stet and src/watching.stet)
-- Apart from leases ending, only a connection's commands change the barrier. Each is the one that the parser made of the line, and is run in the name that the check of that connection's token returned. What it leaves becomes the shared barrier. Its `OK` reply is sent as it was made, unless it was waiting behind an `ERR down`.
-- A command sees no declaration that had expired by a time that was read while it was handled.
+- Apart from leases ending, only a connection's commands change the barrier. Each is run as it was parsed, in the name that its connection signed in with, and its result becomes the barrier that everyone shares. Its `OK` reply is sent as it was made, unless it was waiting behind an `ERR down`.
+- Before a command is run, the clock is read, and whatever had expired by then is withdrawn.
 - A status, the board or the news is read from the barrier after any wait for a turn, and counts no lease that had ended by then.
-- When a watcher looks, it's sent the news, unless it already has that version. It's given a time to look again that's no later than the end of any lease. Two states of a barrier have the same version only if no run began or ended, and no declaration was made or withdrawn, between them.
+- Whenever the server checks for a watcher's news, it sends some if a run has begun or ended, or a declaration has been made or withdrawn, since the last. It sets its next check for no later than the end of any lease.
 
 **The disk** (src/main.stet, src/turns.stet and src/state.stet)
-- The code that serves clients never calls the store or opens a file. `SET`, `UNSET`, `START` and `FINISH` always wait for a turn, and no other request does. Only `SET`, `UNSET` and `START` ask for a save.
-- A `SET`, `UNSET` or `START` changes the barrier only after its save has succeeded, so one that fails undoes nothing.
+- The code that serves clients never calls the store or opens a file. It does write to standard error, so if that's a file on a slow or hung disk, every client can be held up.
+- `SET`, `UNSET`, `START` and `FINISH` always wait for a turn, and no other request does. Only `SET`, `UNSET` and `START` ask for a save.
+- A `SET`, `UNSET` or `START` changes the barrier only after it's told that its save succeeded, so one whose save is reported as failed undoes nothing. That the change is then really on disk is only tested.
 
 These take the libraries at their word, such as the store, the mailboxes between tasks and the check of a token.
 
@@ -189,9 +192,10 @@ These take the libraries at their word, such as the store, the mailboxes between
 
 **Only tested:**
 - Parsing, which token is whose, the reason that an `ERR` gives, and how an id, a need or a state is spelled.
-- That the terms are those in the plan's file, that good terms are accepted and malformed entries aren't, and the message for bad ones. That a `READY` for 80 needs fits in a line.
-- That each request starts from the barrier that the last one left, even when they race, and that a confirmed `UNSET`, and the revisions and run numbers that anyone has seen, survive crashes and bad disks.
-- That other requests and the news go on at once while the disk is slow, hung, full or failing. That turns are taken in order of arrival. That a `WITHDRAW` or `ABORT` behind its connection's failed save is carried out.
+- That the operators, settings, phases and terms are those in the plan's file, that good terms are accepted and malformed entries aren't, and the message for bad ones. That a `READY` for 80 needs fits in a line.
+- That a refused `ABORT` or `FINISH` leaves the run as it was.
+- That a confirmed `SET` or `UNSET`, and the revisions and run numbers that anyone has seen, survive crashes and bad disks.
+- That other requests and the news go on at once while the disk is slow, hung, full or failing. That turns are taken in order of arrival. That a `WITHDRAW` or `ABORT` behind its connection's failed save is carried out, though one can be lost if the save took over a minute to fail ([REVIEWS.md](REVIEWS.md)).
 - That a watcher is woken at once, even by changes that cancel out, and gets its heartbeat. That `withdrawals` in the news is the number there have been.
 
 Random rehearsals, of the example and of random plans with and without terms, compare each reply, the board and the news with a separate model. They run on the barrier alone, and through the whole server with power failures and with saves that are slow or fail. test/ runs the built server, with 1,000 declarations, through a kill and, where strace can run, on a disk that hangs.
