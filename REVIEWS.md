@@ -70,3 +70,50 @@ In a scratch copy, all 146 claims were still proved with these four slips made t
 - A `SET` or `UNSET` is applied to the barrier from before its save, which undoes any `WITHDRAW` or `ABORT` made during the wait.
 - `Barrier.abort` ends the run, and only then refuses a caller who isn't an operator.
 - Reading the plan makes operators of people whom the file doesn't list as operators.
+
+## 2027-01-07, a second look, at 4b4f7db
+Two more bugs, both seen on the built server. The code hasn't changed since the review above, so bugs 1 and 2 are still open. Each case begins as those do, with every phase open, unless it names another plan.
+
+### Bug 3: a slow watcher's ABORT, WITHDRAW or RENEW is late or lost, on a healthy disk
+**Input.** The director sends `WATCH`, and keeps reading, at 10 lines a second through an ordinary 8 KB buffer. To put them behind, instruments sends `READY 1 align 60000` and withdraws it again, 10,000 times in 5 seconds. It's optional there, so every phase stays open. The director then sends `ABORT 1` on the watching connection. Five seconds later, another connection sends `FINISH 1`.
+
+**Right answer.** The run is aborted at once, and `FINISH 1` gets `ERR wrong_run`. The reply may come late, behind the old news, but rule 8 says that an abort "takes effect at once". README.md says that a watcher's "connection can still be used", and asks for a second one only behind a `SET`, `UNSET`, `START` or `FINISH`.
+
+**What it did.** `STATUS` on another connection showed every phase open for those 5 seconds, and `FINISH 1` got `OK run=1 state=finished`. With no `FINISH`, the abort took effect after 16 seconds. Also:
+- With cooling as that watcher, the run was finished in the same way 5 seconds after its `WITHDRAW 1.1`.
+- With cooling as that watcher, renewing a 3-second lease every half second, the board came to say `cause=expired`.
+- If the director had stopped reading, the `ABORT` was never carried out, though it was sent while they were still connected. They were later dropped, and `FINISH 1` succeeded 90 seconds after the `ABORT`.
+- A larger plan needs no such churn. Take 50 subsystems in each of 20 phases, as in test/large.stet. After one rehearsal's 1,000 declarations, made in 1.3 seconds, the `ABORT` took 4.9 seconds. After two rehearsals at 100 declarations a second, with the director reading a line a second, it took 40.
+
+A watcher that kept up aborted at once, and kept its lease. On the example plan, a slow one also aborted at once after a steady 100 changes a second.
+
+### Bug 4: a SET from a connection that has hung up undoes the UNSET or SET that was sent to settle it
+**Input.** Have the next write take 4 seconds, and succeed:
+
+    strace -f -p PID -e trace=pwrite64 -e inject=pwrite64:delay_enter=4s:when=1
+
+The director sends `SET energy 7J\nSET target gold\n` in one write, has no reply after 2 seconds, and closes the connection. Half a second later they connect again, send `UNSET target`, and wait for its `OK`. A second after that, they send `GET target`.
+
+**Right answer.** `ERR unset target`. Rule 15 says that only a later `SET` gives it a value, and nobody sent one. The director did just what README.md says will settle a request with no reply: "repeat the `SET` or `UNSET` that you want until it gets `OK`. Wait for that before you change the real equipment." NOTES.md does say that a request behind a save has no place in the order yet. It's counted all the same, since README.md's advice then gives a wrong setting with no warning.
+
+**What it did.** The `UNSET` got `OK`, and then `GET target` gave `OK revision=3 value=gold`, as it also did after a restart.
+
+It undoes a `SET` too. With `SET target gold\nSET energy 500J\n` abandoned, `SET energy 5J` got `OK revision=1`, and `GET energy` then gave `revision=2 value=500J`. When the abandoned connection had sent just one `SET`, the `UNSET` held.
+
+### More gaps for the owner to decide
+Each was seen, and none is counted as a bug.
+
+5. **A run can be finished past an `UNSET` that was sent first.** With a setting `note` added to the plan and a 4-second save, the director sent `SET note x\nUNSET target\n`. A `FINISH 1` on another connection a second later got `OK`. NOTES.md allows this, by the same rule as in bug 4. A `FINISH` that was waiting behind an `UNSET` that got `ERR down` also got `OK`.
+6. **Many watchers can cost a short lease.** With 500 watchers, while 5,000 declarations were made, renewed all together and left to expire, another subsystem's `RENEW` waited up to 1.1 seconds. It lost a 1-second lease that it renewed four times a second. With 1,000 watchers the wait was 2.3 seconds. With 200 watchers and 2,000 declarations it was 0.3, and the lease held.
+7. **A blank line costs the `ABORT` behind it.** `STATUS\n\nABORT 1\n` got the status and `ERR unknown_command`, which closed the connection, and the run went on. Someone who is typing could easily do that.
+8. **A setting that comes back into the plan has its old value.** `target` was dropped for one start, where `UNSET` gave `ERR no_such_setting`, and was `foil` again once it was put back. NOTES.md says only that it keeps its revision.
+9. **A token can end up in the log.** With an entry in `TOKENS` written as `token:name`, the server rightly refused to start, but printed the token as the name that isn't valid.
+
+### What else was tried, with nothing wrong
+- **Upgrades:** data from the build before `UNSET` (fd3a4a5) opened, after a kill and after a clean stop. That build could open it again until a setting was cleared, and then refused it and left it usable.
+- **Damage:** one bit flipped at some 400 places in the data, and each of its files removed, with `DATA_THERE=1`. The server refused to start, or still had `target` cleared.
+- **Recovery:** after a `SET` failed on a full, read-only or over-quota disk, or in its sync, an `UNSET` that changed nothing got `OK` as soon as the fault ended, and held through a kill. Over 40,000 `SET`s each, with writes, syncs or the store's rewriting of its files failing along the way, ended with the last confirmed value.
+- **Signals:** SIGTERM, SIGINT, SIGHUP and SIGQUIT during a slow `UNSET` with a `FINISH` waiting, and a pause past the end of a lease. No run was finished.
+- **Lines:** values such as `HTTP/1.1`, `-` and `NEWS`, a half-closed connection, and `WATCH` twice. Lines that were all split for 75 seconds, and a watcher's split `ABORT` behind a save that took 70.
+- **Tokens:** empty, cut short, with a colon, a space, a NUL or an accent, and two for one name.
+- **Long use:** a million renewals and 10,000 watchers that came and went left memory at 6 MB. With 20,000 settings and 1,000 declarations, `RENEW` took 19 ms at worst. With no watchers, the expiry of 10,000 leases held it up for half a second at worst.
