@@ -1,5 +1,6 @@
 // These tests run the real main on a simulated network, disk and clock.
 import json
+import net
 import random
 import tasks
 import server/scenarios {
@@ -1423,5 +1424,90 @@ test "a shutdown doesn't wait for an idle client or a watcher" {
     send_sigterm()
     expect since.exit_codes() == [0]
     expect checkpoint().at - since.at < 1_000
+  })
+}
+
+// ## Requests that have reached the server
+
+const aborted = "run=1 state=aborted"
+const awaiting_cooling = "run=1 state=running {at_start}"
+
+// Every phase is open, and someone relies on each setting but `note`. The deputy is a second
+// connection with the director's token.
+fn with_every_setting_in_use(cooling_lease_ms: Int = 600_000, scenario: fn()) {
+  settings = `"settings": [`
+  with_plan(helpers.example_plan_json.replace(settings, settings + `{"name": "note"},`), () => {
+    sign_in("deputy", "director")
+    for (caller, request) in [
+      ("director", "SET energy 5J"),
+      ("director", "SET target foil"),
+      ("director", "SET coolant 18C"),
+      ("director", "START"),
+      ("cooling", "READY 1 cool {cooling_lease_ms} coolant@1"),  // 1.1
+      ("timing", "READY 1 align 600000 energy@1"),               // 1.2
+      ("alignment", "READY 1 align 600000 target@1"),            // 1.3
+      ("instruments", "READY 1 arm 600000 1.3"),                 // 1.4
+      ("timing", "READY 1 arm 600000 1.2"),                      // 1.5
+    ] {
+      expect send(caller, request).starts_with("OK ")
+    }
+
+    scenario()
+  })
+}
+
+// Unlike a scene's named connections, this one can send without reading.
+unique type Client { socket: net.Conn }
+
+fn Client.new(name: Str) -> Client {
+  client = Client { socket: net.connect("127.0.0.1", scenarios.port) }
+  client.write("AUTH {token_of(name)}\n")
+  expect client.read() == ["OK name={name}"]
+  client
+}
+
+fn Client.write(self, text: Str) { expect Net.write(@socket, text) == :sent }
+
+// Returns the lines that come until there's a pause. If the connection ends, the last says how.
+fn Client.read(self, pause: Duration = 100ms) -> List<Text> {
+  var bytes = List<u8>()
+  loop {
+    ending = match tasks.limit_waits(pause, () => Net.read(@socket, edit bytes, 1 << 16)) {
+      :ok(_) => continue
+      :closed => "closed"
+      :malformed => "reset"
+      :timed_out | :canceled => ""
+    }
+
+    return (bytes.utf8_lossy() + ending).lines().map(line => copy line)
+  }
+}
+
+// The director sends these parts one by one. The first save hangs for `time` after that, and fails.
+fn send_behind_failing_save(parts: [Text], time: Duration, pause: Duration = 300ms) {
+  wait(2m)  // A slow sync in the store's first upkeep would stop the whole scene.
+  director = Client("director")
+  set_disk_fault(:slow(1h))
+  for part in parts {
+    director.write(part)
+    expect director.read(pause) == []
+  }
+
+  expect director.read(time) == []
+  set_disk_fault(:error)  // A sync that has hung meets this within 30 seconds.
+  expect director.read(31s) == ["ERR down", "closed"]
+}
+
+test "an abort or a withdrawal is carried out behind a save that takes over a minute to fail" {
+  cases: List<(List<Text>, Text)> = [
+    (["UNSET target\nABO", "RT 1\n"], aborted),
+    (["UNSET target\n{"RENEW 1.1\n".repeat(500)}ABORT 1\n"], aborted),
+    (["SET coolant 20C\nSTA", "TUS\n", "WITHDRAW 1.1\n"], awaiting_cooling),
+  ]
+
+  (parts, status) = each(cases)
+  with_every_setting_in_use(() => {
+    send_behind_failing_save(parts, 65s)
+    expect send("deputy", "STATUS") == "OK {status}"
   })
 }
