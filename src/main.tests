@@ -1511,3 +1511,60 @@ test "an abort or a withdrawal is carried out behind a save that takes over a mi
     expect send("deputy", "STATUS") == "OK {status}"
   })
 }
+
+// Requests that leave every phase open, whether they're carried out or dropped.
+const harmless_requests: List<Text> = [
+  "STATUS",
+  "BOARD",
+  "WATCH",
+  "START",
+  "SET note x",
+  "UNSET note",
+  "RENEW 1.1",
+  "ABORT 2",
+  "WITHDRAW",
+  "GET energy".pad_end(8_192),
+]
+
+// Something for the director to send, and the status that it has to lead to.
+data Batch { text: Text, status: Text }
+
+// Only whole lines count, and none behind a line that's too long or isn't a command.
+fn random_batch(edit rng: random.Rng) -> Batch {
+  stops = [
+    Batch { text: "ABORT 1\n", status: aborted },
+    Batch { text: "WITHDRAW 1.5\nWITHDRAW 1.4\nABORT 1\r\n", status: aborted },
+    Batch { text: "WITHDRAW 1.1\n", status: awaiting_cooling },
+    Batch { text: "{"WITHDRAW 1.1".pad_end(8_192)}\r\n", status: awaiting_cooling },
+    Batch { text: "WITHDRAW 1.4\nHELLO\nABORT 1\n", status: awaiting_instruments },
+    Batch { text: "{"WITHDRAW 1.1".pad_end(8_193)}\nABORT 1\n", status: all_open },
+  ]
+
+  stop = stops[rng.below(stops.size)]
+  var lines = List.filled_by(rng.below(8), _ => {
+    "{harmless_requests[rng.below(harmless_requests.size)]}\n"
+  })
+
+  lines.insert(rng.below(lines.size + 1), "RENEW 1.1\n".repeat(rng.below(2) * 1_000))
+  lines.insert(rng.below(lines.size + 1), stop.text)
+  Batch { text: lines.join("") + "ABORT 1"[..rng.below(8)], status: stop.status }
+}
+
+fn split_at_random(text: Str, edit rng: random.Rng) -> List<Text> {
+  cuts = (List.filled_by(rng.below(4), _ => rng.below(text.size)) + [0, text.size]).sorted()
+  List.filled_by(cuts.size - 1, i => text[cuts[i]..cuts[i + 1]])
+}
+
+test "however long a save takes to fail, and however the lines come, no stop behind it is lost" (
+  seed: u64,
+) {
+  var rng = random.new(seed)
+  batch = random_batch(edit rng)
+  var parts = split_at_random(batch.text, edit rng)
+  parts[0] = "UNSET target\nFINISH 1\n{parts[0]}"
+  time = Duration.from_seconds(1 + rng.below(200))  // The leases have to outlast the whole scene.
+  with_every_setting_in_use(() => {
+    send_behind_failing_save(parts, time, pause: time / 5)
+    expect send("deputy", "STATUS") == "OK {batch.status}"
+  })
+}
