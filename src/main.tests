@@ -1416,6 +1416,27 @@ test "a line that's too long closes the connection" {
   })
 }
 
+test "a line that has begun has 30 seconds to end" {
+  with_server(() => {
+    for _ in 0..3 {
+      _ = write_bytes("director", "STA", 29s)
+      expect send("director", "TUS") == "OK run=0 state=idle"
+    }
+
+    expect not write_bytes("director", "STA", 20s).is_closed()
+    expect write_bytes("director", "RT", 11s).is_closed()
+    expect send("visitor", "STATUS") == "OK run=0 state=idle"
+  })
+}
+
+test "a shutdown waits for the requests that have arrived" {
+  with_server(() => {
+    begin_slow_save("SET energy 5J\nGET energy", 2s)
+    send_sigterm()
+    expect receive("director") == "OK revision=1 {before_any_run}\nOK revision=1 value=5J"
+  })
+}
+
 test "a shutdown doesn't wait for an idle client or a watcher" {
   with_server(() => {
     _ = send("visitor", "WATCH")

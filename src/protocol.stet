@@ -4,6 +4,7 @@ import ./refusal { Refusal }
 import ./terms { Name, Value }
 
 pub const max_line_size = 8_192
+pub const max_line_time = 30s
 
 const verbs: List<Text> = [
   "STATUS", "WATCH", "BOARD", "GET", "NEEDS", "START", "ABORT", "FINISH", "SET", "UNSET", "READY",

@@ -7,6 +7,7 @@ import server/config
 import server/listener
 import ./barrier { Barrier }
 import ./commands
+import ./link { Link }
 import ./live
 import ./plan { Plan }
 import ./protocol { max_line_size }
@@ -17,7 +18,7 @@ import ./turns
 import ./watching { Watcher }
 
 pub const options: listener.Options = listener.Options {
-  request_read_timeout: 30s,
+  request_read_timeout: protocol.max_line_time,
   shutdown_timeout: 4s,
   limits: tasks.Limits { cpu: :per_slice(10s), memory: 64 << 20 },
 }
@@ -39,12 +40,13 @@ pub fn handle_connection(edit connection: listener.Connection, plan: Plan, token
 
   // A subsystem may be quiet for a long time. TCP keepalive drops a dead one.
   connection.idle_timeout = forever
-  answer_requests(edit connection, plan, caller) catch failure {
+  var link = Link(edit connection)
+  answer_requests(edit connection, edit link, plan, caller) catch failure {
     match failure {
       Refusal(reason) => connection.send("ERR {reason.words()}\n")
       error.Error(cause) => {
         Log.line("can't save a change: {cause}")
-        carry_out_waiting_stops(edit connection, plan, caller) catch _ {}  // It's closing anyway.
+        carry_out_waiting_stops(edit link, plan, caller)
         connection.send("ERR down\n")
       }
       listener.EndReason(reason) => fail reason
@@ -52,17 +54,32 @@ pub fn handle_connection(edit connection: listener.Connection, plan: Plan, token
   }
 }
 
-fn answer_requests(edit connection: listener.Connection, plan: Plan, caller: Name) {
+fn answer_requests(
+  edit connection: listener.Connection,
+  edit link: Link,
+  plan: Plan,
+  caller: Name,
+) {
   // Only a request can make its connection wait for the disk, and never the news.
   claim never uses turns.ask except [respond]
 
   var watcher: Watcher? = none
   loop {
-    if watcher is none or watching.has_line(connection) {
-      answer_request(edit connection, plan, caller, edit watcher)
+    if link.next_request() is some(line) {
+      answer_request(edit connection, plan, caller, line, edit watcher)
     }
 
-    if edit watcher is some(active) { active.send_news_and_wait(edit connection, plan) }
+    news_due_in = if edit watcher is some(active) {
+      active.send_news(edit connection, plan)
+    } else {
+      forever
+    }
+
+    link.wait_for_work(
+      edit connection,
+      news_due_in,
+      () => watcher is some(active) and active.has_news(),
+    )
   }
 }
 
@@ -70,6 +87,7 @@ fn answer_request(
   edit connection: listener.Connection,
   plan: Plan,
   caller: Name,
+  line: [u8],
   edit watcher: Watcher?,
 ) {
   // A reply is sent just as it was made, with no further wait for the disk.
@@ -78,8 +96,6 @@ fn answer_request(
     listener.Connection.send(_, "{reply}\n".bytes) called
   }
 
-  connection.mark_idle()  // A shutdown doesn't wait for a connection that is between requests.
-  line = connection.read_line(max_line_size)
   reply = respond(plan, caller, line, edit watcher) catch Refusal(reason) {
     // The client may be speaking another protocol, so its later lines mustn't run as commands.
     if reason is :unknown_command { fail reason }
@@ -93,22 +109,17 @@ fn answer_request(
 
 // A failed save closes its connection, but mustn't cost a WITHDRAW or ABORT that was waiting behind
 // it. So those are carried out, with no reply. Other requests may have counted on the save.
-fn carry_out_waiting_stops(edit connection: listener.Connection, plan: Plan, caller: Name) {
+fn carry_out_waiting_stops(edit link: Link, plan: Plan, caller: Name) {
   claim before commands.run(_, _, _, command) { command is :withdraw(_) | :abort(_) }
 
   var watcher: Watcher? = none
-  loop {
-    while not watching.has_line(connection) {
-      if connection.wait_for_more_input_or(live.changed, 0s, () => false) is not :input { return }
-    }
-
-    line = connection.read_line(max_line_size)
+  while link.next_request() is some(line) and tasks.yield_now() {
     {
       if protocol.parse(line) is :command(:withdraw(_) | :abort(_)) {
         _ = respond(plan, caller, line, edit watcher)
       }
-    } catch Refusal(reason) {
-      if reason is :unknown_command { return }
+    } catch failure {
+      if failure is Refusal(:unknown_command) { return }
     }
   }
 }

@@ -5,7 +5,6 @@ import ./barrier { Barrier, Stage, comes_after, has_same_readiness, same_readine
 import ./commands
 import ./live
 import ./plan { Plan }
-import ./protocol { max_line_size }
 
 // The status is repeated this often, so that a client can tell a quiet server from a dead one.
 const heartbeat = 5s
@@ -46,26 +45,15 @@ pub type Watcher {
 
 pub fn Watcher.new() -> Watcher { Watcher {} }
 
-// The client's next line has arrived, or more bytes than a line may have.
-pub fn has_line(connection: listener.Connection) -> Bool {
-  connection.buffered().has('\n') or connection.buffered_size() > max_line_size + 1
-}
+pub fn Watcher.has_news(self) -> Bool { version_of(live.latest()) != @sent }
 
-// Sends any news that's due, and then waits until there's more, or the client sends something.
-pub fn Watcher.send_news_and_wait(edit self, edit connection: listener.Connection, plan: Plan) {
+// Sends any news that's due. Returns how soon there will be more, if no command comes first.
+pub fn Watcher.send_news(edit self, edit connection: listener.Connection, plan: Plan) -> Duration {
   // The news is of the barrier as it is now.
   claim before Watcher.send_news_if_due(_, _, barrier, _) { live.was_read_and_checked(barrier) }
   claim Watcher.send_news_if_due called
 
-  wake_at = @send_news_if_due(edit connection, live.current(), plan)
-  connection.mark_idle()
-  if has_line(connection) { return }
-
-  _ = connection.wait_for_more_input_or(
-    live.changed,
-    wake_at - Clock.monotonic(),
-    () => version_of(live.latest()) != @sent,
-  )
+  @send_news_if_due(edit connection, live.current(), plan) - Clock.monotonic()
 }
 
 // Returns when news will next be due, if no command comes first.

@@ -1,0 +1,79 @@
+// The requests that have reached the server on one connection, and haven't been carried out yet.
+//
+// This reads the socket itself. The listener's reads fail once a line has been unfinished for too
+// long, even if the rest of it came while the connection was waiting for something else.
+import net
+import server/listener { EndReason }
+import ./protocol { max_line_size }
+
+// A connection isn't read while it has this much waiting. 1,000 of the longest lines fit.
+const max_requests = 10_000
+const max_bytes = 8 << 20
+
+pub type Inbox {
+  lines: Deque<List<u8>> = Deque(),
+  bytes: Int = 0,  // the size of those lines
+  unfinished: List<u8> = [],
+  unfinished_due: MonotonicTime? = none,
+  pub readonly ending: EndReason? = none,  // why there will be no more lines
+}
+
+pub fn Inbox.new() -> Inbox { Inbox {} }
+
+pub fn Inbox.is_empty(self) -> Bool { @lines.is_empty() }
+
+pub fn Inbox.wants_input(self) -> Bool {
+  @ending is none and @lines.size < max_requests and @bytes < max_bytes
+}
+
+// Takes in whatever has arrived, without waiting.
+pub fn Inbox.receive(edit self, socket: net.ConnId) {
+  while @wants_input() {
+    var input = List<u8>()
+    match Net.read_some(socket, edit input, 4_096) {
+      :ok(0) => return
+      :ok(_) => @add(input)
+      :closed => @ending = :closed
+      :broken => @ending = :aborted
+    }
+  }
+}
+
+pub fn Inbox.add(edit self, input: [u8]) {
+  var rest = input
+  while @ending is none {
+    (piece, after) = rest.cut('\n')
+    @unfinished.extend(piece)
+    line = @unfinished.strip_suffix("\r") else @unfinished[..]
+    if line.size > max_line_size {
+      @ending = :too_long
+      return
+    }
+
+    rest = after else return
+    @add_line(copy line)
+    @unfinished.clear()
+    @unfinished_due = none
+  }
+}
+
+fn Inbox.add_line(edit self, take line: List<u8>) {
+  @bytes += line.size
+  @lines.push_back(line)
+}
+
+pub fn Inbox.next(edit self) -> List<u8>? {
+  line = try @lines.pop_front()
+  @bytes -= line.size
+  line
+}
+
+// Returns how much longer the server will wait for a line that has begun. That's counted from when
+// it's first asked, so ask only when the connection has nothing else to wait for.
+pub fn Inbox.patience(edit self) -> Duration {
+  if @unfinished.is_empty() { return forever }
+
+  due = @unfinished_due else (Clock.monotonic() + protocol.max_line_time)
+  @unfinished_due = due
+  due - Clock.monotonic()
+}
