@@ -1589,3 +1589,34 @@ test "however long a save takes to fail, and however the lines come, no stop beh
     expect send("deputy", "STATUS") == "OK {batch.status}"
   })
 }
+
+fn Client.hang_up(take self, is_reset: Bool) {
+  if is_reset { Net.reset_on_close(@socket) }
+}
+
+test "an abort is carried out though its caller hangs up without reading" {
+  (requests, status) = each(
+    ("WITHDRAW 1.5\nWITHDRAW 1.4\nABORT 1\n", aborted),
+    ("UNSET target\nUNSET energy\nABORT 1\n", aborted),
+    ("ABORT 1", all_open),
+  )
+
+  with_every_setting_in_use(() => {
+    script = Client { socket: net.connect("127.0.0.1", scenarios.port) }
+    script.write("AUTH {token_of("director")}\n{requests}")
+    script.hang_up(is_reset: false)
+    wait(1s)
+    expect send("deputy", "STATUS") == "OK {status}"
+  })
+}
+
+test "an abort is carried out though its caller gives up on a slow save" {
+  with_every_setting_in_use(() => {
+    begin_slow_save("SET energy 7J\nSET target gold\nABORT 1", 4s)
+    set_disk_fault(:ok)
+    wait(2s)
+    close("director")
+    wait(3s)
+    expect send("deputy", "STATUS") == "OK {aborted}"
+  })
+}
