@@ -1538,7 +1538,7 @@ const harmless_requests: List<Text> = [
   "STATUS",
   "BOARD",
   "WATCH",
-  "START",
+  "FINISH 2",
   "SET note x",
   "UNSET note",
   "RENEW 1.1",
@@ -1618,5 +1618,24 @@ test "an abort is carried out though its caller gives up on a slow save" {
     close("director")
     wait(3s)
     expect send("deputy", "STATUS") == "OK {aborted}"
+  })
+}
+
+test "however and whenever a caller hangs up, and whatever the disk does, no stop of theirs is lost" (
+  seed: u64,
+) {
+  var rng = random.new(seed)
+  batch = random_batch(edit rng)
+  with_every_setting_in_use(() => {
+    director = Client("director")
+    set_disk_fault(each(:ok, :slow(2s), :error), optional: true)
+    director.write(batch.text)
+    pause = each(0s, 10ms, 3s)
+    wait(pause)
+
+    // A reset discards what's still on its way, so one with no pause would leave nothing to read.
+    director.hang_up(is_reset: pause > 0s and each(false, true))
+    wait(20s)
+    expect send("deputy", "STATUS") == "OK {batch.status}"
   })
 }
