@@ -49,7 +49,10 @@ pub fn handle_connection(edit connection: listener.Connection, plan: Plan, token
         carry_out_waiting_stops(edit link, plan, caller)
         connection.send("ERR down\n")
       }
-      listener.EndReason(reason) => fail reason
+      listener.EndReason(reason) => {
+        carry_out_waiting_stops(edit link, plan, caller)
+        fail reason
+      }
     }
   }
 }
@@ -63,6 +66,7 @@ fn answer_requests(
   // Only a request can make its connection wait for the disk, and never the news.
   claim never uses turns.ask except [respond]
 
+  connection.send("OK name={caller}\n")
   var watcher: Watcher? = none
   loop {
     if link.next_request() is some(line) {
@@ -107,8 +111,8 @@ fn answer_request(
   connection.flush()
 }
 
-// A failed save closes its connection, but mustn't cost a WITHDRAW or ABORT that was waiting behind
-// it. So those are carried out, with no reply. Other requests may have counted on the save.
+// A connection's end mustn't cost a WITHDRAW or ABORT that was waiting on it. So those are carried
+// out, with no reply. Other requests may have counted on one that failed or was dropped.
 fn carry_out_waiting_stops(edit link: Link, plan: Plan, caller: Name) {
   claim before commands.run(_, _, _, command) { command is :withdraw(_) | :abort(_) }
 
@@ -124,7 +128,7 @@ fn carry_out_waiting_stops(edit link: Link, plan: Plan, caller: Name) {
   }
 }
 
-// Reads the first line and answers it. Returns the caller's name, or none if they're turned away.
+// Reads the first line, and returns the caller's name. Otherwise it tells them why they're refused.
 fn sign_in(edit connection: listener.Connection, tokens: config.Tokens) -> Name? {
   connection.mark_idle()
   line = connection.read_line(max_line_size)
@@ -139,10 +143,7 @@ fn sign_in(edit connection: listener.Connection, tokens: config.Tokens) -> Name?
   }
 
   match outcome {
-    :valid(name) => {
-      connection.send("OK name={name}\n")
-      return Name.of(name) else panic("main checked the names in TOKENS")
-    }
+    :valid(name) => return Name.of(name) else panic("main checked the names in TOKENS")
     :invalid => connection.send("ERR bad_token\n")
     :try_later => connection.send("ERR try_later\n")
   }
