@@ -1721,3 +1721,52 @@ test "a watcher that has fallen behind is dropped once it has read nothing for a
     expect director.read().last() == last
   })
 }
+
+// The model's ticks are so long that no lease ends, and so its news is all that there can be.
+test "the server agrees with the model at once, though no caller reads until the end" (seed: u64) {
+  var rng = random.new(seed)
+  plan = model_plans.random_plan(edit rng)
+  with_plan(json.encode(plan), () => {
+    var expected = Model(plan, tick_ms: 600_000), exchanges = List<model.Exchange>()
+    var news: List<Text> = [expected.news()]
+    clients = callers.map(name => Client(name))
+    filler = "x".repeat(64)
+    for client in clients {
+      if rng.below(2) == 0 { client.write("WATCH\n") }
+      _ = client.read()
+      client.write("GET {filler}\n".repeat(700 + rng.below(100)))  // About 760 fill the network.
+    }
+
+    for _ in 0..60 {
+      exchange = expected.step(edit rng)
+      clients[callers.find(exchange.caller) else panic("no such caller")].write("{exchange.line}\n")
+      wait(50ms)
+      expect send("visitor", "BOARD") == expected.board()
+      exchanges.push(exchange)
+      news.push(expected.news())
+    }
+
+    for i, client in clients {
+      heard = client.read().filter(line => not line.ends_with(filler))
+      check_heard("{heard.join("\n")}\n".trim_start(), callers[i], exchanges, news)
+    }
+  })
+}
+
+// The caller heard each of their replies in order, and no news from before the last of them.
+fn check_heard(heard: Str, caller: Str, exchanges: [model.Exchange], news: [Text]) {
+  var rest = skip_news(heard, news)
+  for step, exchange in exchanges {
+    if exchange.caller != caller { continue }
+    reply = exchange.replies.first_where(reply => rest.starts_with("{reply}\n"))
+      else panic("{exchange.line} got {rest}")
+    rest = skip_news(rest[reply.size + 1..], news[step + 1..])
+  }
+
+  expect rest == ""
+}
+
+fn skip_news(heard: Str, allowed: [Text]) -> Text {
+  (line, rest) = heard.cut('\n')
+  if allowed.has(line) { skip_news(rest else "", allowed) } else { heard }
+}
