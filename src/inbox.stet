@@ -58,6 +58,11 @@ pub fn Inbox.add(edit self, input: [u8]) {
 }
 
 fn Inbox.add_line(edit self, take line: List<u8>) {
+  _ = protocol.parse(line) catch reason {
+    // The client may be speaking another protocol, so its later lines mustn't run as commands.
+    if reason is :unknown_command { @ending = :closed }
+  }
+
   @bytes += line.size
   @lines.push_back(line)
 }

@@ -1,11 +1,13 @@
-// The traffic of a connection that has signed in.
+// The traffic of a connection that has signed in. Whatever it waits for, it goes on reading
+// requests and sending what it can, so that neither waits for the other.
 import net
 import tasks
 import server/listener { EndReason }
 import ./inbox { Inbox }
 import ./live
+import ./outbox { Outbox }
 
-pub type Link { socket: net.ConnId, inbox: Inbox = Inbox() }
+pub type Link { socket: net.ConnId, inbox: Inbox = Inbox(), pub outbox: Outbox = Outbox() }
 
 pub fn Link.new(edit connection: listener.Connection) -> Link {
   var link = Link { socket: connection.socket }
@@ -18,10 +20,29 @@ fn Link.take_input_from(edit self, edit connection: listener.Connection) {
   connection.skip(connection.buffered_size())
 }
 
-// Returns the next request, if it has arrived.
-pub fn Link.next_request(edit self) -> List<u8>? {
+fn Link.exchange(edit self) {
   @inbox.receive(@socket)
-  @inbox.next()
+  @outbox.send(@socket)
+}
+
+fn Link.is_sending(self) -> Bool { not @outbox.is_empty() and not @outbox.is_broken }
+
+// Waits until there may be more to exchange.
+fn Link.wait_for_socket(self) {
+  to_read: List<net.ConnId> = if @inbox.wants_input() { [@socket] } else { [] }
+  to_write: List<net.ConnId> = if @is_sending() { [@socket] } else { [] }
+
+  // The system only reports room once there's plenty, so trying is the way to see a slow reader's
+  // progress.
+  timeout = if @is_sending() { 1s } else { forever }
+  _ = tasks.limit_waits(timeout, () => Net.wait_for_any(to_read, to_write))
+}
+
+fn Link.has_request(self) -> Bool { not @inbox.is_empty() and not @outbox.is_full() }
+
+// Returns the next request, if it has arrived and there's room for its reply.
+pub fn Link.next_request(edit self) -> List<u8>? {
+  if @has_request() { @inbox.next() } else { none }
 }
 
 // Waits until there may be a request to answer, or news to send. Fails if the connection has ended.
@@ -31,9 +52,12 @@ pub fn Link.wait_for_work(
   news_due_in: Duration,
   has_news: concurrent nonblocking fn() -> Bool,
 ) {
+  @exchange()
   if not tasks.yield_now() { fail EndReason.draining }
-  if not @inbox.is_empty() { return }
-  if @inbox.ending is some(reason) { fail reason }
+  if @has_request() { return }
+  if @outbox.is_broken { fail EndReason.aborted }
+  if @inbox.is_empty() and @inbox.ending is some(reason) { fail reason }
+  if @is_sending() { return @wait_for_socket() }
 
   patience = @inbox.patience()
   if patience <= 0s { fail EndReason.idle }
@@ -42,4 +66,24 @@ pub fn Link.wait_for_work(
   connection.mark_idle()
   _ = connection.wait_for_input_or(live.changed, min(news_due_in, patience), has_news)
   @take_input_from(edit connection)
+}
+
+// Reads and sends until it's canceled.
+pub fn Link.keep_moving(edit self) {
+  while not tasks.is_canceled() {
+    @exchange()
+    @wait_for_socket()
+  }
+}
+
+// For a connection that's closing. Returns its next request, or none once it has no more to send
+// and no more has arrived.
+pub fn Link.next_unanswered(edit self) -> List<u8>? {
+  while tasks.yield_now() {
+    if @inbox.is_empty() { @exchange() }
+    if not @inbox.is_empty() or not @is_sending() { return @inbox.next() }
+    @wait_for_socket()
+  }
+
+  none
 }

@@ -9,8 +9,9 @@ import ./barrier { Barrier }
 import ./commands
 import ./link { Link }
 import ./live
+import ./outbox { Outbox }
 import ./plan { Plan }
-import ./protocol { max_line_size }
+import ./protocol { Command, max_line_size }
 import ./refusal { Refusal }
 import ./state
 import ./terms { Name }
@@ -43,18 +44,21 @@ pub fn handle_connection(edit connection: listener.Connection, plan: Plan, token
   var link = Link(edit connection)
   answer_requests(edit connection, edit link, plan, caller) catch failure {
     match failure {
-      Refusal(reason) => connection.send("ERR {reason.words()}\n")
+      Refusal(reason) => link.outbox.add("ERR {reason.words()}\n")
       error.Error(cause) => {
         Log.line("can't save a change: {cause}")
-        carry_out_waiting_stops(edit link, plan, caller)
-        connection.send("ERR down\n")
+        link.outbox.add("ERR down\n")
       }
+      listener.EndReason(:too_long) => link.outbox.add("ERR too_long\n")
       listener.EndReason(reason) => {
         carry_out_waiting_stops(edit link, plan, caller)
         fail reason
       }
     }
   }
+
+  carry_out_waiting_stops(edit link, plan, caller)
+  if link.outbox.is_broken { fail listener.EndReason.aborted }
 }
 
 fn answer_requests(
@@ -66,15 +70,18 @@ fn answer_requests(
   // Only a request can make its connection wait for the disk, and never the news.
   claim never uses turns.ask except [respond]
 
-  connection.send("OK name={caller}\n")
+  // Nothing here waits for the client to read.
+  claim never uses Net.write except [Net.write_some, listener.Connection.wait_for_input_or]
+
+  link.outbox.add("OK name={caller}\n")
   var watcher: Watcher? = none
   loop {
     if link.next_request() is some(line) {
-      answer_request(edit connection, plan, caller, line, edit watcher)
+      answer_request(edit link, plan, caller, line, edit watcher)
     }
 
     news_due_in = if edit watcher is some(active) {
-      active.send_news(edit connection, plan)
+      active.send_news(edit link.outbox, plan)
     } else {
       forever
     }
@@ -87,28 +94,17 @@ fn answer_requests(
   }
 }
 
-fn answer_request(
-  edit connection: listener.Connection,
-  plan: Plan,
-  caller: Name,
-  line: [u8],
-  edit watcher: Watcher?,
-) {
+fn answer_request(edit link: Link, plan: Plan, caller: Name, line: [u8], edit watcher: Watcher?) {
   // A reply is sent just as it was made, with no further wait for the disk.
   claim never uses turns.ask except [respond]
-  claim after respond(_, _, _, _) returned reply {
-    listener.Connection.send(_, "{reply}\n".bytes) called
-  }
+  claim after respond(_, _, _, _, _) returned reply { Outbox.add(_, "{reply}\n") called }
 
-  reply = respond(plan, caller, line, edit watcher) catch Refusal(reason) {
-    // The client may be speaking another protocol, so its later lines mustn't run as commands.
+  reply = respond(edit link, plan, caller, line, edit watcher) catch Refusal(reason) {
     if reason is :unknown_command { fail reason }
     "ERR {reason.words()}"
   }
 
-  // A status that was held back until the next request had been saved could be out of date.
-  connection.send("{reply}\n")
-  connection.flush()
+  link.outbox.add("{reply}\n")
 }
 
 // A connection's end mustn't cost a WITHDRAW or ABORT that was waiting on it. So those are carried
@@ -117,14 +113,12 @@ fn carry_out_waiting_stops(edit link: Link, plan: Plan, caller: Name) {
   claim before commands.run(_, _, _, command) { command is :withdraw(_) | :abort(_) }
 
   var watcher: Watcher? = none
-  while link.next_request() is some(line) and tasks.yield_now() {
+  while link.next_unanswered() is some(line) {
     {
       if protocol.parse(line) is :command(:withdraw(_) | :abort(_)) {
-        _ = respond(plan, caller, line, edit watcher)
+        _ = respond(edit link, plan, caller, line, edit watcher)
       }
-    } catch failure {
-      if failure is Refusal(:unknown_command) { return }
-    }
+    } catch _ {}  // Nobody is told of a refusal.
   }
 }
 
@@ -157,7 +151,7 @@ spec fn is_fresh(barrier: Frozen<Barrier>) -> Bool {
     and after turns.ask returned _ { live.was_read_and_checked(barrier) }
 }
 
-fn respond(plan: Plan, caller: Name, line: [u8], edit watcher: Watcher?) -> Text {
+fn respond(edit link: Link, plan: Plan, caller: Name, line: [u8], edit watcher: Watcher?) -> Text {
   // Only the line's own command is run, on a barrier that has just been given the time.
   claim before commands.run(barrier, _, name, command) {
     name == caller
@@ -203,7 +197,7 @@ fn respond(plan: Plan, caller: Name, line: [u8], edit watcher: Watcher?) -> Text
     :query(query) => commands.answer(live.current(), plan, query)
     :command(command) => {
       outcome = if command is :set(_, _) | :start | :finish(_) {
-        turns.ask(caller, command)
+        take_turn(edit link, caller, command)
       } else {
         live.change(barrier => commands.run(edit barrier, plan, caller, command))
       }
@@ -215,6 +209,19 @@ fn respond(plan: Plan, caller: Name, line: [u8], edit watcher: Watcher?) -> Text
       "OK"
     }
   }
+}
+
+fn take_turn(edit link: Link, caller: Name, command: Command) -> Text {
+  (_, outcome) = tasks.all(
+    () => link.keep_moving(),
+    () => {
+      done = turns.ask(caller, command)
+      tasks.cancel_siblings()
+      done
+    },
+  )
+
+  outcome
 }
 
 // The listener calls this whenever a connection ends, unless handle_connection returned normally.

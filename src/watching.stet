@@ -1,9 +1,9 @@
 // Pushes the status to a client that has sent WATCH. A client that falls behind skips ahead to the
-// latest status, so it needs no outbox and holds nobody up.
-import server/listener
+// latest status, since its outbox never has more than one line of news.
 import ./barrier { Barrier, Stage, comes_after, has_same_readiness, same_readiness_same_progress }
 import ./commands
 import ./live
+import ./outbox { Outbox }
 import ./plan { Plan }
 
 // The status is repeated this often, so that a client can tell a quiet server from a dead one.
@@ -48,39 +48,34 @@ pub fn Watcher.new() -> Watcher { Watcher {} }
 pub fn Watcher.has_news(self) -> Bool { version_of(live.latest()) != @sent }
 
 // Sends any news that's due. Returns how soon there will be more, if no command comes first.
-pub fn Watcher.send_news(edit self, edit connection: listener.Connection, plan: Plan) -> Duration {
+pub fn Watcher.send_news(edit self, edit outbox: Outbox, plan: Plan) -> Duration {
   // The news is of the barrier as it is now.
   claim before Watcher.send_news_if_due(_, _, barrier, _) { live.was_read_and_checked(barrier) }
-  claim Watcher.send_news_if_due called
+  claim (old outbox).has_news() or Watcher.send_news_if_due called
 
-  @send_news_if_due(edit connection, live.current(), plan) - Clock.monotonic()
+  if outbox.has_news() { return 0s }
+  @send_news_if_due(edit outbox, live.current(), plan) - Clock.monotonic()
 }
 
 // Returns when news will next be due, if no command comes first.
 fn Watcher.send_news_if_due(
   edit self,
-  edit connection: listener.Connection,
+  edit outbox: Outbox,
   barrier: Frozen<Barrier>,
   plan: Plan,
 ) -> MonotonicTime {
   // The watcher is sent the news, unless it already has that version.
-  claim if succeeds {
-    @sent == version_of(barrier)
-      and (old @sent == @sent or any listener.Connection.send(_, line) returned _ {
-        line == commands.news_of(barrier, plan) + "\n"
-      })
-  }
+  claim @sent == version_of(barrier)
+  claim old @sent == @sent
+    or any Outbox.add(_, line) returned _ { line == commands.news_of(barrier, plan) + "\n" }
 
   // It looks again by the time that any lease ends.
-  claim if succeeds {
-    every declaration in barrier.standing { result <= declaration.expires }
-  }
+  claim every declaration in barrier.standing { result <= declaration.expires }
 
   if version_of(barrier) != @sent or Clock.monotonic() >= @next_heartbeat {
     @sent = version_of(barrier)
     @next_heartbeat = Clock.monotonic() + heartbeat
-    connection.send("{commands.news(barrier, plan)}\n")
-    connection.flush()
+    outbox.add_news("{commands.news(barrier, plan)}\n")
   }
 
   min(@next_heartbeat, barrier.next_expiry() else return @next_heartbeat)
