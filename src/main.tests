@@ -1770,3 +1770,65 @@ fn skip_news(heard: Str, allowed: [Text]) -> Text {
   (line, rest) = heard.cut('\n')
   if allowed.has(line) { skip_news(rest else "", allowed) } else { heard }
 }
+
+// ## The order of turns
+
+// The director sends these lines, and just the first save takes 4 seconds.
+fn begin_one_slow_save(requests: Str) {
+  begin_slow_save(requests, 4s)
+  set_disk_fault(:ok)
+}
+
+test "a SET behind its own connection's save goes before one that's sent later" {
+  with_every_setting_in_use(() => {
+    if each(true, false) {
+      begin_one_slow_save("SET target gold\nSET energy 500J")
+      wait(2.4s)
+    } else {
+      begin_one_slow_save("SET target gold")
+      wait(900ms)
+      send_held_up("director", "SET energy 500J")
+      wait(1.4s)
+    }
+
+    expect send("deputy", "SET energy 5J").starts_with("OK revision=3 ")
+    expect receive("director").lines().count(line => line.starts_with("OK revision=2 ")) == 2
+    wait(1s)
+    expect send("deputy", "GET energy") == "OK revision=3 value=5J"
+    kill()
+    start_again()
+    expect send("visitor", "GET energy") == "OK revision=3 value=5J"
+  })
+}
+
+test "a SET that its caller gave up on doesn't undo a SET or UNSET that's sent later" {
+  with_every_setting_in_use(() => {
+    begin_one_slow_save("SET target gold\nSET energy 500J")
+    wait(2s)
+    if each(true, false) { close("director") }
+    wait(500ms)
+    (request, ending) = each(("SET energy 5J", " value=5J"), ("UNSET energy", "ERR unset energy"))
+    expect send("deputy", request).starts_with("OK ")
+    wait(1s)
+    expect send("deputy", "GET energy").ends_with(ending)
+  })
+}
+
+test "an UNSET behind its own connection's save goes before a FINISH that's sent later" {
+  with_every_setting_in_use(() => {
+    begin_one_slow_save("SET note x\nUNSET target")
+    wait(1s)
+    expect send("deputy", "FINISH 1") == "ERR early align"
+  })
+}
+
+test "an UNSET that's dropped gives up its turn to a FINISH that's sent later" {
+  with_every_setting_in_use(() => {
+    begin_slow_save("SET note x\nUNSET target", 4s)
+    set_disk_fault(:error)
+    wait(1s)
+    send_held_up("deputy", "FINISH 1")
+    expect receive("director", 4s) == "ERR down"
+    expect receive("deputy") == "OK run=1 state=finished"
+  })
+}
