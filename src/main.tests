@@ -1832,3 +1832,53 @@ test "an UNSET that's dropped gives up its turn to a FINISH that's sent later" {
     expect receive("deputy") == "OK run=1 state=finished"
   })
 }
+
+test "whichever connections they wait on, turns are taken in the order that they were sent" (
+  seed: u64,
+) {
+  var rng = random.new(seed)
+  with_server(() => {
+    connections = List.filled_by(3, _ => Client("director"))
+    var expected = List.filled(3, List<Text>()), revision = 0, has_value = false, has_run = false
+    set_disk_fault(:slow(Duration.from_ms(10 + rng.below(500))), optional: true)
+    for i in 0..20 {
+      (request, reply) = match rng.below(6) {
+        0 => {
+          if replace(edit has_value, false) { revision += 1 }
+          ("UNSET energy", "OK withdrawn=- ")
+        }
+        1 => ("START", if replace(edit has_run, true) { "ERR running 1" } else { "OK run=1 " })
+        2 => ("FINISH 1", if has_run { "ERR early cool" } else { "ERR wrong_run" })
+        else => {
+          has_value = true
+          revision += 1
+          ("SET energy {i}J", "OK revision={revision} ")
+        }
+      }
+
+      (chosen, renewals) = (rng.below(3), if rng.below(10) == 0 { 1_000 } else { rng.below(3) })
+      connections[chosen].write("{"RENEW 2.1\n".repeat(renewals)}{request}\n")
+      expected[chosen] += List.filled(renewals, "ERR wrong_run") + [reply]
+      wait(Duration.from_ms(20 + rng.below(100)))
+    }
+
+    for i, connection in connections {
+      heard = connection.read(11s)
+      expect heard.size == expected[i].size
+      for at, reply in heard { expect reply.starts_with(expected[i][at]) }
+    }
+  })
+}
+
+test "a run can't be finished past a stop that waits behind its own connection's save" (seed: u64) {
+  var rng = random.new(seed)
+  batch = random_batch(edit rng)
+  with_every_setting_in_use(() => {
+    director = Client("director")
+    set_disk_fault(:slow(2s))
+    director.write("SET note first\n{batch.text}")
+    wait(1s)
+    set_disk_fault(each(:ok, :error))
+    expect send("deputy", "FINISH 1").starts_with("OK ") == (batch.status == all_open)
+  })
+}
