@@ -4,15 +4,20 @@
 // long, even if the rest of it came while the connection was waiting for something else.
 import net
 import server/listener { EndReason }
+import ./places { Place }
 import ./protocol { max_line_size }
 
 // A connection isn't read while it has this much waiting. 1,000 of the longest lines fit.
 const max_requests = 10_000
 const max_bytes = 8 << 20
 
+// A request that takes a turn has a place. So does a stop, which doesn't wait for those before it,
+// but mustn't be passed by a FINISH.
+pub data Arrival { line: List<u8>, place: Place? = none }
+
 pub type Inbox {
-  lines: Deque<List<u8>> = Deque(),
-  bytes: Int = 0,  // the size of those lines
+  arrivals: Deque<Arrival> = Deque(),
+  bytes: Int = 0,  // the size of their lines
   unfinished: List<u8> = [],
   unfinished_due: MonotonicTime? = none,
   pub readonly ending: EndReason? = none,  // why there will be no more lines
@@ -20,10 +25,10 @@ pub type Inbox {
 
 pub fn Inbox.new() -> Inbox { Inbox {} }
 
-pub fn Inbox.is_empty(self) -> Bool { @lines.is_empty() }
+pub fn Inbox.is_empty(self) -> Bool { @arrivals.is_empty() }
 
 pub fn Inbox.wants_input(self) -> Bool {
-  @ending is none and @lines.size < max_requests and @bytes < max_bytes
+  @ending is none and @arrivals.size < max_requests and @bytes < max_bytes
 }
 
 // Takes in whatever has arrived, without waiting.
@@ -58,19 +63,26 @@ pub fn Inbox.add(edit self, input: [u8]) {
 }
 
 fn Inbox.add_line(edit self, take line: List<u8>) {
-  _ = protocol.parse(line) catch reason {
-    // The client may be speaking another protocol, so its later lines mustn't run as commands.
-    if reason is :unknown_command { @ending = :closed }
-  }
-
+  place = @place_for(line)
   @bytes += line.size
-  @lines.push_back(line)
+  @arrivals.push_back(Arrival { line, place })
 }
 
-pub fn Inbox.next(edit self) -> List<u8>? {
-  line = try @lines.pop_front()
-  @bytes -= line.size
-  line
+fn Inbox.place_for(edit self, line: [u8]) -> Place? {
+  request = protocol.parse(line) catch reason {
+    // The client may be speaking another protocol, so its later lines mustn't run as commands.
+    if reason is :unknown_command { @ending = :closed }
+    return none
+  }
+
+  :command(command) = request else return none
+  if command.takes_turn() or command.is_stop() { Place() } else { none }
+}
+
+pub fn Inbox.next(edit self) -> Arrival? {
+  arrival = try @arrivals.pop_front()
+  @bytes -= arrival.line.size
+  arrival
 }
 
 // Returns how much longer the server will wait for a line that has begun. That's counted from when

@@ -3,7 +3,7 @@
 import net
 import tasks
 import server/listener { EndReason }
-import ./inbox { Inbox }
+import ./inbox { Arrival, Inbox }
 import ./live
 import ./outbox { Outbox }
 
@@ -41,7 +41,7 @@ fn Link.wait_for_socket(self) {
 fn Link.has_request(self) -> Bool { not @inbox.is_empty() and not @outbox.is_full() }
 
 // Returns the next request, if it has arrived and there's room for its reply.
-pub fn Link.next_request(edit self) -> List<u8>? {
+pub fn Link.next_request(edit self) -> Arrival? {
   if @has_request() { @inbox.next() } else { none }
 }
 
@@ -78,7 +78,7 @@ pub fn Link.keep_moving(edit self) {
 
 // For a connection that's closing. Returns its next request, or none once it has no more to send
 // and no more has arrived.
-pub fn Link.next_unanswered(edit self) -> List<u8>? {
+pub fn Link.next_unanswered(edit self) -> Arrival? {
   while tasks.yield_now() {
     if @inbox.is_empty() { @exchange() }
     if not @inbox.is_empty() or not @is_sending() { return @inbox.next() }

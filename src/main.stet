@@ -14,6 +14,7 @@ import server/saved_state
 import ./barrier { Barrier }
 import ./commands
 import ./live { Live, LiveBarrier }
+import ./places { Places }
 import ./plan { Plan }
 import ./plan_file { PlanFile }
 import ./state { Saves, database }
@@ -85,7 +86,7 @@ fn main() {
 
   data: Path = options.data?.path() else "data"
   with saved_state.Store = database.open_in(data), Saves = mailbox.new() {
-    with Live = LiveBarrier(state.restore()), Turns = mailbox.new() {
+    with Live = LiveBarrier(state.restore()), Places = places.Line(), Turns = mailbox.new() {
       tasks.cancel_when(state.serve_saves, () => serve(options.listen, plan, tokens))
     }
   }

@@ -7,9 +7,11 @@ import server/config
 import server/listener
 import ./barrier { Barrier }
 import ./commands
+import ./inbox { Arrival }
 import ./link { Link }
 import ./live
 import ./outbox { Outbox }
+import ./places { Place }
 import ./plan { Plan }
 import ./protocol { Command, max_line_size }
 import ./refusal { Refusal }
@@ -76,8 +78,8 @@ fn answer_requests(
   link.outbox.add("OK name={caller}\n")
   var watcher: Watcher? = none
   loop {
-    if link.next_request() is some(line) {
-      answer_request(edit link, plan, caller, line, edit watcher)
+    if link.next_request() is some(arrival) {
+      answer_request(edit link, plan, caller, arrival, edit watcher)
     }
 
     news_due_in = if edit watcher is some(active) {
@@ -94,12 +96,18 @@ fn answer_requests(
   }
 }
 
-fn answer_request(edit link: Link, plan: Plan, caller: Name, line: [u8], edit watcher: Watcher?) {
+fn answer_request(
+  edit link: Link,
+  plan: Plan,
+  caller: Name,
+  arrival: Arrival,
+  edit watcher: Watcher?,
+) {
   // A reply is sent just as it was made, with no further wait for the disk.
   claim never uses turns.ask except [respond]
   claim after respond(_, _, _, _, _) returned reply { Outbox.add(_, "{reply}\n") called }
 
-  reply = respond(edit link, plan, caller, line, edit watcher) catch Refusal(reason) {
+  reply = respond(edit link, plan, caller, arrival, edit watcher) catch Refusal(reason) {
     if reason is :unknown_command { fail reason }
     "ERR {reason.words()}"
   }
@@ -113,10 +121,10 @@ fn carry_out_waiting_stops(edit link: Link, plan: Plan, caller: Name) {
   claim before commands.run(_, _, _, command) { command is :withdraw(_) | :abort(_) }
 
   var watcher: Watcher? = none
-  while link.next_unanswered() is some(line) {
+  while link.next_unanswered() is some(arrival) {
     {
-      if protocol.parse(line) is :command(:withdraw(_) | :abort(_)) {
-        _ = respond(edit link, plan, caller, line, edit watcher)
+      if protocol.parse(arrival.line) is :command(:withdraw(_) | :abort(_)) {
+        _ = respond(edit link, plan, caller, arrival, edit watcher)
       }
     } catch _ {}  // Nobody is told of a refusal.
   }
@@ -151,17 +159,23 @@ spec fn is_fresh(barrier: Frozen<Barrier>) -> Bool {
     and after turns.ask returned _ { live.was_read_and_checked(barrier) }
 }
 
-fn respond(edit link: Link, plan: Plan, caller: Name, line: [u8], edit watcher: Watcher?) -> Text {
+fn respond(
+  edit link: Link,
+  plan: Plan,
+  caller: Name,
+  arrival: Arrival,
+  edit watcher: Watcher?,
+) -> Text {
   // Only the line's own command is run, on a barrier that has just been given the time.
   claim before commands.run(barrier, _, name, command) {
     name == caller
-      and protocol.parse(line) returns request
+      and protocol.parse(arrival.line) returns request
       and request == :command(command)
       and any live.read_clock() returned now { barrier.now == now }
   }
 
   claim before turns.ask(name, command) {
-    name == caller and protocol.parse(line) returns request and request == :command(command)
+    name == caller and protocol.parse(arrival.line) returns request and request == :command(command)
   }
 
   // SET, UNSET, START and FINISH always take turns, and no other request waits for one.
@@ -172,7 +186,7 @@ fn respond(edit link: Link, plan: Plan, caller: Name, line: [u8], edit watcher: 
   claim after commands.run(barrier, _, _, _) returned _ { live.was_kept(barrier) }
 
   // The reply is that command's outcome, and then a status.
-  claim if succeeds and protocol.parse(line) returns :command(_) {
+  claim if succeeds and protocol.parse(arrival.line) returns :command(_) {
     any live.current() returned barrier {
       status = " " + commands.status_of(barrier, plan)
       (any commands.run(_, _, _, _) returned outcome { result == outcome + status })
@@ -181,23 +195,25 @@ fn respond(edit link: Link, plan: Plan, caller: Name, line: [u8], edit watcher: 
   }
 
   // However long it waited for its turn, a status or an answer is from after the wait.
-  claim if succeeds and protocol.parse(line) returns :command(_) {
+  claim if succeeds and protocol.parse(arrival.line) returns :command(_) {
     any live.current() returned barrier {
       is_fresh(barrier) and result.ends_with(commands.status_of(barrier, plan))
     }
   }
 
-  claim if succeeds and protocol.parse(line) returns :query(query) {
+  claim if succeeds and protocol.parse(arrival.line) returns :query(query) {
     any live.current() returned barrier {
       is_fresh(barrier) and commands.answer(barrier, plan, query) == result
     }
   }
 
-  match protocol.parse(line) {
+  match protocol.parse(arrival.line) {
     :query(query) => commands.answer(live.current(), plan, query)
     :command(command) => {
-      outcome = if command is :set(_, _) | :start | :finish(_) {
-        take_turn(edit link, caller, command)
+      outcome = if command.takes_turn() {
+        place =
+          arrival.place else panic("the inbox gives a place to each request that takes a turn")
+        take_turn(edit link, place, caller, command)
       } else {
         live.change(barrier => commands.run(edit barrier, plan, caller, command))
       }
@@ -211,10 +227,12 @@ fn respond(edit link: Link, plan: Plan, caller: Name, line: [u8], edit watcher: 
   }
 }
 
-fn take_turn(edit link: Link, caller: Name, command: Command) -> Text {
+// The connection is read meanwhile, so that the requests behind this one get their places.
+fn take_turn(edit link: Link, place: Place, caller: Name, command: Command) -> Text {
   (_, outcome) = tasks.all(
     () => link.keep_moving(),
     () => {
+      if not place.wait_until_first() { fail listener.EndReason.draining }
       done = turns.ask(caller, command)
       tasks.cancel_siblings()
       done

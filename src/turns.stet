@@ -1,7 +1,6 @@
 // SET, UNSET and START have to be saved, and FINISH mustn't overtake them. So one task carries out
-// all four, in order of arrival. It outlives their connections, so whatever it saves takes effect.
+// all four, one at a time. It outlives their connections, so whatever it saves takes effect.
 import error
-import tasks
 import server/mailbox
 import ./commands
 import ./live
@@ -33,7 +32,6 @@ pub fn serve(plan: Plan) {
     claim before carry_out(_, caller, command) { turn == Turn { caller, command } }
     claim if result is :done(outcome) { carry_out returned outcome }
 
-    _ = tasks.sleep(0s)  // This lets the last caller read its status before the next change.
     :done(carry_out(plan, turn.caller, turn.command)) catch failure {
       match failure {
         Refusal(reason) => :refused(reason)
