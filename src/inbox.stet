@@ -4,20 +4,25 @@
 // long, even if the rest of it came while the connection was waiting for something else.
 import net
 import server/listener { EndReason }
-import ./places { Place }
+import ./places { Place, Places }
 import ./protocol { max_line_size }
 
 // A connection isn't read while it has this much waiting. 1,000 of the longest lines fit.
 const max_requests = 10_000
 const max_bytes = 8 << 20
 
-// A request that takes a turn has a place. So does a stop, which doesn't wait for those before it,
-// but mustn't be passed by a FINISH.
-pub data Arrival { line: List<u8>, place: Place? = none }
+pub data Arrival { line: List<u8>, order: Order }
+
+pub type Order =
+  | any_time
+  | placed(Place)  // It takes a turn, or is a stop, which no later turn may pass.
+  | overtaken      // It takes a turn, but one that came later may have been given a place first.
 
 pub type Inbox {
   arrivals: Deque<Arrival> = Deque(),
-  bytes: Int = 0,  // the size of their lines
+  bytes: Int = 0,             // the size of their lines
+  placed: Int = 0,            // how many have a place
+  full_at_turn: Int? = none,  // the count of turns when input was first left unread, if it still is
   unfinished: List<u8> = [],
   unfinished_due: MonotonicTime? = none,
   pub readonly ending: EndReason? = none,  // why there will be no more lines
@@ -26,6 +31,8 @@ pub type Inbox {
 pub fn Inbox.new() -> Inbox { Inbox {} }
 
 pub fn Inbox.is_empty(self) -> Bool { @arrivals.is_empty() }
+
+pub fn Inbox.has_place(self) -> Bool { @placed > 0 }
 
 pub fn Inbox.wants_input(self) -> Bool {
   @ending is none and @arrivals.size < max_requests and @bytes < max_bytes
@@ -36,12 +43,17 @@ pub fn Inbox.receive(edit self, socket: net.ConnId) {
   while @wants_input() {
     var input = List<u8>()
     match Net.read_some(socket, edit input, 4_096) {
-      :ok(0) => return
+      :ok(0) => {
+        @full_at_turn = none
+        return
+      }
       :ok(_) => @add(input)
       :closed => @ending = :closed
       :broken => @ending = :aborted
     }
   }
+
+  @full_at_turn = @full_at_turn else Places.turn_count()
 }
 
 pub fn Inbox.add(edit self, input: [u8]) {
@@ -63,24 +75,37 @@ pub fn Inbox.add(edit self, input: [u8]) {
 }
 
 fn Inbox.add_line(edit self, take line: List<u8>) {
-  place = @place_for(line)
+  order = @order_of(line)
+  if order is :placed(_) { @placed += 1 }
   @bytes += line.size
-  @arrivals.push_back(Arrival { line, place })
+  @arrivals.push_back(Arrival { line, order })
 }
 
-fn Inbox.place_for(edit self, line: [u8]) -> Place? {
+fn Inbox.order_of(edit self, line: [u8]) -> Order {
   request = protocol.parse(line) catch reason {
     // The client may be speaking another protocol, so its later lines mustn't run as commands.
     if reason is :unknown_command { @ending = :closed }
-    return none
+    return :any_time
   }
 
-  :command(command) = request else return none
-  if command.takes_turn() or command.is_stop() { Place() } else { none }
+  :command(command) = request else return :any_time
+  if command.is_stop() { return :placed(Place()) }
+  if not command.takes_turn() { return :any_time }
+
+  // There's no telling how long this line lay unread, so only this connection's turns may have come
+  // in that time.
+  if @full_at_turn is some(count) {
+    if count != Places.turn_count() { return :overtaken }
+    @full_at_turn = count + 1
+  }
+
+  Places.count_turn()
+  :placed(Place())
 }
 
 pub fn Inbox.next(edit self) -> Arrival? {
   arrival = try @arrivals.pop_front()
+  if arrival.order is :placed(_) { @placed -= 1 }
   @bytes -= arrival.line.size
   arrival
 }

@@ -42,7 +42,11 @@ fn Link.has_request(self) -> Bool { not @inbox.is_empty() and not @outbox.is_ful
 
 // Returns the next request, if it has arrived and there's room for its reply.
 pub fn Link.next_request(edit self) -> Arrival? {
-  if @has_request() { @inbox.next() } else { none }
+  if not @has_request() { return none }
+
+  arrival = try @inbox.next()
+  if arrival.order is :overtaken { fail EndReason.full }
+  arrival
 }
 
 // Waits until there may be a request to answer, or news to send. Fails if the connection has ended.
@@ -57,6 +61,9 @@ pub fn Link.wait_for_work(
   if @has_request() { return }
   if @outbox.is_broken { fail EndReason.aborted }
   if @inbox.is_empty() and @inbox.ending is some(reason) { fail reason }
+
+  // Others would have to wait for that place until this client had read some of its replies.
+  if @inbox.has_place() { fail EndReason.full }
   if @is_sending() { return @wait_for_socket() }
 
   patience = @inbox.patience()

@@ -2,12 +2,12 @@
 // turn waits until every earlier place has been given up.
 import tasks
 
-pub shared port Places = Line { join, leave, is_first }
+pub shared port Places = Line { join, leave, is_first, count_turn, turn_count }
 
 const reached_front = tasks.Notify.new()
 
 // Places are numbered from 0, in the order that they're taken.
-pub type Line { held: Set<Int> = Set(), first: Int = 0, next: Int = 0 }
+pub type Line { held: Set<Int> = Set(), first: Int = 0, next: Int = 0, turns: Int = 0 }
   claim every number in @held { @first <= number < @next }
   claim @first == @next or @held.has(@first)
 
@@ -41,6 +41,11 @@ fn Line.is_first(self, number: Int) -> Bool {
 
   number == @first
 }
+
+fn Line.count_turn(edit self) { @turns += 1 }
+
+// How many requests that take a turn have ever joined.
+fn Line.turn_count(self) -> Int { @turns }
 
 // A place is given up when it's dropped, even by a panic.
 pub unique type Place { number: Int } cleanup Places.leave(number)

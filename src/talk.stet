@@ -52,6 +52,7 @@ pub fn handle_connection(edit connection: listener.Connection, plan: Plan, token
         link.outbox.add("ERR down\n")
       }
       listener.EndReason(:too_long) => link.outbox.add("ERR too_long\n")
+      listener.EndReason(:full) => link.outbox.add("ERR full\n")
       listener.EndReason(reason) => {
         carry_out_waiting_stops(edit link, plan, caller)
         fail reason
@@ -211,8 +212,8 @@ fn respond(
     :query(query) => commands.answer(live.current(), plan, query)
     :command(command) => {
       outcome = if command.takes_turn() {
-        place =
-          arrival.place else panic("the inbox gives a place to each request that takes a turn")
+        :placed(place) =
+          arrival.order else panic("the inbox gives a place to each request that takes a turn")
         take_turn(edit link, place, caller, command)
       } else {
         live.change(barrier => commands.run(edit barrier, plan, caller, command))
