@@ -7,7 +7,18 @@ import ./inbox { Arrival, Inbox }
 import ./live
 import ./outbox { Outbox }
 
-pub type Link { socket: net.ConnId, inbox: Inbox = Inbox(), pub outbox: Outbox = Outbox() }
+// A client may have sent more before it heard the last message, so it's read for this long after
+// it.
+const linger_time = 2s
+
+type Stage = open | saying_goodbye | lingering(until: MonotonicTime)
+
+pub type Link {
+  socket: net.ConnId,
+  inbox: Inbox = Inbox(),
+  pub outbox: Outbox = Outbox(),
+  stage: Stage = :open,
+}
 
 pub fn Link.new(edit connection: listener.Connection) -> Link {
   var link = Link { socket: connection.socket }
@@ -83,14 +94,37 @@ pub fn Link.keep_moving(edit self) {
   }
 }
 
-// For a connection that's closing. Returns its next request, or none once it has no more to send
-// and no more has arrived.
+pub fn Link.say_goodbye(edit self, message: Text) {
+  @outbox.add(message)
+  @stage = :saying_goodbye
+}
+
+// For a connection that's closing. Returns its next request, or none once it has nothing left to
+// send or to wait for.
 pub fn Link.next_unanswered(edit self) -> Arrival? {
   while tasks.yield_now() {
+    // The last message goes once all that has arrived has been dealt with.
+    @inbox.receive(@socket)
     if @inbox.is_empty() { @exchange() }
-    if not @inbox.is_empty() or not @is_sending() { return @inbox.next() }
-    @wait_for_socket()
+    if not @inbox.is_empty() { return @inbox.next() }
+    if @is_sending() { @wait_for_socket() } else if not @linger() { break }
   }
 
   none
+}
+
+// Waits for more input after a goodbye. Returns false if the time for that is over.
+fn Link.linger(edit self) -> Bool {
+  if @outbox.is_broken or not @inbox.wants_input() { return false }
+  if @stage is :saying_goodbye {
+    Net.shutdown(@socket)
+    @stage = :lingering(Clock.monotonic() + linger_time)
+  }
+
+  :lingering(until) = @stage else return false
+  time_left = until - Clock.monotonic()
+  if time_left <= 0s { return false }
+
+  tasks.limit_waits(time_left, () => @wait_for_socket())
+  true
 }

@@ -1534,6 +1534,19 @@ test "an abort or a withdrawal is carried out behind a save that takes over a mi
   })
 }
 
+test "an abort is carried out though the save before it fails while it's still on its way" {
+  with_every_setting_in_use(() => {
+    director = Client("director")
+    set_disk_fault(:error)
+    director.write("UNSET target\nABO")
+    wait(300ms)
+    director.write("RT 1\n")
+    expect director.read() == ["ERR down", "closed"]
+    wait(50ms)
+    expect send("deputy", "STATUS") == "OK {aborted}"
+  })
+}
+
 // Requests that leave every phase open, whether they're carried out or dropped.
 const harmless_requests: List<Text> = [
   "STATUS",
@@ -1708,6 +1721,22 @@ test "a watcher that has fallen behind neither holds up a later SET nor undoes i
     expect send_at_once("deputy", "SET energy 9J").starts_with("OK revision=3 ")
     _ = director.read()
     expect send("deputy", "GET energy") == "OK revision=3 value=9J"
+  })
+}
+
+test "a watcher that has fallen behind can abort until it has been told that its save failed" {
+  with_every_setting_in_use(() => {
+    director = Client("director")
+    director.watch()
+    put_watchers_behind()
+    set_disk_fault(:error)
+    director.write("UNSET target\nSET energy 7J\n")
+    wait(30s)
+    expect send_at_once("deputy", "FINISH 2") == "ERR wrong_run"
+    director.write("ABORT 1\n")
+    wait(50ms)
+    expect send("deputy", "STATUS") == "OK {aborted}"
+    expect director.read().last_items(2) == ["ERR down", "closed"]
   })
 }
 

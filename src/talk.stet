@@ -46,13 +46,13 @@ pub fn handle_connection(edit connection: listener.Connection, plan: Plan, token
   var link = Link(edit connection)
   answer_requests(edit connection, edit link, plan, caller) catch failure {
     match failure {
-      Refusal(reason) => link.outbox.add("ERR {reason.words()}\n")
+      Refusal(reason) => link.say_goodbye("ERR {reason.words()}\n")
       error.Error(cause) => {
         Log.line("can't save a change: {cause}")
-        link.outbox.add("ERR down\n")
+        link.say_goodbye("ERR down\n")
       }
-      listener.EndReason(:too_long) => link.outbox.add("ERR too_long\n")
-      listener.EndReason(:full) => link.outbox.add("ERR full\n")
+      listener.EndReason(:too_long) => link.say_goodbye("ERR too_long\n")
+      listener.EndReason(:full) => link.say_goodbye("ERR full\n")
       listener.EndReason(reason) => {
         carry_out_waiting_stops(edit link, plan, caller)
         fail reason
