@@ -16,12 +16,12 @@ type Stage = open | saying_goodbye | lingering(until: MonotonicTime)
 pub type Link {
   socket: net.ConnId,
   inbox: Inbox = Inbox(),
-  pub outbox: Outbox = Outbox(),
+  pub outbox: Outbox,
   stage: Stage = :open,
 }
 
-pub fn Link.new(edit connection: listener.Connection) -> Link {
-  var link = Link { socket: connection.socket }
+pub fn Link.new(edit connection: listener.Connection, take outbox: Outbox) -> Link {
+  var link = Link { socket: connection.socket, outbox }
   link.take_input_from(edit connection)
   link
 }

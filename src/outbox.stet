@@ -1,14 +1,18 @@
 // The replies and news that a connection has yet to send, in order. Nothing here waits.
 import net
+import ./plan { Plan }
 
-// An outbox is full when this much is waiting behind the message that's being sent.
+// An outbox is full when this much is waiting behind the message that's being sent. It has more
+// bytes on a plan whose status is so long that the replies to `min_renewals` wouldn't fit.
 const max_messages = 100_000
-const max_bytes = 16 << 20
+const usual_max_bytes = 16 << 20
+const min_renewals = 1_000
 
 // A client is given up on once it has taken nothing for this long.
 const max_stall = 60s
 
 pub type Outbox {
+  max_bytes: Int,
   messages: Deque<Text> = Deque(),
   bytes: Int = 0,         // the size of those messages
   written: Int = 0,       // how much of the first has been sent
@@ -17,23 +21,31 @@ pub type Outbox {
   pub readonly is_broken: Bool = false,
 }
 
-pub fn Outbox.new() -> Outbox { Outbox {} }
+pub fn Outbox.new(plan: Plan) -> Outbox {
+  Outbox { max_bytes: max(usual_max_bytes, min_renewals * room_for_renewal(plan)) }
+}
+
+// A status has some words of its own, and lists the open phases and the holders of one.
+fn room_for_renewal(plan: Plan) -> Int {
+  holders = plan.phases.map(phase => phase.required.sum(name => name.size + 1)).max()
+  256 + plan.phases.sum(phase => phase.name.size + 1) + (holders else panic("a plan has a phase"))
+}
 
 pub fn Outbox.is_empty(self) -> Bool { @messages.is_empty() }
 
 pub fn Outbox.is_full(self) -> Bool {
   first = @messages.first() else return false
-  @messages.size > max_messages or @bytes - first.size >= max_bytes
+  @messages.size > max_messages or @bytes - first.size >= @max_bytes
 }
 
 pub fn Outbox.has_news(self) -> Bool { @through_news > 0 }
 
-pub fn Outbox.add(edit self, message: Text) {
+pub fn Outbox.add(edit self, take message: Text) {
   @bytes += message.size
   @messages.push_back(message)
 }
 
-pub fn Outbox.add_news(edit self, news: Text) {
+pub fn Outbox.add_news(edit self, take news: Text) {
   @add(news)
   @through_news = @messages.size
 }

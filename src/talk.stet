@@ -23,8 +23,11 @@ import ./watching { Watcher }
 pub const options: listener.Options = listener.Options {
   request_read_timeout: protocol.max_line_time,
   shutdown_timeout: 4s,
-  limits: tasks.Limits { cpu: :per_slice(10s), memory: 64 << 20 },
 }
+
+// A connection has no limit on memory but this and those of its inbox and outbox, since one that
+// stopped its task would lose the aborts that it had waiting.
+const board_limits = tasks.Limits { cpu: :per_slice(10s), memory: 64 << 20 }
 
 pub fn handle_connection(edit connection: listener.Connection, plan: Plan, tokens: config.Tokens) {
   // Every command is run in the name that this connection's token belongs to.
@@ -43,7 +46,7 @@ pub fn handle_connection(edit connection: listener.Connection, plan: Plan, token
 
   // A subsystem may be quiet for a long time. TCP keepalive drops a dead one.
   connection.idle_timeout = forever
-  var link = Link(edit connection)
+  var link = Link(edit connection, Outbox(plan))
   answer_requests(edit connection, edit link, plan, caller) catch failure {
     match failure {
       Refusal(reason) => link.say_goodbye("ERR {reason.words()}\n")
@@ -209,6 +212,7 @@ fn respond(
   }
 
   match protocol.parse(arrival.line) {
+    :query(:board) => board_within_limits(live.current(), plan)
     :query(query) => commands.answer(live.current(), plan, query)
     :command(command) => {
       outcome = if command.takes_turn() {
@@ -225,6 +229,16 @@ fn respond(
       watcher = Watcher()
       "OK"
     }
+  }
+}
+
+fn board_within_limits(barrier: Frozen<Barrier>, plan: Plan) -> Text {
+  tasks.isolated(
+    limits: board_limits,
+    () => commands.answer(barrier, plan, :board),
+  ) catch tasks.StopReport(report) {
+    Log.line("can't make a board: {report}")
+    fail listener.EndReason.aborted
   }
 }
 

@@ -1,6 +1,7 @@
 // Takes the built server through a large rehearsal over real sockets: 50 subsystems, 20 phases and
 // 200 settings, with every subsystem watching. Each declaration names as much as a line can hold.
 // Then it does the same on a plan with terms, where each subsystem needs all of those after it.
+// Last, it asks for a board that's too large to make.
 import exec
 import io
 import json
@@ -149,14 +150,33 @@ fn rehearse_terms(port: net.Port, subsystems: [Text]) {
   }
 }
 
-fn run_server(has_terms: Bool) {
+fn long_name(number: Int) -> Text { "n{number.zero_pad(63)}" }
+
+// The board has 8,000 lines, nearly all with 50 blocked needs that have the longest names.
+fn widest_plan_text(subsystems: [Text]) -> Text {
+  needs = subsystems.map(name => "{long_name(0)}/{name}")
+  terms = ",\"terms\":{json.encode(subsystems.map(who => Entry { who, needs }))}"
+  required = json.encode(subsystems)
+  phases = List.filled_by(160, i => {
+    "\{\"name\":\"{long_name(i)}\",\"required\":{required}{if i > 0 { terms } else { "" }}}"
+  })
+
+  "\{\"operators\":[\"director\"],\"settings\":[],\"phases\":[{phases.join(",")}]}"
+}
+
+fn abort_behind_board(port: net.Port) {
+  var director = Client(port, "director"), deputy = Client(port, "director")
+  _ = director.ask("START")
+  check_has(director.ask("BOARD\nABORT 1") catch :aborted { "reset" }, "reset")
+  check_has(deputy.ask("STATUS"), "state=aborted")
+}
+
+fn run_server<E>(data: Str, plan: Str, subsystems: [Text], work: fn(net.Port) fails E) {
   program = Env.get("PROGRAM") else panic("PROGRAM isn't set")
   port = settings.port("PORT") else panic("PORT isn't set")
-  subsystems = List.filled_by(subsystem_count, i => "subsystem{i}")
-  io.save("plan.json", plan_text(subsystems, has_terms))
+  io.save("plan.json", plan)
   tokens = (subsystems + ["director"]).map(name => "{name}:{token_of(name)}").join(",")
 
-  data = if has_terms { "terms-data" } else { "data" }
   command = exec.any_program(program, [
     "--listen",
     "127.0.0.1:{port}",
@@ -176,11 +196,15 @@ fn run_server(has_terms: Bool) {
   if Exec.stream(server, :output)?.next() is none { panic("the server didn't start") }
   if Clock.monotonic() - began > 5s { panic("the server took too long to start") }
 
-  if has_terms { rehearse_terms(port, subsystems) } else { rehearse(port, subsystems) }
+  work(port)
   if exec.stop(server, :term, 10s) is not :exited(0) { panic("the server didn't stop cleanly") }
 }
 
 fn main() {
-  run_server(has_terms: false)
-  run_server(has_terms: true)
+  names = List.filled_by(subsystem_count, i => "subsystem{i}")
+  run_server("data", plan_text(names, has_terms: false), names, port => rehearse(port, names))
+  run_server("terms", plan_text(names, has_terms: true), names, port => rehearse_terms(port, names))
+
+  long_names = List.filled_by(subsystem_count, long_name)
+  run_server("widest", widest_plan_text(long_names), long_names, abort_behind_board)
 }
