@@ -75,6 +75,18 @@ fn serve(address: net.Address, plan: Plan, tokens: config.Tokens) {
   if not has_listened { tasks.quit(1) }
 }
 
+fn run(options: Options, plan: Plan, tokens: config.Tokens) {
+  // Standard error may be a file on a failing disk, so nothing that serves or saves writes to it.
+  claim never uses Log
+
+  data: Path = options.data?.path() else "data"
+  with saved_state.Store = database.open_in(data), Saves = mailbox.new() {
+    with Live = LiveBarrier(state.restore()), Places = places.Line(), Turns = mailbox.new() {
+      tasks.cancel_when(state.serve_saves, () => serve(options.listen, plan, tokens))
+    }
+  }
+}
+
 // The exit code is 2 for a bad option or plan, 3 if the data is in use, 4 if it's damaged, and 1
 // for any other failure.
 fn main() {
@@ -84,10 +96,5 @@ fn main() {
   tokens = config.tokens_from_env("TOKENS")
   check_tokens(tokens, plan)
 
-  data: Path = options.data?.path() else "data"
-  with saved_state.Store = database.open_in(data), Saves = mailbox.new() {
-    with Live = LiveBarrier(state.restore()), Places = places.Line(), Turns = mailbox.new() {
-      tasks.cancel_when(state.serve_saves, () => serve(options.listen, plan, tokens))
-    }
-  }
+  run(options, plan, tokens)
 }
