@@ -3,6 +3,7 @@
 // A barrier server that takes a facility's subsystems through the phases of an experiment.
 // README.md describes its protocol.
 import cli
+import cores
 import net
 import settings
 import system
@@ -14,6 +15,7 @@ import server/saved_state
 import ./barrier { Barrier }
 import ./commands
 import ./live { Live, LiveBarrier }
+import ./log
 import ./places { Places }
 import ./plan { Plan }
 import ./plan_file { PlanFile }
@@ -58,12 +60,13 @@ fn check_tokens(tokens: config.Tokens, plan: Plan) {
   }
 }
 
-fn serve(address: net.Address, plan: Plan, tokens: config.Tokens) {
+// Returns false if it couldn't listen.
+fn serve(address: net.Address, plan: Plan, tokens: config.Tokens) -> Bool {
   // A call on a file can block a whole core, so no task that serves clients makes one.
   claim never uses saved_state.Store
   claim never uses files
 
-  has_listened = listener.serve(
+  listener.serve(
     address.host,
     address.port,
     talk.options,
@@ -72,29 +75,53 @@ fn serve(address: net.Address, plan: Plan, tokens: config.Tokens) {
     talk.send_goodbye,
     background: () => turns.serve(plan),
   )
-  if not has_listened { tasks.quit(1) }
 }
 
-fn run(options: Options, plan: Plan, tokens: config.Tokens) {
-  // Standard error may be a file on a failing disk, so nothing that serves or saves writes to it.
-  claim never uses Log
+// Each of these can be blocked by a disk, so it has a core of its own. Core 0 serves the clients.
+fn serve_disks() {
+  cores.each(3, core => {
+    if core == 1 { state.serve_saves() }
+    if core == 2 { log.write_lines() }
+  })
+}
 
-  data: Path = options.data?.path() else "data"
-  with saved_state.Store = database.open_in(data), Saves = mailbox.new() {
+fn run(address: net.Address, plan: Plan, tokens: config.Tokens) -> Bool {
+  // The log may be a file on a failing disk, so nothing that serves or saves writes to it.
+  claim never uses log.Output except [log.write_lines]
+
+  with Log = log.Deferred {}, Saves = mailbox.new() {
     with Live = LiveBarrier(state.restore()), Places = places.Line(), Turns = mailbox.new() {
-      tasks.cancel_when(state.serve_saves, () => serve(options.listen, plan, tokens))
+      (_, has_listened) = tasks.all(serve_disks, () => {
+        listened = serve(address, plan, tokens)
+        tasks.cancel_siblings()
+        listened
+      })
+
+      has_listened
     }
   }
 }
 
 // The exit code is 2 for a bad option or plan, 3 if the data is in use, 4 if it's damaged, and 1
 // for any other failure.
-fn main() {
+fn main() -> u8 {
   system.private_file_modes()  // so that this machine's other users can't read what it saves
   options = cli.read<Options>("barrier")
   plan = read_plan(options.plan.path())
   tokens = config.tokens_from_env("TOKENS")
   check_tokens(tokens, plan)
 
-  run(options, plan, tokens)
+  data: Path = options.data?.path() else "data"
+  with saved_state.Store = database.open_in(data),
+      log.Output = log.open(),
+      log.Backlog = log.Lines() {
+    has_listened = run(options.listen, plan, tokens) catch failure {
+      log.flush()
+      log.Output.write("stopping: {failure}")  // Standard error may have been closed.
+      fail failure
+    }
+
+    log.flush()
+    if has_listened { 0 } else { 1 }
+  }
 }

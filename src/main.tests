@@ -1417,6 +1417,15 @@ test "a line that's too long closes the connection" {
   })
 }
 
+test "a failed save is logged" {
+  with_server(() => {
+    since = checkpoint()
+    set_disk_fault(:error)
+    expect send("director", "SET energy 5J") == "ERR down"
+    expect since.was_logged("can't save a change")
+  })
+}
+
 test "a line that has begun has 30 seconds to end" {
   with_server(() => {
     for _ in 0..3 {

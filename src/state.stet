@@ -1,5 +1,4 @@
 // What is kept on disk, and the rules that every save has to follow.
-import cores
 import error
 import server/mailbox
 import server/rules
@@ -60,13 +59,9 @@ pub fn save(barrier: Barrier) {
 }
 
 // Makes each save and maintains the store, until it's canceled. A disk that hangs in a read or a
-// write blocks the store's whole core, so this leaves the caller's core free.
+// write blocks the caller's whole core.
 pub fn serve_saves() {
-  cores.each(2, core => {
-    if core == 1 {
-      database.upkeep().run(() => mailbox.serve(Saves, barrier => write(barrier)))
-    }
-  })
+  database.upkeep().run(() => mailbox.serve(Saves, barrier => write(barrier)))
 }
 
 fn write(barrier: Barrier) -> error.Error? {

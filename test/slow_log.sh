@@ -7,11 +7,10 @@ for file in "$PWD"/data/*; do paths+=(-P "$file"); done
 inject_faults "${paths[@]}" -e inject=pwrite64:error=EIO -e inject=write,writev:delay_enter=8s
 
 sign_in 3 director
-echo 'UNSET target' >&3
+ask 3 'UNSET target' 'ERR down' 3
 sleep 3
 sign_in 4 director 3
 ask 4 'ABORT 1' 'OK run=1 state=aborted' 3
-expect_line 3 'ERR down' 3
 
 # The log catches up once its disk has recovered.
 kill "$tracer"
