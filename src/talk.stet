@@ -13,7 +13,7 @@ import ./live
 import ./outbox { Outbox }
 import ./places { Place }
 import ./plan { Plan }
-import ./protocol { Command, max_line_size }
+import ./protocol { Command, Query, max_line_size }
 import ./refusal { Refusal }
 import ./state
 import ./terms { Name }
@@ -39,8 +39,12 @@ pub fn handle_connection(edit connection: listener.Connection, plan: Plan, token
     any auth_throttle.verify_token_text(_, _, _) returned outcome { outcome == :valid(name) }
   }
 
+  // However the connection ends, its waiting stops are looked for.
+  claim after answer_requests failed _ { carry_out_waiting_stops called }
+
   // A connection leaves saving to the task that takes turns.
   claim never uses state.Saves
+  claim never uses turns.ask except [take_turn]
 
   caller = sign_in(edit connection, tokens) else return
 
@@ -107,7 +111,7 @@ fn answer_request(
   arrival: Arrival,
   edit watcher: Watcher?,
 ) {
-  // A reply is sent just as it was made, with no further wait for the disk.
+  // A reply goes in the outbox just as it was made, with no further wait for the disk.
   claim never uses turns.ask except [respond]
   claim after respond(_, _, _, _, _) returned reply { Outbox.add(_, "{reply}\n") called }
 
@@ -123,14 +127,24 @@ fn answer_request(
 // out, with no reply. Other requests may have counted on one that failed or was dropped.
 fn carry_out_waiting_stops(edit link: Link, plan: Plan, caller: Name) {
   claim before commands.run(_, _, _, command) { command is :withdraw(_) | :abort(_) }
+  claim after Link.next_unanswered(_) returned some(arrival) {
+    any carry_out_if_stop(_, _, _, given) returned _ { given.line == arrival.line }
+  }
 
-  var watcher: Watcher? = none
   while link.next_unanswered() is some(arrival) {
-    {
-      if protocol.parse(arrival.line) is :command(:withdraw(_) | :abort(_)) {
-        _ = respond(edit link, plan, caller, arrival, edit watcher)
-      }
-    } catch _ {}  // Nobody is told of a refusal.
+    carry_out_if_stop(edit link, plan, caller, arrival)
+  }
+}
+
+fn carry_out_if_stop(edit link: Link, plan: Plan, caller: Name, arrival: Arrival) {
+  claim if protocol.parse(arrival.line) returns :command(:withdraw(_) | :abort(_)) {
+    commands.run called
+  }
+
+  request = protocol.parse(arrival.line) catch _ { return }
+  if request is :command(command) and command.is_stop() {
+    var watcher: Watcher? = none
+    _ = respond(edit link, plan, caller, arrival, edit watcher) catch _ {}  // It gets no reply.
   }
 }
 
@@ -207,13 +221,14 @@ fn respond(
 
   claim if succeeds and protocol.parse(arrival.line) returns :query(query) {
     any live.current() returned barrier {
-      is_fresh(barrier) and commands.answer(barrier, plan, query) == result
+      is_fresh(barrier)
+        and commands.answer(barrier, plan, query) returns answer
+        and answer == result
     }
   }
 
   match protocol.parse(arrival.line) {
-    :query(:board) => board_within_limits(live.current(), plan)
-    :query(query) => commands.answer(live.current(), plan, query)
+    :query(query) => answer_query(live.current(), plan, query)
     :command(command) => {
       outcome = if command.takes_turn() {
         :placed(place) =
@@ -232,10 +247,16 @@ fn respond(
   }
 }
 
-fn board_within_limits(barrier: Frozen<Barrier>, plan: Plan) -> Text {
+fn answer_query(barrier: Frozen<Barrier>, plan: Plan, query: Query) -> Text {
+  claim if succeeds {
+    commands.answer(barrier, plan, query) returns answer and answer == result
+  }
+
+  if query is not :board { return commands.answer(barrier, plan, query) }
+
   tasks.isolated(
     limits: board_limits,
-    () => commands.answer(barrier, plan, :board),
+    () => commands.answer(barrier, plan, query),
   ) catch tasks.StopReport(report) {
     Log.line("can't make a board: {report}")
     fail listener.EndReason.aborted
@@ -244,6 +265,9 @@ fn board_within_limits(barrier: Frozen<Barrier>, plan: Plan) -> Text {
 
 // The connection is read meanwhile, so that the requests behind this one get their places.
 fn take_turn(edit link: Link, place: Place, caller: Name, command: Command) -> Text {
+  claim before turns.ask { Place.wait_until_first returned true }
+  claim if succeeds { turns.ask returned result }
+
   (_, outcome) = tasks.all(
     () => link.keep_moving(),
     () => {
