@@ -7,8 +7,7 @@ import ./inbox { Arrival, Inbox }
 import ./live
 import ./outbox { Outbox }
 
-// A client may have sent more before it heard the last message, so it's read for this long after
-// it.
+// A client may have sent more before it heard a goodbye, so it's read for this long afterward.
 const linger_time = 2s
 
 type Stage = open | saying_goodbye | lingering(until: MonotonicTime)

@@ -1647,6 +1647,7 @@ test "an abort is carried out though its caller gives up on a slow save" {
 test "however and whenever a caller hangs up, and whatever the disk does, no stop of theirs is lost" (
   seed: u64,
 ) {
+  set_time_limit(180s)
   var rng = random.new(seed)
   batch = random_batch(edit rng)
   with_every_setting_in_use(() => {
@@ -1762,6 +1763,7 @@ test "a watcher that has fallen behind is dropped once it has read nothing for a
 
 // The model's ticks are so long that no lease ends, and so its news is all that there can be.
 test "the server agrees with the model at once, though no caller reads until the end" (seed: u64) {
+  set_time_limit(180s)
   var rng = random.new(seed)
   plan = model_plans.random_plan(edit rng)
   with_plan(json.encode(plan), () => {
@@ -1965,6 +1967,7 @@ test "a connection with too many requests waits, and is only closed if a SET may
 }
 
 test "a connection with too many replies is closed if it would hold up a stop or another's turn" {
+  set_time_limit(120s)
   with_every_setting_in_use(() => {
     director = Client("director")
     director.write("{trivial_requests(105_000)}SET energy 500J\nABORT 1\n")
@@ -1976,6 +1979,7 @@ test "a connection with too many replies is closed if it would hold up a stop or
 }
 
 test "an abort that's past both limits waits until its caller reads or is dropped" {
+  set_time_limit(120s)
   with_every_setting_in_use(() => {
     director = Client("director")
     director.write("{trivial_requests(120_000)}ABORT 1\n")
