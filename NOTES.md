@@ -19,6 +19,8 @@ None.
 13. If nothing has changed since `NEEDS` gave a basis for every need, a `READY` with just those is never refused for its basis.
 14. No declaration stands that relies on a setting with no value.
 15. Once an `UNSET` has got `OK`, only a later `SET` gives that setting a value, even after a crash.
+16. A withdrawal or an abort that has reached the server is never lost because its caller is slow or gone, or because a save failed.
+17. A confirmed `SET` or `UNSET` is never undone by one that had reached the server before it was sent.
 
 ## Other rules
 - A restart ends the run, and an operator starts the next. Settings and the count of runs are saved.
@@ -37,8 +39,9 @@ None.
 - The cause on the board is what brought a declaration down first, however long it was before anyone looked. If its own lease ended, or a setting that it named changed, just as a support fell, the support isn't blamed.
 - An open phase closes again if it loses someone, until the run is finished. That includes the last.
 - A `SET`, `UNSET` or `START` that the rules refuse gets its usual reason, whatever the disk is doing. A `SET` or `UNSET` that changes nothing gets `ERR down` while the disk is failing, since an earlier one may have left another value there.
-- `ERR down` closes the connection. A `WITHDRAW` or `ABORT` that had reached the server behind the failed `SET`, `UNSET` or `START` is carried out, with no reply. The other requests behind it are dropped, since they may have counted on the save.
-- A request has arrived once its connection takes it up. So one that's waiting behind the same connection's `SET`, `UNSET`, `START` or `FINISH` has no place in their order yet.
+- `ERR down` closes the connection, and so does `ERR full`. A `WITHDRAW` or `ABORT` behind it is carried out, with no reply, if it reaches the server by 2 seconds after that `ERR` was sent. The other requests behind it are dropped, since they may have counted on the one that failed.
+- `SET`, `UNSET`, `START` and `FINISH` take their turns in the order in which their whole lines reached the server. None of them passes a `WITHDRAW` or `ABORT` that reached it first. Unread news and replies delay no request. README.md's "Limits" says what's left of this for a connection that has too much waiting.
+- Nobody waits for the log, which loses lines once 1,000 are waiting. The limit is that, if it's a file, the report of a panic or of a `BOARD` that's too large is written at once, and so are the runtime's warnings if the server couldn't reopen the file. A shutdown also waits for a write to that file. No client ever waits for a pipe.
 - The server doesn't start if someone in the plan has no token. The plan and the tokens are read only at startup.
-- A connection may use 64 MiB, and is cut off if its `BOARD` needs more. With 80 blocked needs each and the longest names, 2,000 lines fit and 4,000 don't.
+- A connection is cut off if its `BOARD` needs over 64 MiB, though its withdrawals and aborts are still carried out. With 80 blocked needs each and the longest names, 2,000 lines fit and 4,000 don't.
 - A name is a lower-case letter, and then at most 63 lower-case letters, digits, `_` or `-`.

@@ -19,6 +19,7 @@ Then, in another bash:
 - **The plan** ([example-plan.json](example-plan.json)) lists the operators, the settings and the phases in order. Operators start and end runs, and may change any setting. Others may change those that list them in `set_by`. A phase's `optional` participants may declare and be relied on, but never hold it. A phase may also have [terms](#terms).
 - **TOKENS** gives everyone in the plan a token. Anyone else who has one may only read. Use random tokens, and a trusted network or a tunnel, since nothing is encrypted.
 - **The data folder** keeps the settings and the number of the latest run. A restart ends the run. After the first start, set `DATA_THERE=1`, so that the server won't count runs from 1 again if the folder goes missing.
+- **The log** goes to standard error. It's best kept through a pipe, as with `2> >(cat >> log)` in bash, which no client ever waits for. With a plain `2> log`, the server writes the file in the background, and leaves out the runtime's warnings and some of the store's. It still logs each failed save. Clients then wait for that file only at the report of a panic or of a `BOARD` that's too large, or if the server has warned at its start that it can't reopen the file.
 - **If the data is lost, cut short or put back from an older copy,** run numbers and revisions may be used again, and the server may not notice. A cleared setting may have its old value again, and a late `READY` could count in the wrong run, or for the wrong value. So have every subsystem forget its run, ids and revisions before the next `START`.
 
 ## A rehearsal
@@ -116,16 +117,18 @@ A request is a line of words, of at most 8,192 bytes. Its reply is `OK` with `na
 | `ABORT run` | Ends the run | the status |
 | `FINISH run` | Ends the run, if every phase is open | the status |
 
-**The status** is `run` and `state`, which is `running`, `aborted`, `finished`, or `idle` if no run has begun since the server started. A running one also has `phase`, the first that isn't open, `holding`, who isn't ready for it, and `open`, the phases that are. Once they all are, `phase` is the last and `holding` is `-`. `back` is the number of phases that a request closed. The status is worked out just before the reply is sent, so it also shows what happened while the request waited for the disk.
+**The status** is `run` and `state`, which is `running`, `aborted`, `finished`, or `idle` if no run has begun since the server started. A running one also has `phase`, the first that isn't open, `holding`, who isn't ready for it, and `open`, the phases that are. Once they all are, `phase` is the last and `holding` is `-`. `back` is the number of phases that a request closed. The status is worked out once the request has been carried out, so it also shows what happened while the request waited for the disk.
 
-**Only `SET`, `UNSET` and `START` need the disk.** They and `FINISH` take turns in order of arrival, and each is judged when its turn comes, so a run can't be finished past a `SET` or `UNSET` that's being saved. Every other request, the end of a lease and the news go on at once, whether the disk is slow, full or failing.
+**Only `SET`, `UNSET` and `START` need the disk.** They and `FINISH` take turns in the order in which their whole lines reached the server, even those that are waiting behind their own connection's requests. Lines that come on different connections at about the same moment may go either way. Each is judged when its turn comes, so a run can't be finished past a `SET`, `UNSET`, `WITHDRAW` or `ABORT` that came first and is still waiting. Every other request, the end of a lease and the news go on at once, whether the disk is slow, full or failing.
 - A `SET` or `UNSET` takes effect in one step, once it has been saved and before its `OK`. Until then everyone sees the old value and revision, and may declare on them. That step withdraws whatever then relies on the setting, and is what `withdrawn` and `back` describe.
 - A `START` begins its run once it has been saved. Until then, a request that names that run gets `wrong_run`.
-- If one of them can't be saved, it gets `ERR down`, and undoes nothing that was carried out while it waited. Its connection is closed. A `WITHDRAW` or `ABORT` that was waiting on that connection is still carried out, with no reply, and its other requests aren't.
+- If one of them can't be saved, it gets `ERR down`, and undoes nothing that was carried out while it waited. Its connection is closed. A `WITHDRAW` or `ABORT` that was waiting on that connection is still carried out, with no reply, and its other requests are dropped and give up their turns.
+
+**A caller needn't read** for its requests to be carried out, within the [limits](#limits). Its replies wait for it, in order, and no older news follows one. It's dropped once it has read nothing for a minute with the network's buffers full. If it hangs up or is dropped, each whole `WITHDRAW` or `ABORT` that had reached the server is still carried out, and its other requests may be. Nothing is carried out behind a failed sign-in, an unknown command or a line that's too long.
 
 **After `WATCH`,** the server sends `NEWS` and the status at once, after each change to the run or its declarations other than a renewal, and at least every 5 seconds. News comes between replies, so the connection can still be used, though its news waits behind its own `SET`, `UNSET`, `START` or `FINISH`. A slow reader first gets the old news that's already on its way, which may be thousands of lines, and then skips to the latest. So during a run, news also has `withdrawals`, the number there have been. If the news stops, treat every phase as closed.
 
-**A watcher that may be behind** should send `STATUS` on the same connection, and act on nothing that comes before the reply. It isn't cut off for falling behind, and nothing in the news says how old it is.
+**A watcher that may be behind** should send `STATUS` on the same connection, and act on nothing that comes before the reply. That reply is from when the request was carried out, so one that was long in coming is old too. It isn't cut off for falling behind, and nothing in the news says how old it is.
 
 | `ERR` | Why |
 |-|-|
@@ -144,6 +147,13 @@ A request is a line of words, of at most 8,192 bytes. Its reply is `OK` with `na
 | `sign_in_first`, `bad_token`, `try_later`, `unknown_command`, `too_long`, `full`, `down` | The server also closes the connection |
 
 After `ERR down` or no reply, a request may or may not have taken effect, so check before you go on, and send a `WITHDRAW` or `ABORT` again. `GET` and `STATUS` can't settle a `SET`, `UNSET` or `START`, which may still be waiting for the disk, or turn up after a restart if the disk hadn't recovered. So send a `START` again, and repeat the `SET` or `UNSET` that you want until it gets `OK`. Wait for that before you change the real equipment.
+
+### Limits
+Besides what the network holds, one connection may have this much waiting. 1,000 renewals and their replies always fit.
+- **10,000 requests, or 8 MiB of them.** Beyond that, the server reads its lines only as it makes room. They're carried out late, and others' requests may pass them, so a run could be finished past such an `ABORT`. But if another connection's `SET`, `UNSET`, `START` or `FINISH` has come meanwhile, the next of those four to be read gets `ERR full`. So an old `SET` still can't undo a later one.
+- **100,000 replies, or 16 MiB of them** behind the one that's being sent. That's raised if the plan's longest status wouldn't fit 1,000 times. Beyond it, the connection's requests wait until it reads or is dropped, even renewals. But once the server has read a `SET`, `UNSET`, `START`, `FINISH`, `WITHDRAW` or `ABORT` among them, the first that's waiting gets `ERR full`, so nobody else is held up.
+
+`ERR full` follows the earlier replies, and closes the connection. From that request on, the withdrawals and aborts are carried out at once, and the rest are dropped.
 
 ## What's proved
 These hold for any plan and any order of calls. The *barrier* is the server's record of the run, the settings and the declarations. A declaration *stands* until it's withdrawn or its run ends.
@@ -173,14 +183,17 @@ The proofs cover one change to the barrier at a time. That each change starts fr
 - If `NEEDS` has a basis for every need, a `READY` with just those isn't refused for its basis.
 - Once every setting has a value, at least one of those who hold the group has all of their needs, and may declare. That repeating this finishes the run is only tested, with no lease ending on the way.
 
-**A connection** (src/talk.stet, src/turns.stet, src/live.stet and src/watching.stet)
-- Apart from leases ending, only a connection's commands change the barrier. Each is run as it was parsed, in the name that its connection signed in with, and its result becomes the barrier that everyone shares. Its `OK` reply is sent as it was made, unless it was waiting behind an `ERR down`.
+**A connection** (src/talk.stet, src/places.stet, src/turns.stet, src/live.stet and src/watching.stet)
+- Apart from leases ending, only a connection's commands change the barrier. Each is run as it was parsed, in the name that its connection signed in with, and its result becomes the barrier that everyone shares. Its `OK` reply is queued for sending as it was made, unless the connection is closing.
+- The code that answers requests and makes news never waits for a write to its client.
+- When a connection ends, other than by a panic, each `WITHDRAW` or `ABORT` that's found waiting on it is run, and no other command is. That all of them are found is only tested.
+- A request takes its turn only after waiting for its place in line to be first. A new place is behind all the others, and a place is first exactly when no earlier one is held. That a request gets its place as it arrives is only tested.
 - Before a command is run, the clock is read, and whatever had expired by then is withdrawn.
 - A status, the board or the news is read from the barrier after any wait for a turn, and counts no lease that had ended by then.
-- Whenever the server checks for a watcher's news, it sends some if a run has begun or ended, or a declaration has been made or withdrawn, since the last. It sets its next check for no later than the end of any lease.
+- Whenever the server checks for a watcher's news, it queues some if a run has begun or ended, or a declaration has been made or withdrawn, since the last, unless that's still unsent. Once the last has gone, it sets its next check for no later than the end of any lease.
 
 **The disk** (src/main.stet, src/turns.stet and src/state.stet)
-- The code that serves clients never calls the store or opens a file. It does write to standard error, so if that's a file on a slow or hung disk, every client can be held up.
+- The code that serves clients never calls the store or opens a file. That it doesn't wait for the log is only tested.
 - `SET`, `UNSET`, `START` and `FINISH` always wait for a turn, and no other request does. Only `SET`, `UNSET` and `START` ask for a save.
 - A `SET`, `UNSET` or `START` changes the barrier only after it's told that its save succeeded, so one whose save is reported as failed undoes nothing. That the change is then really on disk is only tested.
 
@@ -195,7 +208,8 @@ These take the libraries at their word, such as the store, the mailboxes between
 - That the operators, settings, phases and terms are those in the plan's file, that good terms are accepted and malformed entries aren't, and the message for bad ones. That a `READY` for 80 needs fits in a line.
 - That a refused `ABORT` or `FINISH` leaves the run as it was.
 - That a confirmed `SET` or `UNSET`, and the revisions and run numbers that anyone has seen, survive crashes and bad disks.
-- That other requests and the news go on at once while the disk is slow, hung, full or failing. That turns are taken in order of arrival. That a `WITHDRAW` or `ABORT` behind its connection's failed save is carried out, though one can be lost if the save took over a minute to fail ([REVIEWS.md](REVIEWS.md)).
+- That other requests and the news go on at once while the disk is slow, hung, full or failing. That they don't wait for a log on that disk.
+- That turns are taken in order of arrival, so that a confirmed `SET` or `UNSET` isn't undone by an older one. That a `WITHDRAW` or `ABORT` is carried out behind a failed save, and for a caller that's slow or gone. That replies and news are sent in order, and what happens at the limits.
 - That a watcher is woken at once, even by changes that cancel out, and gets its heartbeat. That `withdrawals` in the news is the number there have been.
 
-Random rehearsals, of the example and of random plans with and without terms, compare each reply, the board and the news with a separate model. They run on the barrier alone, and through the whole server with power failures and with saves that are slow or fail. test/ runs the built server, with 1,000 declarations, through a kill and, where strace can run, on a disk that hangs.
+Random rehearsals, of the example and of random plans with and without terms, compare each reply, the board and the news with a separate model. They run on the barrier alone, and through the whole server with power failures, with saves that are slow or fail, and with callers that don't read. test/ runs the built server, with 1,000 declarations, through a kill and a hang-up and, where strace can run, with data or a log on a disk that hangs. slow/late_failure.sh takes over a minute, and is run by hand.
