@@ -42,6 +42,49 @@ fn with_plan(plan_json: [u8], scenario: fn()) {
   )
 }
 
+// The example plan with one more setting, which can change without withdrawing anything.
+const plan_with_note =
+  helpers.example_plan_json.replace(`"settings": [`, `"settings": [{"name": "note"},`)
+
+// Starts the server and opens every phase, with someone relying on each setting but `note`. The
+// deputy is a second connection with the director's token.
+fn with_every_phase_open(
+  plan_json: [u8] = plan_with_note,
+  cooling_lease_ms: Int = 600_000,
+  scenario: fn(),
+) {
+  with_plan(plan_json, () => {
+    sign_in("deputy", "director")
+    play("""
+      director> SET energy 5J
+      OK revision=1 withdrawn=- back=0 run=0 state=idle
+      director> SET target foil
+      OK revision=1 withdrawn=- back=0 run=0 state=idle
+      director> SET coolant 18C
+      OK revision=1 withdrawn=- back=0 run=0 state=idle
+      director> START
+      OK run=1 state=running phase=cool holding=cooling open=-
+      cooling> READY 1 cool {cooling_lease_ms} coolant@1
+      OK id=1.1 run=1 state=running phase=align holding=timing,alignment open=cool
+      timing> READY 1 align 600000 energy@1
+      OK id=1.2 run=1 state=running phase=align holding=alignment open=cool
+      alignment> READY 1 align 600000 target@1
+      OK id=1.3 run=1 state=running phase=arm holding=timing,instruments open=cool,align
+      instruments> READY 1 arm 600000 1.3
+      OK id=1.4 run=1 state=running phase=arm holding=timing open=cool,align
+      timing> READY 1 arm 600000 1.2
+      OK id=1.5 run=1 state=running phase=arm holding=- open=cool,align,arm
+      """)
+
+    scenario()
+  })
+}
+
+// Sends WATCH while every phase is open.
+fn begin_watching(connection: Str) {
+  expect send(connection, "WATCH") == "OK\nNEWS {all_open} withdrawals=0"
+}
+
 fn sign_in(connection: Str, name: Str) {
   expect send(connection, "AUTH {token_of(name)}") == "OK name={name}"
 }
@@ -241,32 +284,12 @@ test "a reply that a slow disk held up shows a withdrawal that was made during t
 const all_open = "run=1 state=running phase=arm holding=- open=cool,align,arm"
 const awaiting_instruments = "run=1 state=running phase=arm holding=instruments open=cool,align"
 
-// The visitor is watching, and the deputy is a second connection with the director's token.
-fn with_every_phase_open(scenario: fn()) {
-  with_server(() => {
-    sign_in("deputy", "director")
-    for (caller, request) in [
-      ("director", "SET energy 5J"),
-      ("director", "START"),
-      ("cooling", "READY 1 cool 600000"),           // 1.1
-      ("timing", "READY 1 align 600000 energy@1"),  // 1.2
-      ("alignment", "READY 1 align 600000"),        // 1.3
-      ("timing", "READY 1 arm 600000 1.2"),         // 1.4
-      ("instruments", "READY 1 arm 600000"),        // 1.5
-    ] {
-      expect send(caller, request).starts_with("OK ")
-    }
-
-    expect send("visitor", "WATCH") == "OK\nNEWS {all_open} withdrawals=0"
-    scenario()
-  })
-}
-
 test "a withdrawal is carried out while the disk is failing, and stands once it has recovered" {
   with_every_phase_open(() => {
+    begin_watching("visitor")
     status = "run=1 state=running {at_start}"
     set_disk_fault(:error)
-    expect send("director", "SET target foil") == "ERR down"
+    expect send("director", "SET note x") == "ERR down"
     expect send_at_once("cooling", "WITHDRAW 1.1") == "OK withdrawn=1.1 back=3 {status}"
     expect receive("visitor") == "NEWS {status} withdrawals=1"
     expect send_at_once("timing", "STATUS") == "OK {status}"
@@ -280,7 +303,8 @@ test "a withdrawal is carried out while the disk is failing, and stands once it 
 
 test "an abort doesn't wait for a setting that's being saved" {
   with_every_phase_open(() => {
-    begin_slow_save("SET target foil", 8s)
+    begin_watching("visitor")
+    begin_slow_save("SET note x", 8s)
     wait(1s)
     expect send_at_once("deputy", "ABORT 1") == "OK run=1 state=aborted"
     expect receive("visitor") == "NEWS run=1 state=aborted"
@@ -290,7 +314,7 @@ test "an abort doesn't wait for a setting that's being saved" {
 
 test "a setting that can't be saved doesn't undo an abort that was made while it waited" {
   with_every_phase_open(() => {
-    begin_slow_save("SET target foil", 2s)
+    begin_slow_save("SET note x", 2s)
     wait(1s)
     expect send_at_once("deputy", "ABORT 1") == "OK run=1 state=aborted"
     set_disk_fault(:error)
@@ -306,12 +330,12 @@ test "a setting changes once it's saved, and withdraws what was declared on it d
   with_every_phase_open(() => {
     begin_slow_save("SET energy 7J", 4s)
     expect send_at_once("instruments", "GET energy") == "OK revision=1 value=5J"
-    expect send_at_once("instruments", "WITHDRAW 1.5")
-      == "OK withdrawn=1.5 back=1 {awaiting_instruments}"
+    expect send_at_once("instruments", "WITHDRAW 1.4")
+      == "OK withdrawn=1.4 back=1 {awaiting_instruments}"
     expect send_at_once("instruments", "READY 1 arm 600000 energy@2") == "ERR stale energy"
     expect send_at_once("instruments", "READY 1 arm 600000 energy@1") == "OK id=1.6 {all_open}"
     expect receive("director", 4s)
-      == "OK revision=2 withdrawn=1.2,1.4,1.6 back=2 "
+      == "OK revision=2 withdrawn=1.2,1.5,1.6 back=2 "
         + "run=1 state=running phase=align holding=timing open=cool"
   })
 }
@@ -340,10 +364,10 @@ test "a run begins once it's saved, and a second start is judged after that" {
 test "settings, starts and finishes keep their order, and each reply has its own status" {
   with_every_phase_open(() => {
     turns = [
-      ("SET target foil", "OK revision=1 withdrawn=- back=0 {all_open}"),
+      ("SET note x", "OK revision=1 withdrawn=- back=0 {all_open}"),
       ("START", "ERR running 1"),
       ("FINISH 1", "OK run=1 state=finished"),
-      ("SET target gas", "OK revision=2 withdrawn=- back=0 run=1 state=finished"),
+      ("SET note y", "OK revision=2 withdrawn=- back=0 run=1 state=finished"),
       ("START", "OK run=2 state=running {at_start}"),
       ("FINISH 2", "ERR early cool"),
     ]
@@ -387,10 +411,11 @@ test "a shutdown doesn't let a run be finished past a setting that's being saved
 
 test "a watcher hears of an expiry, and gets its heartbeat, while a setting is being saved" {
   with_every_phase_open(() => {
-    _ = send("instruments", "WITHDRAW 1.5")
+    begin_watching("visitor")
+    _ = send("instruments", "WITHDRAW 1.4")
     since = checkpoint()
     expect send("instruments", "READY 1 arm 2000") == "OK id=1.6 {all_open}"
-    begin_slow_save("SET target foil", 9s)
+    begin_slow_save("SET note x", 9s)
     _ = receive("visitor")
 
     news = "NEWS {awaiting_instruments} withdrawals=2"
@@ -403,7 +428,8 @@ test "a watcher hears of an expiry, and gets its heartbeat, while a setting is b
 
 test "an abort isn't lost with the connection, when the setting before it can't be saved" {
   with_every_phase_open(() => {
-    begin_slow_save("SET target foil", 2s)
+    begin_watching("visitor")
+    begin_slow_save("SET note x", 2s)
     send_held_up("director", "ABORT 1")
     set_disk_fault(:error)
     reply = write_bytes("director", "", 2s)
@@ -432,14 +458,14 @@ test "whatever is sent behind a save that fails, exactly the withdrawals and abo
   var rng = random.new(seed)
   (stop, status) = each(
     ("ABORT 1", "run=1 state=aborted"),
-    ("WITHDRAW 1.5", awaiting_instruments),
+    ("WITHDRAW 1.4", awaiting_instruments),
     ("HELLO\nABORT 1", all_open),  // Nothing is run after a line that isn't a command.
     ("STATUS", all_open),
   )
 
   var lines = List.filled_by(rng.below(6), _ => others[rng.below(others.size)])
   lines.insert(rng.below(lines.size + 1), stop)
-  lines.insert(0, "SET target foil")
+  lines.insert(0, "SET note x")
   with_every_phase_open(() => {
     sent = "{lines.join("\n")}\n"
     sent_early = lines[0].size + 1 + rng.below(sent.size - lines[0].size)
@@ -642,34 +668,14 @@ test "NEEDS doesn't offer a declaration whose lease ended while nobody was looki
 const awaiting_alignment = "run=1 state=running phase=align holding=alignment open=cool"
 const target_cleared = "OK withdrawn=1.3,1.4 back=2 {awaiting_alignment}"
 
-// Every phase is open, on the example plan with a need for the target. The deputy is a second
-// connection with the director's token.
-fn with_target_in_use(scenario: fn()) {
-  optional = `"optional": ["instruments"]`
-  terms = `"terms": [{"who": "alignment", "needs": ["target"]}]`
-  with_plan(helpers.example_plan_json.replace(optional, "{optional}, {terms}"), () => {
-    sign_in("deputy", "director")
+const plan_needing_target = helpers.example_plan_json.replace(
+  `"optional": ["instruments"]`,
+  `"optional": ["instruments"], "terms": [{"who": "alignment", "needs": ["target"]}]`,
+)
 
-    // An UNSET that's refused changes nothing.
+test "an UNSET that's refused changes nothing" {
+  with_every_phase_open(plan_needing_target, () => {
     play("""
-      director> SET energy 5J
-      OK revision=1 withdrawn=- back=0 run=0 state=idle
-      director> SET target foil
-      OK revision=1 withdrawn=- back=0 run=0 state=idle
-      cooling> SET coolant 18C
-      OK revision=1 withdrawn=- back=0 run=0 state=idle
-      director> START
-      OK run=1 state=running phase=cool holding=cooling open=-
-      cooling> READY 1 cool 60000 coolant@1
-      OK id=1.1 run=1 state=running phase=align holding=timing,alignment open=cool
-      timing> READY 1 align 60000 energy@1
-      OK id=1.2 run=1 state=running phase=align holding=alignment open=cool
-      alignment> READY 1 align 60000 target@1
-      OK id=1.3 run=1 state=running phase=arm holding=timing,instruments open=cool,align
-      instruments> READY 1 arm 60000 1.3
-      OK id=1.4 run=1 state=running phase=arm holding=timing open=cool,align
-      timing> READY 1 arm 60000 1.2
-      OK id=1.5 run=1 state=running phase=arm holding=- open=cool,align,arm
       cooling> UNSET target
       ERR forbidden
       cooling> UNSET power
@@ -680,26 +686,26 @@ fn with_target_in_use(scenario: fn()) {
       ERR bad_arguments
       director> STATUS
       OK run=1 state=running phase=arm holding=- open=cool,align,arm
+      director> GET target
+      OK revision=1 value=foil
       """)
-
-    scenario()
   })
 }
 
 test "a rehearsal in which settings are cleared" {
-  with_target_in_use(() => {
+  with_every_phase_open(plan_needing_target, () => {
     // The target is cleared, and a watcher hears of it at once.
-    expect send("visitor", "WATCH") == "OK\nNEWS {all_open} withdrawals=0"
+    begin_watching("visitor")
     play("""
       director> UNSET target
       OK withdrawn=1.3,1.4 back=2 run=1 state=running phase=align holding=alignment open=cool
       director> BOARD
       OK lines=6 run=1 state=running phase=align holding=alignment open=cool
-      cool cooling required ready id=1.1 lease_ms=60000 basis=coolant@1
-      align timing required ready id=1.2 lease_ms=60000 basis=energy@1
+      cool cooling required ready id=1.1 lease_ms=600000 basis=coolant@1
+      align timing required ready id=1.2 lease_ms=600000 basis=energy@1
       align alignment required withdrawn id=1.3 cause=setting:target blocked=target
       align instruments optional waiting
-      arm timing required ready id=1.5 lease_ms=60000 basis=1.2
+      arm timing required ready id=1.5 lease_ms=600000 basis=1.2
       arm instruments required withdrawn id=1.4 cause=declaration:1.3
       """)
     expect receive("visitor") == "NEWS {awaiting_alignment} withdrawals=2"
@@ -760,7 +766,7 @@ test "a rehearsal in which settings are cleared" {
 }
 
 test "a setting is cleared once that's saved, and a run can't be finished past it" {
-  with_target_in_use(() => {
+  with_every_phase_open(plan_needing_target, () => {
     begin_slow_save("UNSET target", 4s)
     send_held_up("deputy", "FINISH 1")
     expect send_at_once("visitor", "GET target") == "OK revision=1 value=foil"
@@ -770,7 +776,7 @@ test "a setting is cleared once that's saved, and a run can't be finished past i
 }
 
 test "an UNSET that can't be saved closes its connection, and withdraws nothing" {
-  with_target_in_use(() => {
+  with_every_phase_open(plan_needing_target, () => {
     set_disk_fault(each(:error, :full))
     reply = write_bytes("director", "UNSET target\n", 10s)
     expect reply.bytes() == "ERR down\n" and reply.is_closed()
@@ -780,7 +786,7 @@ test "an UNSET that can't be saved closes its connection, and withdraws nothing"
 }
 
 test "behind an UNSET that fails, an abort is carried out and another UNSET isn't" {
-  with_target_in_use(() => {
+  with_every_phase_open(plan_needing_target, () => {
     begin_slow_save("UNSET target\nUNSET energy\nABORT 1", 2s)
     set_disk_fault(:error)
     expect receive("director", 2s) == "ERR down"
@@ -794,12 +800,12 @@ test "behind an UNSET that fails, an abort is carried out and another UNSET isn'
 
 test "an UNSET of a setting with no value waits behind a SET that's being saved, and clears it" {
   with_every_phase_open(() => {
-    begin_slow_save("SET target foil", 4s)
-    send_held_up("deputy", "UNSET target")
+    begin_slow_save("SET note x", 4s)
+    send_held_up("deputy", "UNSET note")
     expect receive("director", 4s) == "OK revision=1 withdrawn=- back=0 {all_open}"
-    expect send_at_once("instruments", "READY 1 align 60000 target@1") == "OK id=1.6 {all_open}"
+    expect send_at_once("instruments", "READY 1 align 60000 note@1") == "OK id=1.6 {all_open}"
     expect receive("deputy", 5s) == "OK withdrawn=1.6 back=0 {all_open}"
-    expect send("deputy", "GET target") == "ERR unset target"
+    expect send("deputy", "GET note") == "ERR unset note"
   })
 }
 
@@ -1463,30 +1469,6 @@ test "a shutdown doesn't wait for an idle client or a watcher" {
 const aborted = "run=1 state=aborted"
 const awaiting_cooling = "run=1 state=running {at_start}"
 
-// Every phase is open, and someone relies on each setting but `note`. The deputy is a second
-// connection with the director's token.
-fn with_every_setting_in_use(cooling_lease_ms: Int = 600_000, scenario: fn()) {
-  settings = `"settings": [`
-  with_plan(helpers.example_plan_json.replace(settings, settings + `{"name": "note"},`), () => {
-    sign_in("deputy", "director")
-    for (caller, request) in [
-      ("director", "SET energy 5J"),
-      ("director", "SET target foil"),
-      ("director", "SET coolant 18C"),
-      ("director", "START"),
-      ("cooling", "READY 1 cool {cooling_lease_ms} coolant@1"),  // 1.1
-      ("timing", "READY 1 align 600000 energy@1"),               // 1.2
-      ("alignment", "READY 1 align 600000 target@1"),            // 1.3
-      ("instruments", "READY 1 arm 600000 1.3"),                 // 1.4
-      ("timing", "READY 1 arm 600000 1.2"),                      // 1.5
-    ] {
-      expect send(caller, request).starts_with("OK ")
-    }
-
-    scenario()
-  })
-}
-
 // Unlike a scene's named connections, this one can send without reading.
 unique type Client { socket: net.Conn }
 
@@ -1537,14 +1519,14 @@ test "an abort or a withdrawal is carried out behind a save that takes over a mi
   ]
 
   (parts, status) = each(cases)
-  with_every_setting_in_use(() => {
+  with_every_phase_open(() => {
     send_behind_failing_save(parts, 65s)
     expect send("deputy", "STATUS") == "OK {status}"
   })
 }
 
 test "an abort is carried out though the save before it fails while it's still on its way" {
-  with_every_setting_in_use(() => {
+  with_every_phase_open(() => {
     director = Client("director")
     set_disk_fault(:error)
     director.write("UNSET target\nABO")
@@ -1607,7 +1589,7 @@ test "however long a save takes to fail, and however the lines come, no stop beh
   var parts = split_at_random(batch.text, edit rng)
   parts[0] = "UNSET target\nFINISH 1\n{parts[0]}"
   time = Duration.from_seconds(1 + rng.below(200))  // The leases have to outlast the whole scene.
-  with_every_setting_in_use(() => {
+  with_every_phase_open(() => {
     send_behind_failing_save(parts, time, pause: time / 5)
     expect send("deputy", "STATUS") == "OK {batch.status}"
   })
@@ -1624,7 +1606,7 @@ test "an abort is carried out though its caller hangs up without reading" {
     ("ABORT 1", all_open),
   )
 
-  with_every_setting_in_use(() => {
+  with_every_phase_open(() => {
     script = Client { socket: net.connect("127.0.0.1", scenarios.port) }
     script.write("AUTH {token_of("director")}\n{requests}")
     script.hang_up(is_reset: false)
@@ -1634,7 +1616,7 @@ test "an abort is carried out though its caller hangs up without reading" {
 }
 
 test "an abort is carried out though its caller gives up on a slow save" {
-  with_every_setting_in_use(() => {
+  with_every_phase_open(() => {
     begin_slow_save("SET energy 7J\nSET target gold\nABORT 1", 4s)
     set_disk_fault(:ok)
     wait(2s)
@@ -1650,7 +1632,7 @@ test "however and whenever a caller hangs up, and whatever the disk does, no sto
   set_time_limit(180s)
   var rng = random.new(seed)
   batch = random_batch(edit rng)
-  with_every_setting_in_use(() => {
+  with_every_phase_open(() => {
     director = Client("director")
     set_disk_fault(each(:ok, :slow(2s), :error), optional: true)
     director.write(batch.text)
@@ -1684,7 +1666,7 @@ fn put_watchers_behind() {
 }
 
 test "a watcher that has fallen behind aborts the run at once" {
-  with_every_setting_in_use(() => {
+  with_every_phase_open(() => {
     director = Client("director")
     director.watch()
     put_watchers_behind()
@@ -1700,7 +1682,7 @@ test "a watcher that has fallen behind aborts the run at once" {
 }
 
 test "a watcher that has fallen behind keeps its lease, and withdraws at once" {
-  with_every_setting_in_use(3_000, () => {
+  with_every_phase_open(cooling_lease_ms: 3_000, () => {
     cooling = Client("cooling")
     cooling.watch()
     tasks.cancel_when(
@@ -1722,7 +1704,7 @@ test "a watcher that has fallen behind keeps its lease, and withdraws at once" {
 }
 
 test "a watcher that has fallen behind neither holds up a later SET nor undoes it" {
-  with_every_setting_in_use(() => {
+  with_every_phase_open(() => {
     director = Client("director")
     director.watch()
     put_watchers_behind()
@@ -1735,7 +1717,7 @@ test "a watcher that has fallen behind neither holds up a later SET nor undoes i
 }
 
 test "a watcher that has fallen behind can abort until it has been told that its save failed" {
-  with_every_setting_in_use(() => {
+  with_every_phase_open(() => {
     director = Client("director")
     director.watch()
     put_watchers_behind()
@@ -1751,7 +1733,7 @@ test "a watcher that has fallen behind can abort until it has been told that its
 }
 
 test "a watcher that has fallen behind is dropped once it has read nothing for a minute" {
-  with_every_setting_in_use(() => {
+  with_every_phase_open(() => {
     director = Client("director")
     director.watch()
     put_watchers_behind()
@@ -1820,7 +1802,7 @@ fn begin_one_slow_save(requests: Str) {
 }
 
 test "a SET behind its own connection's save goes before one that's sent later" {
-  with_every_setting_in_use(() => {
+  with_every_phase_open(() => {
     if each(true, false) {
       begin_one_slow_save("SET target gold\nSET energy 500J")
       wait(2.4s)
@@ -1842,7 +1824,7 @@ test "a SET behind its own connection's save goes before one that's sent later" 
 }
 
 test "a SET that its caller gave up on doesn't undo a SET or UNSET that's sent later" {
-  with_every_setting_in_use(() => {
+  with_every_phase_open(() => {
     begin_one_slow_save("SET target gold\nSET energy 500J")
     wait(2s)
     if each(true, false) { close("director") }
@@ -1855,7 +1837,7 @@ test "a SET that its caller gave up on doesn't undo a SET or UNSET that's sent l
 }
 
 test "an UNSET behind its own connection's save goes before a FINISH that's sent later" {
-  with_every_setting_in_use(() => {
+  with_every_phase_open(() => {
     begin_one_slow_save("SET note x\nUNSET target")
     wait(1s)
     expect send("deputy", "FINISH 1") == "ERR early align"
@@ -1863,7 +1845,7 @@ test "an UNSET behind its own connection's save goes before a FINISH that's sent
 }
 
 test "an UNSET that's dropped gives up its turn to a FINISH that's sent later" {
-  with_every_setting_in_use(() => {
+  with_every_phase_open(() => {
     begin_slow_save("SET note x\nUNSET target", 4s)
     set_disk_fault(:error)
     wait(1s)
@@ -1913,7 +1895,7 @@ test "whichever connections they wait on, turns are taken in the order that they
 test "a run can't be finished past a stop that waits behind its own connection's save" (seed: u64) {
   var rng = random.new(seed)
   batch = random_batch(edit rng)
-  with_every_setting_in_use(() => {
+  with_every_phase_open(() => {
     director = Client("director")
     set_disk_fault(:slow(2s))
     director.write("SET note first\n{batch.text}")
@@ -1929,7 +1911,7 @@ test "a run can't be finished past a stop that waits behind its own connection's
 fn trivial_requests(count: Size) -> Text { "GET\n".repeat(count) }
 
 test "1,000 of the longest renewals don't cost a SET behind them its place" {
-  with_every_setting_in_use(() => {
+  with_every_phase_open(() => {
     director = Client("director")
     set_disk_fault(:slow(3s))
     renewals = "{"RENEW 1.1".pad_end(8_192)}\r\n".repeat(1_000)
@@ -1940,7 +1922,7 @@ test "1,000 of the longest renewals don't cost a SET behind them its place" {
 }
 
 test "a connection with too many requests waits, and is only closed if a SET may be out of turn" {
-  with_every_setting_in_use(() => {
+  with_every_phase_open(() => {
     director = Client("director")
     set_disk_fault(:slow(2s))
     director.write(
@@ -1968,7 +1950,7 @@ test "a connection with too many requests waits, and is only closed if a SET may
 
 test "a connection with too many replies is closed if it would hold up a stop or another's turn" {
   set_time_limit(120s)
-  with_every_setting_in_use(() => {
+  with_every_phase_open(() => {
     director = Client("director")
     director.write("{trivial_requests(105_000)}SET energy 500J\nABORT 1\n")
     wait(1s)
@@ -1980,7 +1962,7 @@ test "a connection with too many replies is closed if it would hold up a stop or
 
 test "an abort that's past both limits waits until its caller reads or is dropped" {
   set_time_limit(120s)
-  with_every_setting_in_use(() => {
+  with_every_phase_open(() => {
     director = Client("director")
     director.write("{trivial_requests(120_000)}ABORT 1\n")
     wait(1s)
