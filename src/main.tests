@@ -121,13 +121,12 @@ fn send_at_once(connection: Str, request: Str) -> Text {
   write_bytes(connection, "{request}\n", 50ms).bytes().utf8_lossy().trim_end()
 }
 
-// The director sends a request that takes this long to save.
+// The director sends a request that takes this long to save. So does each later save, until the
+// test sets the disk's fault again.
 fn begin_slow_save(request: Str, time: Duration) {
   set_disk_fault(:slow(time))
   send_held_up("director", request)
 }
-
-fn hold_up_the_disk(time: Duration) { begin_slow_save("SET energy 5J", time) }
 
 // ## Signing in
 
@@ -263,7 +262,7 @@ test "a slow disk holds up neither a withdrawal nor the status that shows it" {
   with_server(() => {
     _ = send("director", "START")
     expect send("cooling", "READY 1 cool 86400000").ends_with(cooled)
-    hold_up_the_disk(4s)
+    begin_slow_save("SET energy 5J", 4s)
     expect send_at_once("cooling", "WITHDRAW 1.1").ends_with(at_start)
     expect send_at_once("visitor", "STATUS") == "OK run=1 state=running {at_start}"
   })
@@ -273,7 +272,7 @@ test "a reply that a slow disk held up shows a withdrawal that was made during t
   with_server(() => {
     _ = send("director", "START")
     expect send("cooling", "READY 1 cool 86400000").ends_with(cooled)
-    hold_up_the_disk(4s)
+    begin_slow_save("SET energy 5J", 4s)
     expect send("cooling", "WITHDRAW 1.1").ends_with(at_start)
     expect receive("director", 4s).ends_with(at_start)
   })
@@ -978,7 +977,7 @@ test "a slow disk doesn't let a declaration open a phase on a lease that has end
     _ = send("director", "START")
     _ = send("cooling", "READY 1 cool 2000")
     _ = send("timing", "READY 1 align 60000")
-    hold_up_the_disk(4s)
+    begin_slow_save("SET energy 5J", 4s)
     wait(2s)
     expect send("alignment", "READY 1 align 60000") == "ERR early cool"
   })
@@ -1046,7 +1045,7 @@ test "watchers all end up with the last status when several participants declare
 fn news_after_burst(requests: [(Text, Text)]) -> Text {
   for i, (caller, _) in requests { sign_in("burst{i}", caller) }
   _ = send("director", "WATCH")
-  hold_up_the_disk(1s)
+  begin_slow_save("SET energy 5J", 1s)
   for i, (_, line) in requests { expect send("burst{i}", line).starts_with("OK") }
   (reply, news) = receive("director", 2s).cut('\n')
   expect reply.starts_with("OK revision=1 ")
@@ -1067,7 +1066,7 @@ test "a watcher hears at once of a new run, even if it never saw the last one en
     _ = send("director", "START")
     sign_in("deputy", "director")
     _ = send("deputy", "WATCH")
-    hold_up_the_disk(1s)
+    begin_slow_save("SET energy 5J", 1s)
     send_held_up("deputy", "START")
     sign_in("another", "director")
     expect send("another", "ABORT 1") == "OK run=1 state=aborted"
@@ -1104,7 +1103,7 @@ test "a watcher's renewal counts from when it came, though a slow disk holds up 
     _ = send("director", "START")
     _ = send("cooling", "READY 1 cool 8000")
     _ = send("cooling", "WATCH")
-    hold_up_the_disk(9s)
+    begin_slow_save("SET energy 5J", 9s)
     wait(6s)
     expect send("cooling", "RENEW 1.1").lines().has("OK run=1 state=running {cooled}")
   })
@@ -1119,7 +1118,7 @@ test "a run can't be finished past a watcher's withdrawal, though a slow disk ho
     }
 
     _ = send("cooling", "WATCH")
-    hold_up_the_disk(9s)
+    begin_slow_save("SET energy 5J", 9s)
     wait(6s)
     expect send_at_once("cooling", "WITHDRAW 1.1").contains("OK withdrawn=1.1 back=3 ")
     expect send("deputy", "FINISH 1") == "ERR early cool"
@@ -1128,7 +1127,7 @@ test "a run can't be finished past a watcher's withdrawal, though a slow disk ho
 
 // Ids are given out in the order that declarations are carried out. The pause decides whether the
 // watcher is due no news, news of a lease's end or its heartbeat as well.
-test "watching never costs a request its turn, whenever and however it arrives" {
+test "a watcher's READY is carried out at once during a save, whenever and however it arrives" {
   with_server(() => {
     _ = send("director", "START")
     _ = send("cooling", "READY 1 cool 60000")
@@ -1138,7 +1137,7 @@ test "watching never costs a request its turn, whenever and however it arrives" 
 
     request = "READY 1 align 60000"
     sent_early = each(0, 8)
-    hold_up_the_disk(9s)
+    begin_slow_save("SET energy 5J", 9s)
     _ = write_bytes("timing", request[..sent_early], 10ms)
     wait(each(0s, 3s, 6s))
     _ = receive("timing")
@@ -1404,7 +1403,7 @@ test "a value in another encoding is refused as a bad argument, and the connecti
 test "a bad line closes a watcher's connection too, while a save is under way" {
   with_server(() => {
     _ = send("cooling", "WATCH")
-    hold_up_the_disk(9s)
+    begin_slow_save("SET energy 5J", 9s)
     wait(6s)
     expect receive("cooling") == "NEWS run=0 state=idle"
     (line, reason) = each(("HELLO", "unknown_command"), ("5".repeat(9_000), "too_long"))
@@ -1795,19 +1794,15 @@ fn skip_news(heard: Str, allowed: [Text]) -> Text {
 
 // ## The order of turns
 
-// The director sends these lines, and just the first save takes 4 seconds.
-fn begin_one_slow_save(requests: Str) {
-  begin_slow_save(requests, 4s)
-  set_disk_fault(:ok)
-}
-
 test "a SET behind its own connection's save goes before one that's sent later" {
   with_every_phase_open(() => {
     if each(true, false) {
-      begin_one_slow_save("SET target gold\nSET energy 500J")
+      begin_slow_save("SET target gold\nSET energy 500J", 4s)
+      set_disk_fault(:ok)
       wait(2.4s)
     } else {
-      begin_one_slow_save("SET target gold")
+      begin_slow_save("SET target gold", 4s)
+      set_disk_fault(:ok)
       wait(900ms)
       send_held_up("director", "SET energy 500J")
       wait(1.4s)
@@ -1825,7 +1820,8 @@ test "a SET behind its own connection's save goes before one that's sent later" 
 
 test "a SET that its caller gave up on doesn't undo a SET or UNSET that's sent later" {
   with_every_phase_open(() => {
-    begin_one_slow_save("SET target gold\nSET energy 500J")
+    begin_slow_save("SET target gold\nSET energy 500J", 4s)
+    set_disk_fault(:ok)
     wait(2s)
     if each(true, false) { close("director") }
     wait(500ms)
@@ -1838,7 +1834,8 @@ test "a SET that its caller gave up on doesn't undo a SET or UNSET that's sent l
 
 test "an UNSET behind its own connection's save goes before a FINISH that's sent later" {
   with_every_phase_open(() => {
-    begin_one_slow_save("SET note x\nUNSET target")
+    begin_slow_save("SET note x\nUNSET target", 4s)
+    set_disk_fault(:ok)
     wait(1s)
     expect send("deputy", "FINISH 1") == "ERR early align"
   })
