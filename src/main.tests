@@ -11,122 +11,21 @@ import server/scenarios {
 import ./helpers
 import ./model { Model }
 import ./model_plans
+import ./scenes/common/batches { random_batch }
+import ./scenes/common/callers {
+  begin_slow_save, begin_watching, callers, play, receive, send, send_at_once, send_held_up,
+  sign_in, token_of,
+}
+import ./scenes/common/client { Client }
+import ./scenes/common/setup {
+  plan_needing_target, start_again, tokens_setting, with_every_phase_open, with_plan, with_server,
+}
+import ./scenes/common/statuses {
+  aborted, all_open, at_start, awaiting_alignment, awaiting_cooling, awaiting_instruments,
+  before_any_run, cooled,
+}
 
 with scenarios
-
-// The plan names all of these but the visitor.
-const callers: List<Text> = ["director", "cooling", "timing", "alignment", "instruments", "visitor"]
-
-const before_any_run = "withdrawn=- back=0 run=0 state=idle"
-const at_start = "phase=cool holding=cooling open=-"
-const cooled = "phase=align holding=timing,alignment open=cool"
-
-fn token_of(name: Str) -> Text { "{name}-0123456789abcdef" }
-
-fn tokens_setting(names: [Text]) -> Text {
-  "TOKENS={names.map(name => "{name}:{token_of(name)}").join(",")}"
-}
-
-// Starts the server with the example plan. Each caller is signed in on a connection of that name.
-fn with_server(scenario: fn()) { with_plan(helpers.example_plan_json, scenario) }
-
-fn with_plan(plan_json: [u8], scenario: fn()) {
-  scenarios.run(
-    main,
-    settings: [tokens_setting(callers), "--listen", "127.0.0.1:8090", "--plan", "plan.json"],
-    files: [("plan.json", plan_json)],
-    () => {
-      sign_in_everyone()
-      scenario()
-    },
-  )
-}
-
-// The example plan with one more setting, which can change without withdrawing anything.
-const plan_with_note =
-  helpers.example_plan_json.replace(`"settings": [`, `"settings": [{"name": "note"},`)
-
-// Starts the server and opens every phase, with someone relying on each setting but `note`. The
-// deputy is a second connection with the director's token.
-fn with_every_phase_open(
-  plan_json: [u8] = plan_with_note,
-  cooling_lease_ms: Int = 600_000,
-  scenario: fn(),
-) {
-  with_plan(plan_json, () => {
-    sign_in("deputy", "director")
-    play("""
-      director> SET energy 5J
-      OK revision=1 withdrawn=- back=0 run=0 state=idle
-      director> SET target foil
-      OK revision=1 withdrawn=- back=0 run=0 state=idle
-      director> SET coolant 18C
-      OK revision=1 withdrawn=- back=0 run=0 state=idle
-      director> START
-      OK run=1 state=running phase=cool holding=cooling open=-
-      cooling> READY 1 cool {cooling_lease_ms} coolant@1
-      OK id=1.1 run=1 state=running phase=align holding=timing,alignment open=cool
-      timing> READY 1 align 600000 energy@1
-      OK id=1.2 run=1 state=running phase=align holding=alignment open=cool
-      alignment> READY 1 align 600000 target@1
-      OK id=1.3 run=1 state=running phase=arm holding=timing,instruments open=cool,align
-      instruments> READY 1 arm 600000 1.3
-      OK id=1.4 run=1 state=running phase=arm holding=timing open=cool,align
-      timing> READY 1 arm 600000 1.2
-      OK id=1.5 run=1 state=running phase=arm holding=- open=cool,align,arm
-      """)
-
-    scenario()
-  })
-}
-
-// Sends WATCH while every phase is open.
-fn begin_watching(connection: Str) {
-  expect send(connection, "WATCH") == "OK\nNEWS {all_open} withdrawals=0"
-}
-
-fn sign_in(connection: Str, name: Str) {
-  expect send(connection, "AUTH {token_of(name)}") == "OK name={name}"
-}
-
-fn sign_in_everyone() {
-  for name in callers { sign_in(name, name) }
-}
-
-// Starts the server after it has stopped, and signs each caller in on a new connection.
-fn start_again() {
-  start([])
-  for name in callers { close(name) }
-  sign_in_everyone()
-}
-
-// Sends a request on the named connection, which stays open. Returns the reply, which is empty if
-// there wasn't one.
-fn send(connection: Str, request: Str) -> Text {
-  write_bytes(connection, "{request}\n", 10s).bytes().utf8_lossy().trim_end()
-}
-
-// Returns what has arrived on the connection, or the first that arrives in this time.
-fn receive(connection: Str, timeout: Duration = 10ms) -> Text {
-  write_bytes(connection, "", timeout).bytes().utf8_lossy().trim_end()
-}
-
-// Sends a request whose reply has to wait for the disk.
-fn send_held_up(connection: Str, request: Str) {
-  expect write_bytes(connection, "{request}\n", 100ms).bytes() == ""
-}
-
-// Like `send`, but the reply is empty unless it comes straight away.
-fn send_at_once(connection: Str, request: Str) -> Text {
-  write_bytes(connection, "{request}\n", 50ms).bytes().utf8_lossy().trim_end()
-}
-
-// The director sends a request that takes this long to save. So does each later save, until the
-// test sets the disk's fault again.
-fn begin_slow_save(request: Str, time: Duration) {
-  set_disk_fault(:slow(time))
-  send_held_up("director", request)
-}
 
 // ## Signing in
 
@@ -279,9 +178,6 @@ test "a reply that a slow disk held up shows a withdrawal that was made during t
 }
 
 // ## While the disk is slow or failing
-
-const all_open = "run=1 state=running phase=arm holding=- open=cool,align,arm"
-const awaiting_instruments = "run=1 state=running phase=arm holding=instruments open=cool,align"
 
 test "a withdrawal is carried out while the disk is failing, and stands once it has recovered" {
   with_every_phase_open(() => {
@@ -483,18 +379,6 @@ test "whatever is sent behind a save that fails, exactly the withdrawals and abo
 
 // ## Terms
 
-// Sends each request in a transcript, whose reply has to be the lines that follow it.
-fn play(transcript: Str) {
-  var seen = List<Text>()
-  for line in transcript.lines() {
-    if line.cut_text("> ") is (caller, some(request)) {
-      seen.push("{line}\n{send(caller, request)}")
-    }
-  }
-
-  expect seen.join("\n") == transcript
-}
-
 test "a rehearsal of the example plan with terms" {
   with_plan(helpers.terms_plan_json, () => {
     // Before a run.
@@ -664,13 +548,7 @@ test "NEEDS doesn't offer a declaration whose lease ended while nobody was looki
 
 // ## Clearing a setting
 
-const awaiting_alignment = "run=1 state=running phase=align holding=alignment open=cool"
 const target_cleared = "OK withdrawn=1.3,1.4 back=2 {awaiting_alignment}"
-
-const plan_needing_target = helpers.example_plan_json.replace(
-  `"optional": ["instruments"]`,
-  `"optional": ["instruments"], "terms": [{"who": "alignment", "needs": ["target"]}]`,
-)
 
 test "an UNSET that's refused changes nothing" {
   with_every_phase_open(plan_needing_target, () => {
@@ -1161,6 +1039,7 @@ test "a watcher that always has another request waiting still gets news between 
 }
 
 // ## Crashes and bad disks
+
 // These run many times, with a different crash, power failure or disk fault inside `simulate`.
 
 // A fault may have closed the earlier connections.
@@ -1465,36 +1344,6 @@ test "a shutdown doesn't wait for an idle client or a watcher" {
 
 // ## Requests that have reached the server
 
-const aborted = "run=1 state=aborted"
-const awaiting_cooling = "run=1 state=running {at_start}"
-
-// Unlike a scene's named connections, this one can send without reading.
-unique type Client { socket: net.Conn }
-
-fn Client.new(name: Str) -> Client {
-  client = Client { socket: net.connect("127.0.0.1", scenarios.port) }
-  client.write("AUTH {token_of(name)}\n")
-  expect client.read() == ["OK name={name}"]
-  client
-}
-
-fn Client.write(self, text: Str) { expect Net.write(@socket, text) == :sent }
-
-// Returns the lines that come until there's a pause. If the connection ends, the last says how.
-fn Client.read(self, pause: Duration = 100ms) -> List<Text> {
-  var bytes = List<u8>()
-  loop {
-    ending = match tasks.limit_waits(pause, () => Net.read(@socket, edit bytes, 1 << 16)) {
-      :ok(_) => continue
-      :closed => "closed"
-      :malformed => "reset"
-      :timed_out | :canceled => ""
-    }
-
-    return (bytes.utf8_lossy() + ending).lines().map(line => copy line)
-  }
-}
-
 // The director sends these parts one by one. The first save hangs for `time` after that, and fails.
 fn send_behind_failing_save(parts: [Text], time: Duration, pause: Duration = 300ms) {
   wait(2m)  // A slow sync in the store's first upkeep would stop the whole scene.
@@ -1537,44 +1386,6 @@ test "an abort is carried out though the save before it fails while it's still o
   })
 }
 
-// Requests that leave every phase open, whether they're carried out or dropped.
-const harmless_requests: List<Text> = [
-  "STATUS",
-  "BOARD",
-  "WATCH",
-  "FINISH 2",
-  "SET note x",
-  "UNSET note",
-  "RENEW 1.1",
-  "ABORT 2",
-  "WITHDRAW",
-  "GET energy".pad_end(8_192),
-]
-
-// Something for the director to send, and the status that it has to lead to.
-data Batch { text: Text, status: Text }
-
-// Only whole lines count, and none behind a line that's too long or isn't a command.
-fn random_batch(edit rng: random.Rng) -> Batch {
-  stops = [
-    Batch { text: "ABORT 1\n", status: aborted },
-    Batch { text: "WITHDRAW 1.5\nWITHDRAW 1.4\nABORT 1\r\n", status: aborted },
-    Batch { text: "WITHDRAW 1.1\n", status: awaiting_cooling },
-    Batch { text: "{"WITHDRAW 1.1".pad_end(8_192)}\r\n", status: awaiting_cooling },
-    Batch { text: "WITHDRAW 1.4\nHELLO\nABORT 1\n", status: awaiting_instruments },
-    Batch { text: "{"WITHDRAW 1.1".pad_end(8_193)}\nABORT 1\n", status: all_open },
-  ]
-
-  stop = stops[rng.below(stops.size)]
-  var lines = List.filled_by(rng.below(8), _ => {
-    "{harmless_requests[rng.below(harmless_requests.size)]}\n"
-  })
-
-  lines.insert(rng.below(lines.size + 1), "RENEW 1.1\n".repeat(rng.below(2) * 1_000))
-  lines.insert(rng.below(lines.size + 1), stop.text)
-  Batch { text: lines.join("") + "ABORT 1"[..rng.below(8)], status: stop.status }
-}
-
 fn split_at_random(text: Str, edit rng: random.Rng) -> List<Text> {
   cuts = (List.filled_by(rng.below(4), _ => rng.below(text.size)) + [0, text.size]).sorted()
   List.filled_by(cuts.size - 1, i => text[cuts[i]..cuts[i + 1]])
@@ -1592,10 +1403,6 @@ test "however long a save takes to fail, and however the lines come, no stop beh
     send_behind_failing_save(parts, time, pause: time / 5)
     expect send("deputy", "STATUS") == "OK {batch.status}"
   })
-}
-
-fn Client.hang_up(take self, is_reset: Bool) {
-  if is_reset { Net.reset_on_close(@socket) }
 }
 
 test "an abort is carried out though its caller hangs up without reading" {
