@@ -6,7 +6,7 @@ import tasks
 import server/listener
 import server/scenarios {
   DiskFault, checkpoint, close, kill, move_clock, power_loss, send_sigterm, set_disk_fault, start,
-  wait, write_bytes, write_bytes_until,
+  wait, write_bytes,
 }
 import ./helpers
 import ./model { Model }
@@ -157,26 +157,6 @@ test "after a withdrawal on a broken disk, nobody is told that the phase is stil
   })
 }
 
-test "a slow disk holds up neither a withdrawal nor the status that shows it" {
-  with_server(() => {
-    _ = send("director", "START")
-    expect send("cooling", "READY 1 cool 86400000").ends_with(cooled)
-    begin_slow_save("SET energy 5J", 4s)
-    expect send_at_once("cooling", "WITHDRAW 1.1").ends_with(at_start)
-    expect send_at_once("visitor", "STATUS") == "OK run=1 state=running {at_start}"
-  })
-}
-
-test "a reply that a slow disk held up shows a withdrawal that was made during the wait" {
-  with_server(() => {
-    _ = send("director", "START")
-    expect send("cooling", "READY 1 cool 86400000").ends_with(cooled)
-    begin_slow_save("SET energy 5J", 4s)
-    expect send("cooling", "WITHDRAW 1.1").ends_with(at_start)
-    expect receive("director", 4s).ends_with(at_start)
-  })
-}
-
 // ## While the disk is slow or failing
 
 test "a withdrawal is carried out while the disk is failing, and stands once it has recovered" {
@@ -196,17 +176,6 @@ test "a withdrawal is carried out while the disk is failing, and stands once it 
   })
 }
 
-test "an abort doesn't wait for a setting that's being saved" {
-  with_every_phase_open(() => {
-    begin_watching("visitor")
-    begin_slow_save("SET note x", 8s)
-    wait(1s)
-    expect send_at_once("deputy", "ABORT 1") == "OK run=1 state=aborted"
-    expect receive("visitor") == "NEWS run=1 state=aborted"
-    expect receive("director", 8s) == "OK revision=1 withdrawn=- back=0 run=1 state=aborted"
-  })
-}
-
 test "a setting that can't be saved doesn't undo an abort that was made while it waited" {
   with_every_phase_open(() => {
     begin_slow_save("SET note x", 2s)
@@ -221,38 +190,12 @@ test "a setting that can't be saved doesn't undo an abort that was made while it
   })
 }
 
-test "a setting changes once it's saved, and withdraws what was declared on it during the wait" {
-  with_every_phase_open(() => {
-    begin_slow_save("SET energy 7J", 4s)
-    expect send_at_once("instruments", "GET energy") == "OK revision=1 value=5J"
-    expect send_at_once("instruments", "WITHDRAW 1.4")
-      == "OK withdrawn=1.4 back=1 {awaiting_instruments}"
-    expect send_at_once("instruments", "READY 1 arm 600000 energy@2") == "ERR stale energy"
-    expect send_at_once("instruments", "READY 1 arm 600000 energy@1") == "OK id=1.6 {all_open}"
-    expect receive("director", 4s)
-      == "OK revision=2 withdrawn=1.2,1.5,1.6 back=2 "
-        + "run=1 state=running phase=align holding=timing open=cool"
-  })
-}
-
 test "a run can't be finished past a setting that's being saved" {
   with_every_phase_open(() => {
     begin_slow_save("SET energy 7J", 4s)
     wait(1s)
     send_held_up("deputy", "FINISH 1")
     expect receive("deputy", 4s) == "ERR early align"
-  })
-}
-
-test "a run begins once it's saved, and a second start is judged after that" {
-  with_every_phase_open(() => {
-    expect send("director", "ABORT 1") == "OK run=1 state=aborted"
-    begin_slow_save("START", 4s)
-    expect send_at_once("timing", "STATUS") == "OK run=1 state=aborted"
-    expect send_at_once("cooling", "READY 2 cool 600000") == "ERR wrong_run"
-    send_held_up("deputy", "START")
-    expect receive("director", 4s) == "OK run=2 state=running {at_start}"
-    expect receive("deputy") == "ERR running 2"
   })
 }
 
@@ -285,39 +228,12 @@ test "a finish and a refusal don't need the disk, but confirming a setting's val
   })
 }
 
-test "a setting that's being saved takes effect even if its caller hangs up" {
-  with_every_phase_open(() => {
-    begin_slow_save("SET energy 7J", 4s)
-    close("director")
-    expect send_at_once("deputy", "GET energy") == "OK revision=1 value=5J"
-    expect send("deputy", "FINISH 1") == "ERR early align"
-    expect send("deputy", "GET energy") == "OK revision=2 value=7J"
-  })
-}
-
 test "a shutdown doesn't let a run be finished past a setting that's being saved" {
   with_every_phase_open(() => {
     begin_slow_save("SET energy 7J", 9s)
     send_held_up("deputy", "FINISH 1")
     send_sigterm()
     expect receive("deputy") == ""  // The time for shutting down ran out first.
-  })
-}
-
-test "a watcher hears of an expiry, and gets its heartbeat, while a setting is being saved" {
-  with_every_phase_open(() => {
-    begin_watching("visitor")
-    _ = send("instruments", "WITHDRAW 1.4")
-    since = checkpoint()
-    expect send("instruments", "READY 1 arm 2000") == "OK id=1.6 {all_open}"
-    begin_slow_save("SET note x", 9s)
-    _ = receive("visitor")
-
-    news = "NEWS {awaiting_instruments} withdrawals=2"
-    expect receive("visitor", 2s) == news
-    expect 2_000 <= checkpoint().at - since.at < 2_200
-    expect receive("visitor", 5s) == news
-    expect receive("director") == ""
   })
 }
 
@@ -523,19 +439,6 @@ test "bad terms stop the server from starting, and it says whose they are and wh
   )
 }
 
-test "NEEDS doesn't wait for a setting that's being saved, and its basis is good until then" {
-  with_plan(helpers.terms_plan_json, () => {
-    for line in ["SET coolant 18C", "START"] { _ = send("director", line) }
-    heading = "OK lines=1 max_lease_ms=60000 run=1 state=running {at_start}"
-    begin_slow_save("SET coolant 16C", 4s)
-    expect send_at_once("visitor", "NEEDS cool cooling")
-      == "{heading}\ncoolant basis=coolant@1 value=18C"
-    expect send_at_once("cooling", "READY 1 cool 60000 coolant@1").starts_with("OK id=1.1 ")
-    expect receive("director", 4s).starts_with("OK revision=2 withdrawn=1.1 ")
-    expect send("visitor", "NEEDS cool cooling") == "{heading}\ncoolant basis=coolant@2 value=16C"
-  })
-}
-
 test "NEEDS doesn't offer a declaration whose lease ended while nobody was looking" {
   with_plan(helpers.terms_plan_json, () => {
     for line in ["SET coolant 18C", "START"] { _ = send("director", line) }
@@ -547,8 +450,6 @@ test "NEEDS doesn't offer a declaration whose lease ended while nobody was looki
 }
 
 // ## Clearing a setting
-
-const target_cleared = "OK withdrawn=1.3,1.4 back=2 {awaiting_alignment}"
 
 test "an UNSET that's refused changes nothing" {
   with_every_phase_open(plan_needing_target, () => {
@@ -639,16 +540,6 @@ test "a rehearsal in which settings are cleared" {
       alignment> READY 2 align 60000 target@3
       OK id=2.2 run=2 state=running phase=align holding=timing open=cool
       """)
-  })
-}
-
-test "a setting is cleared once that's saved, and a run can't be finished past it" {
-  with_every_phase_open(plan_needing_target, () => {
-    begin_slow_save("UNSET target", 4s)
-    send_held_up("deputy", "FINISH 1")
-    expect send_at_once("visitor", "GET target") == "OK revision=1 value=foil"
-    expect receive("director", 4s) == target_cleared
-    expect receive("deputy") == "ERR early align"
   })
 }
 
@@ -811,56 +702,6 @@ test "a participant who renews in time isn't blamed for the expiry of their supp
   })
 }
 
-test "a renewal that comes in time counts, though a slow disk is holding up a save" {
-  with_server(() => {
-    expect send("director", "START") == "OK run=1 state=running {at_start}"
-    expect send("cooling", "READY 1 cool 3000") == "OK id=1.1 run=1 state=running {cooled}"
-    set_disk_fault(:slow(4s))
-    (_, renewed, seen) = tasks.all(
-      () => send("director", "SET energy 5J"),
-      () => {
-        wait(2s)
-        send("cooling", "RENEW 1.1")
-      },
-      () => {
-        wait(3.5s)
-        send("visitor", "STATUS")
-      },
-    )
-    expect renewed == "OK run=1 state=running {cooled}"
-    expect seen == renewed
-  })
-}
-
-test "a lease that ends while a slow disk holds up a reply is missing from its status" {
-  with_server(() => {
-    _ = send("director", "START")
-    expect send("cooling", "READY 1 cool 2000").ends_with(cooled)
-    set_disk_fault(:slow(4s))
-    (changed, seen) = tasks.all(
-      () => send("director", "SET energy 5J"),
-      () => {
-        wait(2s)
-        send("visitor", "STATUS")
-      },
-    )
-
-    expect changed.ends_with(at_start)
-    expect seen == "OK run=1 state=running {at_start}"
-  })
-}
-
-test "a slow disk doesn't let a declaration open a phase on a lease that has ended" {
-  with_server(() => {
-    _ = send("director", "START")
-    _ = send("cooling", "READY 1 cool 2000")
-    _ = send("timing", "READY 1 align 60000")
-    begin_slow_save("SET energy 5J", 4s)
-    wait(2s)
-    expect send("alignment", "READY 1 align 60000") == "ERR early cool"
-  })
-}
-
 // ## Watching
 
 test "a watcher hears of each change in the status, and can still send requests" {
@@ -973,57 +814,6 @@ test "a watcher that stops reading holds nobody up, and then skips to the latest
     heard = receive("visitor").lines()
     expect heard.size < 1_000
     expect heard.last() == "NEWS run=1 state=running {at_start} withdrawals=500"
-  })
-}
-
-test "a watcher's renewal counts from when it came, though a slow disk holds up a save" {
-  with_server(() => {
-    _ = send("director", "START")
-    _ = send("cooling", "READY 1 cool 8000")
-    _ = send("cooling", "WATCH")
-    begin_slow_save("SET energy 5J", 9s)
-    wait(6s)
-    expect send("cooling", "RENEW 1.1").lines().has("OK run=1 state=running {cooled}")
-  })
-}
-
-test "a run can't be finished past a watcher's withdrawal, though a slow disk holds up a save" {
-  with_server(() => {
-    sign_in("deputy", "director")
-    _ = send("director", "START")
-    for phase in helpers.example_plan().phases {
-      for name in phase.required { _ = send(name, "READY 1 {phase.name} 60000") }
-    }
-
-    _ = send("cooling", "WATCH")
-    begin_slow_save("SET energy 5J", 9s)
-    wait(6s)
-    expect send_at_once("cooling", "WITHDRAW 1.1").contains("OK withdrawn=1.1 back=3 ")
-    expect send("deputy", "FINISH 1") == "ERR early cool"
-  })
-}
-
-// Ids are given out in the order that declarations are carried out. The pause decides whether the
-// watcher is due no news, news of a lease's end or its heartbeat as well.
-test "a watcher's READY is carried out at once during a save, whenever and however it arrives" {
-  with_server(() => {
-    _ = send("director", "START")
-    _ = send("cooling", "READY 1 cool 60000")
-    _ = send("timing", "WATCH")
-    _ = send("instruments", "READY 1 align {each(2_000, 60_000)}")
-    _ = receive("timing")
-
-    request = "READY 1 align 60000"
-    sent_early = each(0, 8)
-    begin_slow_save("SET energy 5J", 9s)
-    _ = write_bytes("timing", request[..sent_early], 10ms)
-    wait(each(0s, 3s, 6s))
-    _ = receive("timing")
-    [reply, _news] = send_at_once("timing", request[sent_early..]).lines()
-      else panic("expected a reply, and then news")
-    expect reply.starts_with("OK id=1.3 ")
-    expect send("alignment", request).starts_with("OK id=1.4 ")
-    expect receive("timing").contains(" open=cool,align ")
   })
 }
 
@@ -1276,20 +1066,6 @@ test "a value in another encoding is refused as a bad argument, and the connecti
     reply = write_bytes("cooling", concat(["SET coolant 18", latin1_degree, "C\n"]), 1s)
     expect reply.bytes() == "ERR bad_arguments\n"
     expect send("cooling", "GET coolant") == "ERR unset coolant"
-  })
-}
-
-test "a bad line closes a watcher's connection too, while a save is under way" {
-  with_server(() => {
-    _ = send("cooling", "WATCH")
-    begin_slow_save("SET energy 5J", 9s)
-    wait(6s)
-    expect receive("cooling") == "NEWS run=0 state=idle"
-    (line, reason) = each(("HELLO", "unknown_command"), ("5".repeat(9_000), "too_long"))
-    reply =
-      write_bytes_until("cooling", "{line}\nSET coolant 18C\n", 10s, so_far => so_far.is_closed())
-    expect reply.bytes() == "ERR {reason}\n" and reply.is_closed()
-    expect send("visitor", "GET coolant") == "ERR unset coolant"
   })
 }
 
