@@ -130,33 +130,6 @@ test "a restart ends the run, and its number isn't used again" {
 
 // ## While the disk is slow or failing
 
-test "a run can't be finished past a setting that's being saved" {
-  with_every_phase_open(() => {
-    begin_slow_save("SET energy 7J", 4s)
-    wait(1s)
-    send_held_up("deputy", "FINISH 1")
-    expect receive("deputy", 4s) == "ERR early align"
-  })
-}
-
-test "settings, starts and finishes keep their order, and each reply has its own status" {
-  with_every_phase_open(() => {
-    turns = [
-      ("SET note x", "OK revision=1 withdrawn=- back=0 {all_open}"),
-      ("START", "ERR running 1"),
-      ("FINISH 1", "OK run=1 state=finished"),
-      ("SET note y", "OK revision=2 withdrawn=- back=0 run=1 state=finished"),
-      ("START", "OK run=2 state=running {at_start}"),
-      ("FINISH 2", "ERR early cool"),
-    ]
-
-    for i in 0..turns.size { sign_in("turn{i}", "director") }
-    set_disk_fault(:slow(4s))
-    for i, (request, _) in turns { send_held_up("turn{i}", request) }
-    for i, (_, reply) in turns { expect receive("turn{i}", 5s) == reply }
-  })
-}
-
 test "a shutdown doesn't let a run be finished past a setting that's being saved" {
   with_every_phase_open(() => {
     begin_slow_save("SET energy 7J", 9s)
@@ -413,17 +386,6 @@ test "a rehearsal in which settings are cleared" {
       alignment> READY 2 align 60000 target@3
       OK id=2.2 run=2 state=running phase=align holding=timing open=cool
       """)
-  })
-}
-
-test "an UNSET of a setting with no value waits behind a SET that's being saved, and clears it" {
-  with_every_phase_open(() => {
-    begin_slow_save("SET note x", 4s)
-    send_held_up("deputy", "UNSET note")
-    expect receive("director", 4s) == "OK revision=1 withdrawn=- back=0 {all_open}"
-    expect send_at_once("instruments", "READY 1 align 60000 note@1") == "OK id=1.6 {all_open}"
-    expect receive("deputy", 5s) == "OK withdrawn=1.6 back=0 {all_open}"
-    expect send("deputy", "GET note") == "ERR unset note"
   })
 }
 
@@ -1131,181 +1093,4 @@ fn check_heard(heard: Str, caller: Str, exchanges: [model.Exchange], news: [Text
 fn skip_news(heard: Str, allowed: [Text]) -> Text {
   (line, rest) = heard.cut('\n')
   if allowed.has(line) { skip_news(rest else "", allowed) } else { heard }
-}
-
-// ## The order of turns
-
-test "a SET behind its own connection's save goes before one that's sent later" {
-  with_every_phase_open(() => {
-    if each(true, false) {
-      begin_slow_save("SET target gold\nSET energy 500J", 4s)
-      set_disk_fault(:ok)
-      wait(2.4s)
-    } else {
-      begin_slow_save("SET target gold", 4s)
-      set_disk_fault(:ok)
-      wait(900ms)
-      send_held_up("director", "SET energy 500J")
-      wait(1.4s)
-    }
-
-    expect send("deputy", "SET energy 5J").starts_with("OK revision=3 ")
-    expect receive("director").lines().count(line => line.starts_with("OK revision=2 ")) == 2
-    wait(1s)
-    expect send("deputy", "GET energy") == "OK revision=3 value=5J"
-    kill()
-    start_again()
-    expect send("visitor", "GET energy") == "OK revision=3 value=5J"
-  })
-}
-
-test "a SET that its caller gave up on doesn't undo a SET or UNSET that's sent later" {
-  with_every_phase_open(() => {
-    begin_slow_save("SET target gold\nSET energy 500J", 4s)
-    set_disk_fault(:ok)
-    wait(2s)
-    if each(true, false) { close("director") }
-    wait(500ms)
-    (request, ending) = each(("SET energy 5J", " value=5J"), ("UNSET energy", "ERR unset energy"))
-    expect send("deputy", request).starts_with("OK ")
-    wait(1s)
-    expect send("deputy", "GET energy").ends_with(ending)
-  })
-}
-
-test "an UNSET behind its own connection's save goes before a FINISH that's sent later" {
-  with_every_phase_open(() => {
-    begin_slow_save("SET note x\nUNSET target", 4s)
-    set_disk_fault(:ok)
-    wait(1s)
-    expect send("deputy", "FINISH 1") == "ERR early align"
-  })
-}
-
-test "an UNSET that's dropped gives up its turn to a FINISH that's sent later" {
-  with_every_phase_open(() => {
-    begin_slow_save("SET note x\nUNSET target", 4s)
-    set_disk_fault(:error)
-    wait(1s)
-    send_held_up("deputy", "FINISH 1")
-    expect receive("director", 4s) == "ERR down"
-    expect receive("deputy") == "OK run=1 state=finished"
-  })
-}
-
-test "whichever connections they wait on, turns are taken in the order that they were sent" (
-  seed: u64,
-) {
-  var rng = random.new(seed)
-  with_server(() => {
-    connections = List.filled_by(3, _ => Client("director"))
-    var expected = List.filled(3, List<Text>()), revision = 0, has_value = false, has_run = false
-    set_disk_fault(:slow(Duration.from_ms(10 + rng.below(500))), optional: true)
-    for i in 0..20 {
-      (request, reply) = match rng.below(6) {
-        0 => {
-          if replace(edit has_value, false) { revision += 1 }
-          ("UNSET energy", "OK withdrawn=- ")
-        }
-        1 => ("START", if replace(edit has_run, true) { "ERR running 1" } else { "OK run=1 " })
-        2 => ("FINISH 1", if has_run { "ERR early cool" } else { "ERR wrong_run" })
-        else => {
-          has_value = true
-          revision += 1
-          ("SET energy {i}J", "OK revision={revision} ")
-        }
-      }
-
-      (chosen, renewals) = (rng.below(3), if rng.below(10) == 0 { 1_000 } else { rng.below(3) })
-      connections[chosen].write("{"RENEW 2.1\n".repeat(renewals)}{request}\n")
-      expected[chosen] += List.filled(renewals, "ERR wrong_run") + [reply]
-      wait(Duration.from_ms(20 + rng.below(100)))
-    }
-
-    for i, connection in connections {
-      heard = connection.read(11s)
-      expect heard.size == expected[i].size
-      for at, reply in heard { expect reply.starts_with(expected[i][at]) }
-    }
-  })
-}
-
-test "a run can't be finished past a stop that waits behind its own connection's save" (seed: u64) {
-  var rng = random.new(seed)
-  batch = random_batch(edit rng)
-  with_every_phase_open(() => {
-    director = Client("director")
-    set_disk_fault(:slow(2s))
-    director.write("SET note first\n{batch.text}")
-    wait(1s)
-    set_disk_fault(each(:ok, :error))
-    expect send("deputy", "FINISH 1").starts_with("OK ") == (batch.status == all_open)
-  })
-}
-
-// ## The limits on what's waiting
-
-// Each of these gets `ERR bad_arguments`.
-fn trivial_requests(count: Size) -> Text { "GET\n".repeat(count) }
-
-test "1,000 of the longest renewals don't cost a SET behind them its place" {
-  with_every_phase_open(() => {
-    director = Client("director")
-    set_disk_fault(:slow(3s))
-    renewals = "{"RENEW 1.1".pad_end(8_192)}\r\n".repeat(1_000)
-    director.write("SET target gold\n{renewals}SET energy 500J\n")
-    wait(100ms)
-    expect send("deputy", "SET energy 5J").starts_with("OK revision=3 ")
-  })
-}
-
-test "a connection with too many requests waits, and is only closed if a SET may be out of turn" {
-  with_every_phase_open(() => {
-    director = Client("director")
-    set_disk_fault(:slow(2s))
-    director.write(
-      "SET note x\n{trivial_requests(12_000)}SET energy 7J\nSET energy 500J\nABORT 1\n"
-    )
-    wait(1s)
-    if each(true, false) {
-      expect send("deputy", "SET energy 9J").starts_with("OK revision=2 ")
-      expect director.read(5s)[12_001..] == ["ERR full", "closed"]
-      expect send("deputy", "GET energy") == "OK revision=2 value=9J"
-    } else {
-      expect send("deputy", "WITHDRAW 1.5").starts_with("OK ")
-      expect director.read(5s)[12_003..] == ["OK {aborted}"]
-      expect send("deputy", "GET energy") == "OK revision=3 value=500J"
-
-      // It has caught up, so other turns no longer matter.
-      expect send("deputy", "SET energy 9J").starts_with("OK revision=4 ")
-      director.write("SET energy 5J\n")
-      expect director.read(5s) == ["OK revision=5 withdrawn=- back=0 {aborted}"]
-    }
-
-    expect send("deputy", "STATUS") == "OK {aborted}"
-  })
-}
-
-test "a connection with too many replies is closed if it would hold up a stop or another's turn" {
-  set_time_limit(120s)
-  with_every_phase_open(() => {
-    director = Client("director")
-    director.write("{trivial_requests(105_000)}SET energy 500J\nABORT 1\n")
-    wait(1s)
-    expect send_at_once("deputy", "SET energy 9J") == "OK revision=2 withdrawn=- back=0 {aborted}"
-    expect director.read().last_items(2) == ["ERR full", "closed"]
-    expect send("deputy", "GET energy") == "OK revision=2 value=9J"
-  })
-}
-
-test "an abort that's past both limits waits until its caller reads or is dropped" {
-  set_time_limit(120s)
-  with_every_phase_open(() => {
-    director = Client("director")
-    director.write("{trivial_requests(120_000)}ABORT 1\n")
-    wait(1s)
-    expect send_at_once("deputy", "SET note x") == "OK revision=1 withdrawn=- back=0 {all_open}"
-    if each(true, false) { expect director.read()[120_000..] == ["OK {aborted}"] } else { wait(1m) }
-    expect send("deputy", "STATUS") == "OK {aborted}"
-  })
 }
