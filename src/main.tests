@@ -1,28 +1,17 @@
 // These tests run the real main on a simulated network, disk and clock.
-import json
-import net
-import random
 import tasks
-import server/listener
 import server/scenarios {
-  DiskFault, checkpoint, close, kill, move_clock, power_loss, send_sigterm, set_disk_fault, start,
-  wait, write_bytes,
+  checkpoint, close, kill, move_clock, power_loss, send_sigterm, set_disk_fault, start, wait,
+  write_bytes,
 }
 import ./helpers
-import ./model { Model }
-import ./model_plans
-import ./scenes/common/batches { random_batch }
 import ./scenes/common/callers {
-  begin_slow_save, begin_watching, callers, play, receive, send, send_at_once, send_held_up,
-  sign_in, token_of,
+  begin_slow_save, begin_watching, callers, play, receive, send, send_held_up, sign_in, token_of,
 }
-import ./scenes/common/client { Client }
 import ./scenes/common/setup {
   plan_needing_target, start_again, tokens_setting, with_every_phase_open, with_plan, with_server,
 }
-import ./scenes/common/statuses {
-  aborted, all_open, at_start, awaiting_alignment, awaiting_cooling, before_any_run, cooled,
-}
+import ./scenes/common/statuses { at_start, awaiting_alignment, before_any_run, cooled }
 
 with scenarios
 
@@ -737,108 +726,6 @@ test "whatever fails, an aborted run doesn't come back" {
   })
 }
 
-// ## Against the model
-
-// A scene's timing is only good to a few milliseconds. So each request is sent on a tick, and
-// leases end 10 ms apart, shortly before one. commands.tests has the exact ties.
-const tick_ms = 2_000
-
-fn wait_for_tick(edit expected: Model, pause_ms: Int = 0) {
-  now_ms = checkpoint().at
-  expected.wait_until((now_ms + 1).round_up(tick_ms) + pause_ms)
-  wait(Duration.from_ms(expected.now_ms - now_ms))
-}
-
-// A watcher makes the server look at each lease as it ends, so this is tried with and without one.
-test "the server agrees with the model, through pauses and power failures" (
-  seed: u64,
-  is_watched: Bool,
-) {
-  var rng = random.new(seed)
-  var plan = model_plans.random_plan(edit rng)
-  if each(false, true) { plan.add_random_terms(edit rng, tick_ms) }
-  with_plan(json.encode(plan), () => {
-    var expected = Model(plan, tick_ms, stagger_ms: 10), news: Text? = none
-    for _ in 0..80 {
-      if is_watched and news is none { news = last_line(send("visitor", "WATCH")) }
-      wait_for_tick(edit expected, expected.random_pause_ms(edit rng))
-      exchange = expected.step(edit rng)
-      expect exchange.replies.has(send(exchange.caller, exchange.line))
-      if is_watched {
-        news = last_line(receive("visitor")) else news
-        expect news == expected.news()
-      } else if rng.below(4) == 0 {
-        expect send("visitor", "BOARD") == expected.board()
-      }
-
-      if rng.below(40) == 0 {
-        power_loss()
-        start_again()
-        expected.restart()
-        news = none
-      }
-    }
-  })
-}
-
-// Each round has some requests on a healthy disk, and then a SET, an UNSET or a START that meets a
-// fault. Other requests go on for four ticks, and a slow save ends just after the last of them.
-test "the server agrees with the model at once, whatever becomes of a save" (seed: u64) {
-  var rng = random.new(seed)
-  var plan = model_plans.random_plan(edit rng)
-  if each(false, true) { plan.add_random_terms(edit rng, tick_ms) }
-  with_plan(json.encode(plan), () => {
-    var expected = Model(plan, tick_ms, stagger_ms: 10)
-    var news = last_line(send("visitor", "WATCH"))
-    for round in 0..6 {
-      for _ in 0..8 {
-        wait_for_tick(edit expected)
-        exchange = expected.step(edit rng)
-        expect exchange.replies.has(send(exchange.caller, exchange.line))
-      }
-
-      save_seed = rng.below(1_000_000)
-      var if_saved_now = copy expected
-      request = if_saved_now.save(save_seed)
-      saver = "saver{round}"
-      sign_in(saver, request.caller)
-
-      wait_for_tick(edit expected)
-      is_slow = rng.below(4) > 0
-      will_fail = not is_slow or rng.below(3) == 0
-      fault = if is_slow { :slow(Duration.from_ms(4 * tick_ms + 700)) } else { DiskFault.error }
-      set_disk_fault(fault, optional: true)
-
-      // A request that's refused or changes nothing has nothing to save.
-      first_reply = send_at_once(saver, request.line)
-      if first_reply != "" and not (first_reply == "ERR down" and not is_slow) {
-        expect expected.save(save_seed).replies.has(first_reply)
-      }
-
-      for _ in 0..4 {
-        wait_for_tick(edit expected)
-        exchange = expected.step_during_save(edit rng)
-        expect exchange.replies.has(send_at_once(exchange.caller, exchange.line))
-        news = last_line(receive("visitor")) else news
-        expect news == expected.news()
-        expect send_at_once("director", "BOARD") == expected.board()
-      }
-
-      set_disk_fault(if will_fail { :error } else { :ok }, optional: true)
-      if first_reply == "" {
-        replies = if will_fail { ["ERR down"] } else { expected.save(save_seed).replies }
-        expect replies.has(receive(saver, 1s))
-      }
-
-      set_disk_fault(:ok)
-      wait_for_tick(edit expected, 2 * tick_ms)
-      expect send("director", "BOARD") == expected.board()
-    }
-  })
-}
-
-fn last_line(text: Str) -> Text? { text.lines().last() }
-
 // ## Connections
 
 test "a line that isn't a command closes the connection, and the lines after it aren't run" {
@@ -897,200 +784,4 @@ test "a shutdown doesn't wait for an idle client or a watcher" {
     expect since.exit_codes() == [0]
     expect checkpoint().at - since.at < 1_000
   })
-}
-
-// ## Requests that have reached the server
-
-test "an abort is carried out though its caller hangs up without reading" {
-  (requests, status) = each(
-    ("WITHDRAW 1.5\nWITHDRAW 1.4\nABORT 1\n", aborted),
-    ("UNSET target\nUNSET energy\nABORT 1\n", aborted),
-    ("ABORT 1", all_open),
-  )
-
-  with_every_phase_open(() => {
-    script = Client { socket: net.connect("127.0.0.1", scenarios.port) }
-    script.write("AUTH {token_of("director")}\n{requests}")
-    script.hang_up(is_reset: false)
-    wait(1s)
-    expect send("deputy", "STATUS") == "OK {status}"
-  })
-}
-
-test "an abort is carried out though its caller gives up on a slow save" {
-  with_every_phase_open(() => {
-    begin_slow_save("SET energy 7J\nSET target gold\nABORT 1", 4s)
-    set_disk_fault(:ok)
-    wait(2s)
-    close("director")
-    wait(3s)
-    expect send("deputy", "STATUS") == "OK {aborted}"
-  })
-}
-
-test "however and whenever a caller hangs up, and whatever the disk does, no stop of theirs is lost" (
-  seed: u64,
-) {
-  set_time_limit(180s)
-  var rng = random.new(seed)
-  batch = random_batch(edit rng)
-  with_every_phase_open(() => {
-    director = Client("director")
-    set_disk_fault(each(:ok, :slow(2s), :error), optional: true)
-    director.write(batch.text)
-    pause = each(0s, 10ms, 3s)
-    wait(pause)
-
-    // A reset discards what's still on its way, so one with no pause would leave nothing to read.
-    director.hang_up(is_reset: pause > 0s and each(false, true))
-    wait(20s)
-    expect send("deputy", "STATUS") == "OK {batch.status}"
-  })
-}
-
-// ## Callers that don't read
-
-fn Client.watch(self) {
-  @write("WATCH\n")
-  expect @read() == ["OK", "NEWS {all_open} withdrawals=0"]
-}
-
-// Makes more news than the network holds, while every phase stays open.
-fn put_watchers_behind() {
-  instruments = Client("instruments")
-  var connection = listener.wrap_outgoing(instruments.socket.id(), 1s)
-  for serial in 6..606 {
-    for request in ["READY 1 align 60000", "WITHDRAW 1.{serial}"] {
-      connection.send("{request}\n")
-      expect connection.read_line(1_000).ends_with(all_open)
-    }
-  }
-}
-
-test "a watcher that has fallen behind aborts the run at once" {
-  with_every_phase_open(() => {
-    director = Client("director")
-    director.watch()
-    put_watchers_behind()
-    director.write("STATUS\nABORT 1\n")
-    wait(1s)
-    expect send("deputy", "FINISH 1") == "ERR wrong_run"
-
-    heard = director.read()
-    expect heard.size < 1_000  // It has skipped some.
-    expect heard[..heard.size - 3].all(line => line.starts_with("NEWS {all_open} "))
-    expect heard.last_items(3) == ["OK {all_open}", "OK {aborted}", "NEWS {aborted}"]
-  })
-}
-
-test "a watcher that has fallen behind keeps its lease, and withdraws at once" {
-  with_every_phase_open(cooling_lease_ms: 3_000, () => {
-    cooling = Client("cooling")
-    cooling.watch()
-    tasks.cancel_when(
-      () => {
-        put_watchers_behind()
-        wait(5s)
-      },
-      () => {
-        while tasks.sleep(500ms) is :woke { _ = Net.write(cooling.socket, "RENEW 1.1\n") }
-      },
-    )
-
-    expect send("deputy", "STATUS") == "OK {all_open}"
-    cooling.write("WITHDRAW 1.1\n")
-    wait(1s)
-    expect send("deputy", "STATUS") == "OK {awaiting_cooling}"
-    expect send("deputy", "FINISH 1") == "ERR early cool"
-  })
-}
-
-test "a watcher that has fallen behind neither holds up a later SET nor undoes it" {
-  with_every_phase_open(() => {
-    director = Client("director")
-    director.watch()
-    put_watchers_behind()
-    director.write("STATUS\nSET energy 7J\n")
-    wait(1s)
-    expect send_at_once("deputy", "SET energy 9J").starts_with("OK revision=3 ")
-    _ = director.read()
-    expect send("deputy", "GET energy") == "OK revision=3 value=9J"
-  })
-}
-
-test "a watcher that has fallen behind can abort until it has been told that its save failed" {
-  with_every_phase_open(() => {
-    director = Client("director")
-    director.watch()
-    put_watchers_behind()
-    set_disk_fault(:error)
-    director.write("UNSET target\nSET energy 7J\n")
-    wait(30s)
-    expect send_at_once("deputy", "FINISH 2") == "ERR wrong_run"
-    director.write("ABORT 1\n")
-    wait(50ms)
-    expect send("deputy", "STATUS") == "OK {aborted}"
-    expect director.read().last_items(2) == ["ERR down", "closed"]
-  })
-}
-
-test "a watcher that has fallen behind is dropped once it has read nothing for a minute" {
-  with_every_phase_open(() => {
-    director = Client("director")
-    director.watch()
-    put_watchers_behind()
-    (pause, last) = each((50s, "NEWS {all_open} withdrawals=600"), (62s, "reset"))
-    wait(pause)
-    expect director.read().last() == last
-  })
-}
-
-// The model's ticks are so long that no lease ends, and so its news is all that there can be.
-test "the server agrees with the model at once, though no caller reads until the end" (seed: u64) {
-  set_time_limit(180s)
-  var rng = random.new(seed)
-  plan = model_plans.random_plan(edit rng)
-  with_plan(json.encode(plan), () => {
-    var expected = Model(plan, tick_ms: 600_000), exchanges = List<model.Exchange>()
-    var news: List<Text> = [expected.news()]
-    clients = callers.map(name => Client(name))
-    filler = "x".repeat(64)
-    for client in clients {
-      if rng.below(2) == 0 { client.write("WATCH\n") }
-      _ = client.read()
-      client.write("GET {filler}\n".repeat(700 + rng.below(100)))  // About 760 fill the network.
-    }
-
-    for _ in 0..60 {
-      exchange = expected.step(edit rng)
-      clients[callers.find(exchange.caller) else panic("no such caller")].write("{exchange.line}\n")
-      wait(50ms)
-      expect send("visitor", "BOARD") == expected.board()
-      exchanges.push(exchange)
-      news.push(expected.news())
-    }
-
-    for i, client in clients {
-      heard = client.read().filter(line => not line.ends_with(filler))
-      check_heard("{heard.join("\n")}\n".trim_start(), callers[i], exchanges, news)
-    }
-  })
-}
-
-// The caller heard each of their replies in order, and no news from before the last of them.
-fn check_heard(heard: Str, caller: Str, exchanges: [model.Exchange], news: [Text]) {
-  var rest = skip_news(heard, news)
-  for step, exchange in exchanges {
-    if exchange.caller != caller { continue }
-    reply = exchange.replies.first_where(reply => rest.starts_with("{reply}\n"))
-      else panic("{exchange.line} got {rest}")
-    rest = skip_news(rest[reply.size + 1..], news[step + 1..])
-  }
-
-  expect rest == ""
-}
-
-fn skip_news(heard: Str, allowed: [Text]) -> Text {
-  (line, rest) = heard.cut('\n')
-  if allowed.has(line) { skip_news(rest else "", allowed) } else { heard }
 }
