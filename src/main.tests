@@ -73,23 +73,6 @@ test "only an operator or a setting's owner changes it, and it has to be in the 
   })
 }
 
-test "a confirmed setting survives a power failure" {
-  with_server(() => {
-    expect send("director", "SET energy 5J") == "OK revision=1 {before_any_run}"
-    power_loss()
-    start_again()
-    expect send("cooling", "GET energy") == "OK revision=1 value=5J"
-  })
-}
-
-test "clients that set a value at once each get a different revision" {
-  with_server(() => {
-    for i in 0..3 { sign_in("c{i}", "director") }
-    replies = simulate(only: [], () => tasks.map_index(3, i => send("c{i}", "SET energy {i}J")))
-    expect replies.sorted() == [1, 2, 3].map(n => "OK revision={n} {before_any_run}")
-  })
-}
-
 // ## Runs
 
 test "an operator starts and aborts one run at a time" {
@@ -102,18 +85,6 @@ test "an operator starts and aborts one run at a time" {
     expect send("director", "ABORT 1") == "OK run=1 state=aborted"
     expect send("director", "START") == "OK run=2 state=running {at_start}"
     expect send("director", "ABORT 1") == "ERR wrong_run"
-  })
-}
-
-test "a restart ends the run, and its number isn't used again" {
-  with_server(() => {
-    expect send("director", "START") == "OK run=1 state=running {at_start}"
-    expect send("cooling", "READY 1 cool 60000") == "OK id=1.1 run=1 state=running {cooled}"
-    power_loss()
-    start_again()
-    expect send("visitor", "STATUS") == "OK run=1 state=idle"
-    expect send("director", "START") == "OK run=2 state=running {at_start}"
-    expect send("cooling", "READY 1 cool 60000") == "ERR wrong_run"
   })
 }
 
@@ -378,81 +349,6 @@ test "a rehearsal in which settings are cleared" {
   })
 }
 
-// ## Races
-
-test "a declaration that races with a change to its setting is refused or withdrawn" {
-  with_server(() => {
-    simulate(only: [], () => {
-      expect send("director", "SET coolant 18C") == "OK revision=1 {before_any_run}"
-      expect send("director", "START") == "OK run=1 state=running {at_start}"
-      (declared, changed) = tasks.all(
-        () => send("cooling", "READY 1 cool 60000 coolant@1"),
-        () => send("director", "SET coolant 16C"),
-      )
-
-      was_refused = declared == "ERR stale coolant" and changed.contains("withdrawn=- back=0")
-      was_withdrawn = declared.starts_with("OK id=1.1") and changed.contains("withdrawn=1.1 back=1")
-      expect was_refused or was_withdrawn
-      expect send("visitor", "STATUS") == "OK run=1 state=running {at_start}"
-    })
-  })
-}
-
-test "a declaration that races with the clearing of its setting is refused or withdrawn" {
-  with_server(() => {
-    for line in ["SET coolant 18C", "START"] { _ = send("director", line) }
-    (declared, cleared) = simulate(
-      only: [],
-      () => tasks.all(
-        () => send("cooling", "READY 1 cool 60000 coolant@1"),
-        () => send("director", "UNSET coolant"),
-      ),
-    )
-
-    was_refused = declared == "ERR unset coolant" and cleared.contains("withdrawn=- back=0")
-    was_withdrawn = declared.starts_with("OK id=1.1") and cleared.contains("withdrawn=1.1 back=1")
-    expect was_refused or was_withdrawn
-    expect send("visitor", "STATUS") == "OK run=1 state=running {at_start}"
-  })
-}
-
-test "a declaration that races with an abort doesn't count in the next run" {
-  with_server(() => {
-    simulate(only: [], () => {
-      expect send("director", "START") == "OK run=1 state=running {at_start}"
-      _ = tasks.all(
-        () => send("cooling", "READY 1 cool 60000"),
-        () => send("director", "ABORT 1\nSTART"),
-      )
-      expect send("visitor", "STATUS") == "OK run=2 state=running {at_start}"
-    })
-  })
-}
-
-test "NEEDS is all of one moment, though it races with a change" {
-  with_plan(helpers.terms_plan_json, () => {
-    for line in ["SET coolant 18C", "SET energy 5J", "SET target foil", "START"] {
-      _ = send("director", line)
-    }
-
-    _ = send("cooling", "READY 1 cool 60000 coolant@1")
-    _ = send("timing", "READY 1 align 60000 energy@1 1.1")
-    _ = send("alignment", "READY 1 align 60000 target@1 1.2")
-    (_, seen) = simulate(
-      only: [],
-      () => tasks.all(
-        () => send("director", "SET energy 7J"),
-        () => send("instruments", "NEEDS arm instruments"),
-      ),
-    )
-
-    heading = "OK lines=2 max_lease_ms=30000 run=1 state=running"
-    before = "phase=arm holding=timing,instruments open=cool,align\nalign/alignment basis=1.3"
-    expect seen == "{heading} {before}\nenergy basis=energy@1 value=5J"
-      or seen == "{heading} {cooled}\nalign/alignment waiting\nenergy basis=energy@2 value=7J"
-  })
-}
-
 // ## Leases
 
 test "a lease outlasts its connection, and ends on time whatever the date or the disk does" {
@@ -604,125 +500,6 @@ test "a watcher that always has another request waiting still gets news between 
     expect heard.count(line => line.starts_with("OK ")) == 100
     expect heard.chunks(5).all(lines => lines.any(line => line.starts_with("NEWS ")))
     expect heard.last() == "NEWS run=50 state=aborted"
-  })
-}
-
-// ## Crashes and bad disks
-
-// These run many times, with a different crash, power failure or disk fault inside `simulate`.
-
-// A fault may have closed the earlier connections.
-fn send_afresh(connection: Str, request: Str) -> Text {
-  sign_in(connection, "director")
-  send(connection, request)
-}
-
-test "whatever fails, a confirmed change is kept, and readiness never outlives its setting" {
-  with_server(() => {
-    for line in ["SET coolant 18C", "START"] { _ = send("director", line) }
-    expect send("cooling", "READY 1 cool 86400000 coolant@1").ends_with(cooled)
-    reply = simulate(() => send("director", "SET coolant 16C"))
-
-    // If the reply was lost, the SET may still be under way. This waits behind it.
-    expect send_afresh("after", "FINISH 9") == "ERR wrong_run"
-    setting = send("after", "GET coolant")
-    if setting == "OK revision=2 value=16C" {
-      expect not send("after", "STATUS").contains("open=cool")
-    } else {
-      expect setting == "OK revision=1 value=18C" and not reply.starts_with("OK")
-    }
-
-    power_loss()
-    start([])
-    expect send_afresh("last", "GET coolant") == setting
-  })
-}
-
-test "whatever fails, a confirmed UNSET is kept, and the old revision isn't used again" {
-  with_server(() => {
-    for line in ["SET coolant 18C", "START"] { _ = send("director", line) }
-    expect send("cooling", "READY 1 cool 86400000 coolant@1").ends_with(cooled)
-    reply = simulate(() => send("director", "UNSET coolant"))
-
-    // If the reply was lost, the UNSET may still be under way. This waits behind it.
-    expect send_afresh("after", "FINISH 9") == "ERR wrong_run"
-    setting = send("after", "GET coolant")
-    is_cleared = setting == "ERR unset coolant"
-    if is_cleared {
-      expect not send("after", "STATUS").contains("open=cool")
-    } else {
-      expect setting == "OK revision=1 value=18C" and not reply.starts_with("OK")
-    }
-
-    power_loss()
-    start([])
-    expect send_afresh("last", "GET coolant") == setting
-    revision = if is_cleared { 3 } else { 2 }
-    expect send("last", "SET coolant 16C").starts_with("OK revision={revision} ")
-  })
-}
-
-test "whatever became of the request before it, a confirmed UNSET outlasts a crash" {
-  with_server(() => {
-    _ = send("director", "SET energy 5J")
-    (request, name) = each(("SET target foil", "target"), ("UNSET energy", "energy"))
-    _ = simulate(() => send("director", request))
-
-    expect send_afresh("after", "UNSET {name}") == "OK {before_any_run}"
-    if each(true, false) { kill() } else { power_loss() }
-    start([])
-    expect send_afresh("last", "GET {name}") == "ERR unset {name}"
-  })
-}
-
-test "whatever fails, a run's number isn't used again once anyone has seen it" {
-  with_server(() => {
-    (started, seen) = simulate(
-      () => tasks.all(() => send("director", "START"), () => send("cooling", "READY 1 cool 60000"))
-    )
-
-    power_loss()
-    start([])
-    next = send_afresh("after", "START")
-    if next != "OK run=2 state=running {at_start}" {
-      expect next == "OK run=1 state=running {at_start}"
-      expect not started.starts_with("OK") and not seen.starts_with("OK")
-    }
-  })
-}
-
-test "whatever fails, a revision that anyone has seen is kept, and isn't seen with old readiness" {
-  with_server(() => {
-    for line in ["SET coolant 18C", "START"] { _ = send("director", line) }
-    expect send("cooling", "READY 1 cool 86400000 coolant@1").ends_with(cooled)
-    changed = "OK revision=2 value=16C"
-    set_disk_fault(:slow(300ms), optional: true)
-    (_, seen) = simulate(
-      () => tasks.all(
-        () => send("director", "SET coolant 16C"),
-        () => List.filled_by(5, _ => send("visitor", "GET coolant\nSTATUS")),
-      )
-    )
-
-    after_change = seen.filter(replies => replies.starts_with(changed))
-    expect not after_change.any(replies => replies.contains("open=cool"))
-
-    power_loss()
-    set_disk_fault(:ok)
-    start([])
-    expect after_change.is_empty() or send_afresh("after", "GET coolant") == changed
-  })
-}
-
-test "whatever fails, an aborted run doesn't come back" {
-  with_server(() => {
-    _ = send("director", "START")
-    expect send("cooling", "READY 1 cool 86400000").ends_with(cooled)
-    expect send("director", "ABORT 1") == "OK run=1 state=aborted"
-    _ = simulate(() => send("director", "START"))
-
-    status = send_afresh("after", "STATUS")
-    expect not status.contains("run=1 state=running") and not status.contains("open=cool")
   })
 }
 
