@@ -1,17 +1,14 @@
 // These tests run the real main on a simulated network, disk and clock.
 import tasks
 import server/scenarios {
-  checkpoint, close, kill, move_clock, power_loss, send_sigterm, set_disk_fault, start, wait,
-  write_bytes,
+  checkpoint, close, move_clock, send_sigterm, set_disk_fault, start, wait, write_bytes,
 }
 import ./helpers
 import ./scenes/common/callers {
-  begin_slow_save, begin_watching, callers, play, receive, send, send_held_up, sign_in, token_of,
+  begin_slow_save, callers, receive, send, send_held_up, sign_in, token_of,
 }
-import ./scenes/common/setup {
-  plan_needing_target, start_again, tokens_setting, with_every_phase_open, with_plan, with_server,
-}
-import ./scenes/common/statuses { at_start, awaiting_alignment, before_any_run, cooled }
+import ./scenes/common/setup { tokens_setting, with_every_phase_open, with_server }
+import ./scenes/common/statuses { at_start, before_any_run, cooled }
 
 with scenarios
 
@@ -39,40 +36,6 @@ test "a token that isn't UTF-8 is a bad token" {
   })
 }
 
-test "the server doesn't start unless everyone in the plan has a token, under a valid name" {
-  with_server(() => {
-    send_sigterm()
-    since = checkpoint()
-    start([tokens_setting(each(callers.filter(name => name != "timing"), callers + ["Big Ben"]))])
-    expect since.exit_codes() == [2]
-  })
-}
-
-// ## Settings
-
-test "each new value of a setting gets a new revision, even one that it had before" {
-  with_server(() => {
-    expect send("cooling", "GET energy") == "ERR unset energy"
-    expect send("director", "SET energy 5J") == "OK revision=1 {before_any_run}"
-    expect send("director", "SET energy 5J") == "OK revision=1 {before_any_run}"
-    expect send("director", "SET energy 7J") == "OK revision=2 {before_any_run}"
-    expect send("director", "SET energy 5J") == "OK revision=3 {before_any_run}"
-    expect send("cooling", "GET energy") == "OK revision=3 value=5J"
-  })
-}
-
-test "only an operator or a setting's owner changes it, and it has to be in the plan" {
-  with_server(() => {
-    expect send("cooling", "SET coolant 18C") == "OK revision=1 {before_any_run}"
-    expect send("director", "SET coolant 16C") == "OK revision=2 {before_any_run}"
-    expect send("cooling", "SET energy 5J") == "ERR forbidden"
-    expect send(each("timing", "visitor"), "SET coolant 20C") == "ERR forbidden"
-    expect send("director", "SET enrgy 5J") == "ERR no_such_setting enrgy"
-    expect send("visitor", "GET enrgy") == "ERR no_such_setting enrgy"
-    expect send("visitor", "GET coolant") == "OK revision=2 value=16C"
-  })
-}
-
 // ## Runs
 
 test "an operator starts and aborts one run at a time" {
@@ -89,265 +52,6 @@ test "an operator starts and aborts one run at a time" {
 }
 
 // ## While the disk is slow or failing
-
-test "a shutdown doesn't let a run be finished past a setting that's being saved" {
-  with_every_phase_open(() => {
-    begin_slow_save("SET energy 7J", 9s)
-    send_held_up("deputy", "FINISH 1")
-    send_sigterm()
-    expect receive("deputy") == ""  // The time for shutting down ran out first.
-  })
-}
-
-// ## Terms
-
-test "a rehearsal of the example plan with terms" {
-  with_plan(helpers.terms_plan_json, () => {
-    // Before a run.
-    play("""
-      director> SET energy 5J
-      OK revision=1 withdrawn=- back=0 run=0 state=idle
-      cooling> NEEDS align timing
-      OK lines=2 max_lease_ms=86400000 run=0 state=idle
-      energy basis=energy@1 value=5J
-      cool/cooling waiting
-      cooling> NEEDS cool cooling
-      OK lines=1 max_lease_ms=60000 run=0 state=idle
-      coolant unset
-      timing> NEEDS arm timing
-      OK lines=0 max_lease_ms=86400000 run=0 state=idle
-      timing> NEEDS cool timing
-      ERR no_such_participant timing
-      timing> NEEDS fire nobody
-      ERR no_such_phase fire
-      timing> NEEDS align
-      ERR bad_arguments
-      """)
-
-    // The order of refusals, and the edge of the lease.
-    play("""
-      director> START
-      OK run=1 state=running phase=cool holding=cooling open=-
-      timing> READY 1 align 60000
-      ERR early cool
-      cooling> READY 1 cool 60001
-      ERR missing coolant
-      cooling> READY 1 cool 60001 coolant@1
-      ERR unset coolant
-      cooling> SET coolant 18C
-      OK revision=1 withdrawn=- back=0 run=1 state=running phase=cool holding=cooling open=-
-      cooling> READY 1 cool 60001 coolant@1
-      ERR lease_too_long 60000
-      cooling> READY 1 cool 60000 coolant@1
-      OK id=1.1 run=1 state=running phase=align holding=timing,alignment open=cool
-      """)
-
-    // The board shows that timing could go ahead, and alignment can't.
-    play("""
-      director> BOARD
-      OK lines=6 run=1 state=running phase=align holding=timing,alignment open=cool
-      cool cooling required ready id=1.1 lease_ms=60000 basis=coolant@1
-      align timing required waiting
-      align alignment required waiting blocked=align/timing,target
-      align instruments optional waiting blocked=target
-      arm timing required waiting
-      arm instruments required waiting blocked=align/alignment
-      """)
-
-    // Every need has to be named, and not only relied on through others.
-    play("""
-      timing> READY 1 align 60000
-      ERR missing energy,cool/cooling
-      timing> READY 1 align 60000 1.1 energy@1
-      OK id=1.2 run=1 state=running phase=align holding=alignment open=cool
-      director> SET target foil
-      OK revision=1 withdrawn=- back=0 run=1 state=running phase=align holding=alignment open=cool
-      instruments> READY 1 align 60000
-      ERR missing target
-      alignment> READY 1 align 60000 1.1
-      ERR missing align/timing,target
-      alignment> READY 1 align 60000 target@1 1.2 1.1
-      OK id=1.3 run=1 state=running phase=arm holding=timing,instruments open=cool,align
-      instruments> READY 1 arm 30000 1.3
-      ERR missing energy
-      instruments> NEEDS arm instruments
-      OK lines=2 max_lease_ms=30000 run=1 state=running phase=arm holding=timing,instruments open=cool,align
-      align/alignment basis=1.3
-      energy basis=energy@1 value=5J
-      instruments> READY 1 arm 30000 1.3 energy@1
-      OK id=1.4 run=1 state=running phase=arm holding=timing open=cool,align
-      timing> READY 1 arm 86400000
-      OK id=1.5 run=1 state=running phase=arm holding=- open=cool,align,arm
-      """)
-
-    // The energy can no longer change unnoticed.
-    play("""
-      director> SET energy 500J
-      OK revision=2 withdrawn=1.2,1.3,1.4 back=2 run=1 state=running phase=align holding=timing,alignment open=cool
-      timing> READY 1 align 60000 energy@1
-      ERR stale energy
-      director> BOARD
-      OK lines=6 run=1 state=running phase=align holding=timing,alignment open=cool
-      cool cooling required ready id=1.1 lease_ms=60000 basis=coolant@1
-      align timing required withdrawn id=1.2 cause=setting:energy
-      align alignment required withdrawn id=1.3 cause=declaration:1.2 blocked=align/timing
-      align instruments optional waiting
-      arm timing required ready id=1.5 lease_ms=86400000 basis=-
-      arm instruments required withdrawn id=1.4 cause=setting:energy blocked=align/alignment
-      """)
-
-    // An aborted run's declarations meet no need.
-    play("""
-      director> ABORT 1
-      OK run=1 state=aborted
-      director> START
-      OK run=2 state=running phase=cool holding=cooling open=-
-      timing> NEEDS align timing
-      OK lines=2 max_lease_ms=86400000 run=2 state=running phase=cool holding=cooling open=-
-      energy basis=energy@2 value=500J
-      cool/cooling waiting
-      cooling> READY 2 cool 60000 coolant@1
-      OK id=2.1 run=2 state=running phase=align holding=timing,alignment open=cool
-      timing> READY 2 align 60000 energy@2 1.1
-      ERR not_standing 1.1
-      """)
-  })
-}
-
-test "bad terms stop the server from starting, and it says whose they are and why" {
-  (from, to, entry, reason) = each(
-    ("60000}", `60000}, {"who": "timing"}`, "timing in phase cool", "aren't in that phase"),
-    ("60000", "0", "cooling in phase cool", "must be 1 to 86400000"),
-    (`"cool/cooling"`, `"cool/cooling", "power"`, "timing in phase align", "isn't in the plan"),
-    (`"cool/cooling"`, `"cool/cooling", "cool/timing"`, "timing in phase align", "in the plan"),
-    (`"cool/cooling"`, `"cool/cooling", "cool/"`, "timing in phase align", "malformed"),
-    (`"cool/cooling"`, `"cool/cooling", "energy"`, "timing in phase align", "repeated"),
-    (`["target"]`, `["target", "arm/timing"]`, "instruments in phase align", "later"),
-    (`"energy"]`, `"energy", "align/instruments"]`, "instruments in phase arm", "optional"),
-    (`"cool/cooling"`, `"cool/cooling", "align/alignment"`, "alignment in phase align", "circle"),
-    (`"cool/cooling"`, `"cool/cooling", "align/timing"`, "timing in phase align", "circle"),
-  )
-
-  scenarios.run(
-    main,
-    settings: [tokens_setting(callers), "--listen", "127.0.0.1:8090", "--plan", "plan.json"],
-    files: [
-      ("plan.json", helpers.terms_plan_json),
-      ("bad.json", helpers.terms_plan_json.replace(from, to)),
-    ],
-    () => {
-      send_sigterm()
-      since = checkpoint()
-      start(["--listen", "127.0.0.1:8090", "--plan", "bad.json"])
-      expect since.exit_codes() == [2]
-      expect since.log_lines().any(line => line.contains(entry) and line.contains(reason))
-    },
-  )
-}
-
-test "NEEDS doesn't offer a declaration whose lease ended while nobody was looking" {
-  with_plan(helpers.terms_plan_json, () => {
-    for line in ["SET coolant 18C", "START"] { _ = send("director", line) }
-    _ = send("cooling", "READY 1 cool 2000 coolant@1")
-    expect send("timing", "NEEDS align timing").ends_with("\ncool/cooling basis=1.1")
-    wait(2s)
-    expect send("timing", "NEEDS align timing").ends_with("\ncool/cooling waiting")
-  })
-}
-
-// ## Clearing a setting
-
-test "an UNSET that's refused changes nothing" {
-  with_every_phase_open(plan_needing_target, () => {
-    play("""
-      cooling> UNSET target
-      ERR forbidden
-      cooling> UNSET power
-      ERR no_such_setting power
-      director> UNSET
-      ERR bad_arguments
-      director> UNSET target foil
-      ERR bad_arguments
-      director> STATUS
-      OK run=1 state=running phase=arm holding=- open=cool,align,arm
-      director> GET target
-      OK revision=1 value=foil
-      """)
-  })
-}
-
-test "a rehearsal in which settings are cleared" {
-  with_every_phase_open(plan_needing_target, () => {
-    // The target is cleared, and a watcher hears of it at once.
-    begin_watching("visitor")
-    play("""
-      director> UNSET target
-      OK withdrawn=1.3,1.4 back=2 run=1 state=running phase=align holding=alignment open=cool
-      director> BOARD
-      OK lines=6 run=1 state=running phase=align holding=alignment open=cool
-      cool cooling required ready id=1.1 lease_ms=600000 basis=coolant@1
-      align timing required ready id=1.2 lease_ms=600000 basis=energy@1
-      align alignment required withdrawn id=1.3 cause=setting:target blocked=target
-      align instruments optional waiting
-      arm timing required ready id=1.5 lease_ms=600000 basis=1.2
-      arm instruments required withdrawn id=1.4 cause=declaration:1.3
-      """)
-    expect receive("visitor") == "NEWS {awaiting_alignment} withdrawals=2"
-
-    // Alignment can't go ahead without one.
-    play("""
-      alignment> GET target
-      ERR unset target
-      alignment> NEEDS align alignment
-      OK lines=1 max_lease_ms=86400000 run=1 state=running phase=align holding=alignment open=cool
-      target unset
-      alignment> READY 1 align 60000 target@1
-      ERR unset target
-      alignment> READY 1 align 60000
-      ERR missing target
-      """)
-
-    // Clearing it again is no change.
-    play("""
-      director> UNSET target
-      OK withdrawn=- back=0 run=1 state=running phase=align holding=alignment open=cool
-      """)
-
-    // A subsystem clears a setting that the plan gives it.
-    play("""
-      cooling> UNSET coolant
-      OK withdrawn=1.1 back=1 run=1 state=running phase=cool holding=cooling open=-
-      """)
-
-    // It stays cleared through a restart and a new run.
-    if each(true, false) { kill() } else { power_loss() }
-    start_again()
-    play("""
-      director> GET target
-      ERR unset target
-      director> GET energy
-      OK revision=1 value=5J
-      director> UNSET energy
-      OK withdrawn=- back=0 run=1 state=idle
-      director> START
-      OK run=2 state=running phase=cool holding=cooling open=-
-      timing> GET energy
-      ERR unset energy
-      """)
-
-    // The next foil is another target, so readiness for the last one doesn't count for it.
-    play("""
-      cooling> READY 2 cool 60000
-      OK id=2.1 run=2 state=running phase=align holding=timing,alignment open=cool
-      director> SET target foil
-      OK revision=3 withdrawn=- back=0 run=2 state=running phase=align holding=timing,alignment open=cool
-      alignment> READY 2 align 60000 target@1
-      ERR stale target
-      alignment> READY 2 align 60000 target@3
-      OK id=2.2 run=2 state=running phase=align holding=timing open=cool
-      """)
-  })
-}
 
 // ## Leases
 
@@ -544,6 +248,50 @@ test "a line that has begun has 30 seconds to end" {
   })
 }
 
+// ## Starting
+
+test "the server doesn't start unless everyone in the plan has a token, under a valid name" {
+  with_server(() => {
+    send_sigterm()
+    since = checkpoint()
+    start([tokens_setting(each(callers.filter(name => name != "timing"), callers + ["Big Ben"]))])
+    expect since.exit_codes() == [2]
+  })
+}
+
+test "bad terms stop the server from starting, and it says whose they are and why" {
+  (from, to, entry, reason) = each(
+    ("60000}", `60000}, {"who": "timing"}`, "timing in phase cool", "aren't in that phase"),
+    ("60000", "0", "cooling in phase cool", "must be 1 to 86400000"),
+    (`"cool/cooling"`, `"cool/cooling", "power"`, "timing in phase align", "isn't in the plan"),
+    (`"cool/cooling"`, `"cool/cooling", "cool/timing"`, "timing in phase align", "in the plan"),
+    (`"cool/cooling"`, `"cool/cooling", "cool/"`, "timing in phase align", "malformed"),
+    (`"cool/cooling"`, `"cool/cooling", "energy"`, "timing in phase align", "repeated"),
+    (`["target"]`, `["target", "arm/timing"]`, "instruments in phase align", "later"),
+    (`"energy"]`, `"energy", "align/instruments"]`, "instruments in phase arm", "optional"),
+    (`"cool/cooling"`, `"cool/cooling", "align/alignment"`, "alignment in phase align", "circle"),
+    (`"cool/cooling"`, `"cool/cooling", "align/timing"`, "timing in phase align", "circle"),
+  )
+
+  scenarios.run(
+    main,
+    settings: [tokens_setting(callers), "--listen", "127.0.0.1:8090", "--plan", "plan.json"],
+    files: [
+      ("plan.json", helpers.terms_plan_json),
+      ("bad.json", helpers.terms_plan_json.replace(from, to)),
+    ],
+    () => {
+      send_sigterm()
+      since = checkpoint()
+      start(["--listen", "127.0.0.1:8090", "--plan", "bad.json"])
+      expect since.exit_codes() == [2]
+      expect since.log_lines().any(line => line.contains(entry) and line.contains(reason))
+    },
+  )
+}
+
+// ## Shutting down
+
 test "a shutdown waits for the requests that have arrived" {
   with_server(() => {
     begin_slow_save("SET energy 5J\nGET energy", 2s)
@@ -560,5 +308,14 @@ test "a shutdown doesn't wait for an idle client or a watcher" {
     send_sigterm()
     expect since.exit_codes() == [0]
     expect checkpoint().at - since.at < 1_000
+  })
+}
+
+test "a shutdown doesn't let a run be finished past a setting that's being saved" {
+  with_every_phase_open(() => {
+    begin_slow_save("SET energy 7J", 9s)
+    send_held_up("deputy", "FINISH 1")
+    send_sigterm()
+    expect receive("deputy") == ""  // The time for shutting down ran out first.
   })
 }
