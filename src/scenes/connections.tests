@@ -1,7 +1,10 @@
 // Signing in, and lines that the server won't take.
 import server/scenarios { write_bytes }
+import ../helpers
 import ./common/callers { send, token_of }
-import ./common/setup { with_server }
+import ./common/client { Client }
+import ./common/setup { with_every_phase_open, with_server }
+import ./common/statuses { all_open }
 
 with scenarios
 
@@ -29,6 +32,13 @@ test "a token that isn't UTF-8 is a bad token" {
   })
 }
 
+test "a first line that's too long closes the connection" {
+  with_server(() => {
+    reply = write_bytes("stranger", "AUTH {"5".repeat(9_000)}\n", 1s)
+    expect reply.bytes() == "ERR too_long\n" and reply.is_closed()
+  })
+}
+
 // ## Bad lines
 
 test "a line that isn't a command closes the connection, and the lines after it aren't run" {
@@ -37,6 +47,15 @@ test "a line that isn't a command closes the connection, and the lines after it 
     reply = write_bytes("director", "HELLO\nSET energy 5J\n", 1s)
     expect reply.bytes() == "ERR unknown_command\n" and reply.is_closed()
     expect send("cooling", "GET energy") == "ERR unset energy"
+  })
+}
+
+test "a blank line closes the connection, and an abort behind it isn't carried out" {
+  with_every_phase_open(helpers.example_plan_json, () => {
+    director = Client("director")
+    director.write("STATUS\n\nABORT 1\n")
+    expect director.read() == ["OK {all_open}", "ERR unknown_command", "closed"]
+    expect send("deputy", "STATUS") == "OK {all_open}"
   })
 }
 

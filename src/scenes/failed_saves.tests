@@ -1,6 +1,7 @@
 // What a save that fails does to its caller, to the others and to the requests behind it.
 import random
 import server/scenarios { checkpoint, kill, power_loss, set_disk_fault, wait, write_bytes }
+import ../helpers
 import ./common/batches { random_batch }
 import ./common/callers {
   begin_slow_save, begin_watching, receive, send, send_at_once, send_held_up, sign_in,
@@ -163,6 +164,34 @@ test "an abort is carried out though the save before it fails while it's still o
     expect director.read() == ["ERR down", "closed"]
     wait(50ms)
     expect send("deputy", "STATUS") == "OK {aborted}"
+  })
+}
+
+test "behind a save that fails, only the stops that their caller is allowed are carried out" {
+  with_every_phase_open(helpers.example_plan_json, () => {
+    cooling = Client("cooling")
+    set_disk_fault(:error)
+    cooling.write("SET coolant 20C\nABORT 1\nWITHDRAW 1.2\nWITHDRAW 1.1\n")
+    expect cooling.read() == ["ERR down", "closed"]
+    expect send("deputy", "BOARD").lines().first_items(3) == [
+      "OK lines=6 {awaiting_cooling}",
+      "cool cooling required withdrawn id=1.1 cause=taken_back",
+      "align timing required ready id=1.2 lease_ms=600000 basis=energy@1",
+    ]
+  })
+}
+
+test "an abort that's sent after ERR down is carried out, unless it's over 2 seconds late" {
+  (pause, status) = each((1s, aborted), (3s, all_open))
+  with_every_phase_open(helpers.example_plan_json, () => {
+    director = Client("director")
+    set_disk_fault(:error)
+    director.write("UNSET target\n")
+    expect director.read() == ["ERR down", "closed"]
+    wait(pause)
+    _ = Net.write(director.socket, "ABORT 1\n")
+    wait(1s)
+    expect send("deputy", "STATUS") == "OK {status}"
   })
 }
 

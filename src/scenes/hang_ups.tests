@@ -1,7 +1,8 @@
-// A withdrawal or an abort is carried out though its caller has gone.
+// What becomes of the requests of a caller that has hung up.
 import net
 import random
 import server/scenarios { close, set_disk_fault, wait }
+import ../helpers
 import ./common/batches { random_batch }
 import ./common/callers { begin_slow_save, send, token_of }
 import ./common/client { Client }
@@ -9,6 +10,18 @@ import ./common/setup { with_every_phase_open }
 import ./common/statuses { aborted, all_open }
 
 with scenarios
+
+test "a caller that shuts down only its sending side still gets its replies" {
+  with_every_phase_open(helpers.example_plan_json, () => {
+    director = Client("director")
+    director.write("SET energy 5.0J\nGET energy\n")
+    Net.shutdown(director.socket)
+
+    status = "run=1 state=running phase=align holding=timing open=cool"
+    expect director.read()
+      == ["OK revision=2 withdrawn=1.2,1.5 back=2 {status}", "OK revision=2 value=5.0J", "closed"]
+  })
+}
 
 test "an abort is carried out though its caller hangs up without reading" {
   (requests, status) = each(

@@ -1,5 +1,7 @@
 // Setting, reading and clearing a setting.
-import server/scenarios { kill, power_loss }
+import io
+import server/scenarios { kill, power_loss, send_sigterm }
+import ../helpers
 import ./common/callers { begin_watching, play, receive, send }
 import ./common/setup { plan_needing_target, start_again, with_every_phase_open, with_server }
 import ./common/statuses { awaiting_alignment, before_any_run }
@@ -26,6 +28,29 @@ test "only an operator or a setting's owner changes it, and it has to be in the 
     expect send("director", "SET enrgy 5J") == "ERR no_such_setting enrgy"
     expect send("visitor", "GET enrgy") == "ERR no_such_setting enrgy"
     expect send("visitor", "GET coolant") == "OK revision=2 value=16C"
+  })
+}
+
+fn restart_with_plan(plan_json: [u8]) {
+  send_sigterm()
+  io.save("plan.json", plan_json)
+  start_again()
+}
+
+test "a setting that's dropped from the plan has its old value when it comes back" {
+  with_every_phase_open(helpers.example_plan_json, () => {
+    restart_with_plan(helpers.example_plan_json.replace(`{ "name": "target" },`, ""))
+    play("""
+      director> GET target
+      ERR no_such_setting target
+      director> UNSET target
+      ERR no_such_setting target
+      director> SET energy 7J
+      OK revision=2 withdrawn=- back=0 run=1 state=idle
+      """)
+
+    restart_with_plan(helpers.example_plan_json)
+    expect send("director", "GET target") == "OK revision=1 value=foil"
   })
 }
 

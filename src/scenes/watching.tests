@@ -1,9 +1,10 @@
 // The news that a watcher gets.
 import tasks
 import server/scenarios { checkpoint, wait, write_bytes }
-import ./common/callers { begin_slow_save, receive, send, send_held_up, sign_in }
-import ./common/setup { with_server }
-import ./common/statuses { at_start, cooled }
+import ../helpers
+import ./common/callers { begin_slow_save, receive, send, send_at_once, send_held_up, sign_in }
+import ./common/setup { with_every_phase_open, with_server }
+import ./common/statuses { all_open, at_start, awaiting_cooling, cooled }
 
 with scenarios
 
@@ -19,6 +20,18 @@ test "a watcher hears of each change in the status, and can still send requests"
     expect receive("cooling") == "NEWS run=1 state=running {at_start} withdrawals=1"
     _ = send("director", "ABORT 1")
     expect receive("cooling") == "NEWS run=1 state=aborted"
+  })
+}
+
+test "a second WATCH gets the news at once, and later news still comes just once" {
+  with_every_phase_open(helpers.example_plan_json, () => {
+    for _ in 0..2 {
+      expect send_at_once("director", "WATCH") == "OK\nNEWS {all_open} withdrawals=0"
+    }
+
+    _ = send("cooling", "WITHDRAW 1.1")
+    wait(4s)
+    expect receive("director") == "NEWS {awaiting_cooling} withdrawals=1"
   })
 }
 
