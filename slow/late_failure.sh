@@ -4,7 +4,10 @@
 project=$(realpath "$(dirname "$0")/..")
 PROGRAM=${PROGRAM:-$project/tmp/main} PORT=${PORT:-7400} SKIP_FILE=/dev/stderr
 cd "$(mktemp -d)"
-source "$project/test/common/every_phase_open.sh"
+source "$project/test/common/server.sh"
+
+start_server 2> log
+open_every_phase
 
 sign_in 3 director
 inject_faults -e trace=pwrite64 -e inject=pwrite64:delay_enter=65s:error=EIO:when=1

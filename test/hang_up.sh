@@ -1,7 +1,10 @@
 #!/bin/bash
 # A script sends an abort to the built server, and hangs up without reading. The system then resets
 # the connection at the first reply, which comes before the abort has been read.
-source "$(dirname "$0")/common/every_phase_open.sh"
+source "$(dirname "$0")/common/server.sh"
+
+start_server 2> log
+open_every_phase
 
 {
   printf 'AUTH director-0123456789abcdef\nWITHDRAW 1.5\nWITHDRAW 1.4\n'

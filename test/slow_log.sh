@@ -1,6 +1,9 @@
 #!/bin/bash
 # Runs the built server with its log in a file on a failing disk, where each write takes 8 seconds.
-source "$(dirname "$0")/common/every_phase_open.sh"
+source "$(dirname "$0")/common/server.sh"
+
+start_server 2> log
+open_every_phase
 
 paths=(-P "$PWD/log")
 for file in "$PWD"/data/*; do paths+=(-P "$file"); done
