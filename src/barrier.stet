@@ -5,7 +5,7 @@ part barrier_specs
 import ./declarations { Basis, Declaration, Id, Lease, Loss, Seat, Withdrawal }
 import ./plan { Need, Phase, Plan, has_need, Terms }
 import ./refusal { Refusal }
-import ./terms { Name, Setting, Value }
+import ./values { Name, Setting, Value }
 
 // `idle` means that no run has begun since the server started.
 pub type Stage = idle | running | aborted | finished

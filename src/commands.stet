@@ -9,7 +9,7 @@ import ./declarations { Basis, Cause, Declaration, Id, Lease, Seat }
 import ./plan { Need, Phase, Plan, has_need, is_workable }
 import ./protocol { Command, Query }
 import ./refusal { Refusal }
-import ./terms { Name }
+import ./values { Name }
 
 // Returns the outcome, which is the start of the reply. `with_status` finishes it.
 pub fn run(edit barrier: Barrier, plan: Plan, caller: Name, command: Command) -> Text {

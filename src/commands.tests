@@ -5,7 +5,7 @@ import ./helpers
 import ./model { Model }
 import ./model_plans
 import ./protocol
-import ./terms { Setting }
+import ./values { Setting }
 
 type Rehearsal {
   plan: Plan = helpers.example_plan(),

@@ -2,7 +2,7 @@
 // which declarations a loss takes with it, and why.
 part declarations_specs
 
-import ./terms { Name }
+import ./values { Name }
 
 // Serial numbers start again in each run. With the run's number, an id is never used twice.
 pub data Id { run: Int, serial: Int }

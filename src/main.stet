@@ -21,7 +21,7 @@ import ./plan { Plan }
 import ./plan_file { PlanFile }
 import ./state { Saves, database }
 import ./talk
-import ./terms { Name }
+import ./values { Name }
 import ./turns { Turns }
 
 // Only a command from a connection can change the barrier, apart from the passing of time.

@@ -1,7 +1,7 @@
 import ./barrier { Barrier }
 import ./commands
 import ./plan { Phase }
-import ./terms { Name }
+import ./values { Name }
 
 test "the replies to 1,000 renewals fit, however long the status is" {
   required: List<Name> = List.filled_by(each(1, 250, 500), i => "s{i.zero_pad(63)}")

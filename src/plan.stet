@@ -3,7 +3,7 @@ part plan_specs
 
 import json { Json }
 import ./declarations { Lease, Seat }
-import ./terms { Name }
+import ./values { Name }
 
 // An optional participant may declare readiness, which others can rely on, but never holds a phase.
 pub data Phase is Json { name: Name, required: List<Name>, optional: List<Name> = [] }

@@ -7,7 +7,7 @@ import ./plan {
   Need, Phase, Plan, PlannedSetting, Terms, are_distinct, has_sound_needs, is_sound, is_workable,
   puts_needs_first,
 }
-import ./terms { Name }
+import ./values { Name }
 
 // A READY that names this many fits in a line, however long the names and numbers are.
 const max_needs = 80

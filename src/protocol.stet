@@ -1,7 +1,7 @@
 // Parses a line into a request. README.md describes each one.
 import ./declarations { Basis, Id, Lease, Reading, Seat }
 import ./refusal { Refusal }
-import ./terms { Name, Value }
+import ./values { Name, Value }
 
 pub const max_line_size = 8_192
 pub const max_line_time = 30s

@@ -5,7 +5,7 @@ import server/rules
 import server/saved_state
 import server/store
 import ./barrier { Barrier }
-import ./terms { Name, Setting }
+import ./values { Name, Setting }
 
 // Only the settings and the number of the latest run are saved, so a restart ends the run.
 pub type State { last_run: Int = 0, settings: store.Table<Name, Setting> = store.Table() }

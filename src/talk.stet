@@ -16,7 +16,7 @@ import ./plan { Plan }
 import ./protocol { Command, Query, max_line_size }
 import ./refusal { Refusal }
 import ./state
-import ./terms { Name }
+import ./values { Name }
 import ./turns
 import ./watching { Watcher }
 

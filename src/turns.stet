@@ -8,7 +8,7 @@ import ./plan { Plan }
 import ./protocol { Command }
 import ./refusal { Refusal }
 import ./state
-import ./terms { Name }
+import ./values { Name }
 
 pub data Turn { caller: Name, command: Command }
 pub type Ending = done(Text) | refused(Refusal) | not_saved(error.Error)
