@@ -254,8 +254,7 @@ pub fn Barrier.declaration_in(self, seat: Seat) -> read Declaration? {
 fn Barrier.check_seat(self, plan: Plan, seat: Seat) {
   claim succeeds == can_take_seat(self, plan, seat)
 
-  position = plan.phases.find_where(phase => phase.name == seat.phase)
-    else fail Refusal.no_such_phase(seat.phase)
+  position = plan.find_phase(seat.phase) else fail Refusal.no_such_phase(seat.phase)
   if not plan.phases[position].includes(seat.participant) { fail Refusal.forbidden }
   if @declaration_in(seat) is some(earlier) { fail Refusal.already(earlier.id) }
 

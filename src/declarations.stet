@@ -14,8 +14,11 @@ pub Id is Shown {
 // A participant's place in a phase, which holds at most one declaration at a time.
 pub data Seat { phase: Name, participant: Name }
 
+pub const longest_lease_ms = 86_400_000  // a day
+pub const longest_lease = Duration.from_ms(longest_lease_ms)
+
 // How long a declaration lasts, from when it's made or renewed.
-pub type Lease = Duration where 1ms <= it <= 24h
+pub type Lease = Duration where 1ms <= it <= longest_lease
 
 // A setting, as a participant saw it.
 pub data Reading { name: Name, revision: Int }

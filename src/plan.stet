@@ -2,7 +2,7 @@
 part plan_specs
 
 import json { Json }
-import ./declarations { Lease, Seat }
+import ./declarations { Lease, Seat, longest_lease }
 import ./values { Name }
 
 // An optional participant may declare readiness, which others can rely on, but never holds a phase.
@@ -53,7 +53,7 @@ pub fn Plan.has_seat(self, seat: Seat) -> Bool {
   @find_phase(seat.phase) is some(position) and @phases[position].includes(seat.participant)
 }
 
-const no_terms = Terms { needs: [], max_lease: 24h }
+const no_terms = Terms { needs: [], max_lease: longest_lease }
 
 pub fn Plan.terms_of(self, seat: Seat) -> read Terms { @terms.get(seat) else no_terms }
 

@@ -2,7 +2,7 @@
 import format
 import graph
 import json { Json }
-import ./declarations { Seat }
+import ./declarations { Seat, longest_lease_ms }
 import ./plan {
   Need, Phase, Plan, PlannedSetting, Terms, are_distinct, has_sound_needs, is_sound, is_workable,
   puts_needs_first,
@@ -26,9 +26,9 @@ pub data PlanFile is Json {
 // is.
 pub data WrittenPhase is Json { phase: format.Flat<Phase>, terms: List<json.RawJson> = [] }
 
-type LeaseMs = Int where 1 <= it <= 86_400_000
+type LeaseMs = Int where 1 <= it <= longest_lease_ms
 
-data Entry is Json { who: Name, needs: List<Text> = [], max_lease_ms: LeaseMs = 86_400_000 }
+data Entry is Json { who: Name, needs: List<Text> = [], max_lease_ms: LeaseMs = longest_lease_ms }
 
 // As much of an entry as it takes to say whose it is.
 data Heading is Json { who: Text }
