@@ -176,12 +176,19 @@ fn Barrier.check_run(self, run: Int) {
 
 // ## Settings
 
-// Returns the setting's value and revision.
-pub fn Barrier.setting(self, plan: Plan, name: Name) -> (Str, Int) {
+pub data CurrentValue { value: Str, revision: Int }
+
+// Returns none if the setting has never been set, or has been cleared.
+pub fn Barrier.current_value(self, name: Name) -> CurrentValue? {
+  setting = try @settings.get(name)
+  value = try setting.value
+  CurrentValue { value, revision: setting.revision }
+}
+
+// Like `current_value`, for a request that's refused if there's none.
+pub fn Barrier.read_setting(self, plan: Plan, name: Name) -> CurrentValue {
   if not plan.has_setting(name) { fail Refusal.no_such_setting(name) }
-  setting = @settings.get(name) else fail Refusal.unset(name)
-  value = setting.value else fail Refusal.unset(name)
-  (value, setting.revision)
+  @current_value(name) else fail Refusal.unset(name)
 }
 
 // Gives a setting this value, or clears it, and returns what was withdrawn. Leaving it as it was
@@ -267,8 +274,8 @@ fn Barrier.check_basis(self, plan: Plan, basis: Basis) {
   claim succeeds == is_current(self, plan, basis)
 
   for reading in basis.readings {
-    (_, revision) = @setting(plan, reading.name)
-    if revision != reading.revision { fail Refusal.stale(reading.name) }
+    current = @read_setting(plan, reading.name)
+    if current.revision != reading.revision { fail Refusal.stale(reading.name) }
   }
 
   ids = Set.of(@standing.map(declaration => declaration.id))

@@ -46,10 +46,7 @@ pub fn run(edit barrier: Barrier, plan: Plan, caller: Name, command: Command) ->
     :set(name, value) => {
       was_open = barrier.progress(plan).open
       withdrawn = barrier.set(plan, caller, name, value)
-      if value is not none {
-        (_, revision) = barrier.setting(plan, name)
-        fields.push("revision={revision}")
-      }
+      if barrier.current_value(name) is some(current) { fields.push("revision={current.revision}") }
 
       fields.push(setback(withdrawn, was_open, barrier.progress(plan).open))
     }
@@ -107,8 +104,8 @@ pub fn answer(barrier: Barrier, plan: Plan, query: Query) -> Text {
       (["OK lines={lines.size} {status(barrier, plan)}"] + lines).join("\n")
     }
     :get(name) => {
-      (value, revision) = barrier.setting(plan, name)
-      "OK revision={revision} value={value}"
+      current = barrier.read_setting(plan, name)
+      "OK revision={current.revision} value={current.value}"
     }
     :needs(seat) => needs(barrier, plan, seat)
   }
@@ -162,9 +159,8 @@ fn describe_need(barrier: Barrier, need: Need) -> Text {
 
   match need {
     :setting(name) => {
-      setting = barrier.settings.get(name) else return "{need} unset"
-      value = setting.value else return "{need} unset"
-      "{need} basis={name}@{setting.revision} value={value}"
+      current = barrier.current_value(name) else return "{need} unset"
+      "{need} basis={name}@{current.revision} value={current.value}"
     }
     :declaration(seat) => {
       declaration = barrier.declaration_in(seat) else return "{need} waiting"
@@ -198,7 +194,7 @@ fn board(barrier: Barrier, plan: Plan) -> List<Text> {
         describe(declaration)
       } else {
         blocked = plan.terms_of(seat).needs.filter(need => match need {
-          :setting(name) => barrier.settings.get(name)?.value is none
+          :setting(name) => barrier.current_value(name) is none
           :declaration(other) => not seated.has(other)
         })
 
