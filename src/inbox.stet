@@ -4,7 +4,7 @@
 // long, even if the rest of it came while the connection was waiting for something else.
 import net
 import server/listener { EndReason }
-import ./places { Place, Places }
+import ./places { Entrance, Place }
 import ./protocol { max_line_size }
 
 // A connection isn't read while it has this much waiting. 1,000 of the longest lines fit.
@@ -20,9 +20,9 @@ pub type Order =
 
 pub type Inbox {
   arrivals: Deque<Arrival> = Deque(),
-  bytes: Int = 0,             // the size of their lines
-  placed: Int = 0,            // how many have a place
-  full_at_turn: Int? = none,  // the count of turns when input was first left unread, if it still is
+  bytes: Int = 0,   // the size of their lines
+  placed: Int = 0,  // how many have a place
+  entrance: Entrance = Entrance(),
   unfinished: List<u8> = [],
   unfinished_due: MonotonicTime? = none,
   pub readonly ending: EndReason? = none,  // why there will be no more lines
@@ -44,7 +44,7 @@ pub fn Inbox.receive(edit self, socket: net.ConnId) {
     var input = List<u8>()
     match Net.read_some(socket, edit input, 4_096) {
       :ok(0) => {
-        @full_at_turn = none
+        @entrance.catch_up()
         return
       }
       :ok(_) => @add(input)
@@ -53,7 +53,7 @@ pub fn Inbox.receive(edit self, socket: net.ConnId) {
     }
   }
 
-  @full_at_turn = @full_at_turn else Places.turn_count()
+  @entrance.fall_behind()
 }
 
 pub fn Inbox.add(edit self, input: [u8]) {
@@ -91,16 +91,7 @@ fn Inbox.order_of(edit self, line: [u8]) -> Order {
   :command(command) = request else return :any_time
   if command.is_stop() { return :placed(Place()) }
   if not command.takes_turn() { return :any_time }
-
-  // There's no telling how long this line lay unread, so only this connection's turns may have come
-  // in that time.
-  if @full_at_turn is some(count) {
-    if count != Places.turn_count() { return :overtaken }
-    @full_at_turn = count + 1
-  }
-
-  Places.count_turn()
-  :placed(Place())
+  :placed(@entrance.admit_turn() else return :overtaken)
 }
 
 pub fn Inbox.next(edit self) -> Arrival? {

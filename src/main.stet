@@ -90,7 +90,7 @@ fn run(address: net.Address, plan: Plan, tokens: config.Tokens) -> Bool {
   claim never uses log.Output except [log.write_lines]
 
   with Log = log.Deferred {}, Saves = mailbox.new() {
-    with Live = LiveBarrier(state.restore()), Places = places.Line(), Turns = mailbox.new() {
+    with Live = LiveBarrier(state.restore()), Places = places.Queue(), Turns = mailbox.new() {
       (_, has_listened) = tasks.all(serve_disks, () => {
         listened = serve(address, plan, tokens)
         tasks.cancel_siblings()

@@ -2,18 +2,18 @@
 // turn waits until every earlier place has been given up.
 import tasks
 
-pub shared port Places = Line { join, leave, is_first, count_turn, turn_count }
+pub shared port Places = Queue { join, leave, is_first, count_turn, turn_count }
 
 const reached_front = tasks.Notify.new()
 
 // Places are numbered from 0, in the order that they're taken.
-pub type Line { held: Set<Int> = Set(), first: Int = 0, next: Int = 0, turns: Int = 0 }
+pub type Queue { held: Set<Int> = Set(), first: Int = 0, next: Int = 0, turns: Int = 0 }
   claim every number in @held { @first <= number < @next }
   claim @first == @next or @held.has(@first)
 
-pub fn Line.new() -> Line { Line {} }
+pub fn Queue.new() -> Queue { Queue {} }
 
-fn Line.join(edit self) -> Int {
+fn Queue.join(edit self) -> Int {
   // The new place is behind all the others, which are kept.
   claim every other in old @held { other < result }
   claim every other: Int {
@@ -24,7 +24,7 @@ fn Line.join(edit self) -> Int {
   replace(edit @next, @next + 1)
 }
 
-fn Line.leave(edit self, number: Int) {
+fn Queue.leave(edit self, number: Int) {
   claim every other: Int {
     @held.has(other) == ((old @held).has(other) and other != number)
   }
@@ -34,7 +34,7 @@ fn Line.leave(edit self, number: Int) {
   reached_front.derive(@first).wake_all()
 }
 
-fn Line.is_first(self, number: Int) -> Bool {
+fn Queue.is_first(self, number: Int) -> Bool {
   claim if @held.has(number) {
     result == every other in @held { number <= other }
   }
@@ -42,10 +42,10 @@ fn Line.is_first(self, number: Int) -> Bool {
   number == @first
 }
 
-fn Line.count_turn(edit self) { @turns += 1 }
+fn Queue.count_turn(edit self) { @turns += 1 }
 
 // How many requests that take a turn have ever joined.
-fn Line.turn_count(self) -> Int { @turns }
+fn Queue.turn_count(self) -> Int { @turns }
 
 // A place is given up when it's dropped, even by a panic.
 pub unique type Place { number: Int } cleanup Places.leave(number)
@@ -55,4 +55,30 @@ pub fn Place.new() -> Place { Place { number: Places.join() } }
 // Returns false if the wait is canceled.
 pub fn Place.wait_until_first(self) -> Bool {
   reached_front.derive(@number).wait_until(forever, () => Places.is_first(@number))
+}
+
+// Where one connection's turns get their places. If the server falls behind with reading that
+// connection, there's no telling how long a line lay unread. So until it catches up, a turn gets a
+// place only if every turn since it fell behind has been this connection's.
+pub type Entrance {
+  expected_turn_count: Int? = none,  // while it's behind, the count if nobody else has had a turn
+}
+
+pub fn Entrance.new() -> Entrance { Entrance {} }
+
+pub fn Entrance.fall_behind(edit self) {
+  if @expected_turn_count is none { @expected_turn_count = Places.turn_count() }
+}
+
+pub fn Entrance.catch_up(edit self) { @expected_turn_count = none }
+
+// Returns none if a turn that came later may already have been given a place.
+pub fn Entrance.admit_turn(edit self) -> Place? {
+  if @expected_turn_count is some(count) {
+    if count != Places.turn_count() { return none }
+    @expected_turn_count = count + 1
+  }
+
+  Places.count_turn()
+  Place()
 }
