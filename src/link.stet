@@ -48,11 +48,9 @@ fn Link.wait_for_socket(self) {
   _ = tasks.limit_waits(timeout, () => Net.wait_for_any(to_read, to_write))
 }
 
-fn Link.has_request(self) -> Bool { not @inbox.is_empty() and not @outbox.is_full() }
-
 // Returns the next request, if it has arrived and there's room for its reply.
 pub fn Link.next_request(edit self) -> Arrival? {
-  if not @has_request() { return none }
+  if @outbox.is_full() { return none }
 
   arrival = try @inbox.next()
   if arrival.order is :overtaken { fail EndReason.full }
@@ -68,12 +66,29 @@ pub fn Link.wait_for_work(
 ) {
   @exchange()
   if not tasks.yield_now() { fail EndReason.draining }
-  if @has_request() { return }
-  if @outbox.is_broken { fail EndReason.aborted }
-  if @inbox.is_empty() and @inbox.ending is some(reason) { fail reason }
+  if @inbox.is_empty() {
+    @wait_for_request_or_news(edit connection, news_due_in, has_news)
+  } else if @outbox.is_full() {
+    @wait_for_room()
+  }
+}
 
-  // Others would have to wait for that place until this client had read some of its replies.
-  if @inbox.has_place() { fail EndReason.full }
+// Requests are waiting, and can't be answered until the client has read some of its replies.
+fn Link.wait_for_room(self) {
+  if @outbox.is_broken { fail EndReason.aborted }
+  if @inbox.has_place() { fail EndReason.full }  // Others would have to wait for this client too.
+  @wait_for_socket()
+}
+
+// Every request so far has been answered.
+fn Link.wait_for_request_or_news(
+  edit self,
+  edit connection: listener.Connection,
+  news_due_in: Duration,
+  has_news: concurrent nonblocking fn() -> Bool,
+) {
+  if @outbox.is_broken { fail EndReason.aborted }
+  if @inbox.ending is some(reason) { fail reason }
   if @is_sending() { return @wait_for_socket() }
 
   patience = @inbox.patience()
