@@ -91,7 +91,7 @@ fn answer_requests(
     }
 
     news_due_in = if edit watcher is some(active) {
-      active.send_news(edit link.outbox, plan)
+      active.queue_news(edit link.outbox, plan)
     } else {
       forever
     }

@@ -39,41 +39,44 @@ pub proof fn same_version_hides_nothing(
 }
 
 pub type Watcher {
-  sent: Version? = none,
+  queued: Version? = none,
   next_heartbeat: MonotonicTime = MonotonicTime.distant_past(),
 }
 
 pub fn Watcher.new() -> Watcher { Watcher {} }
 
-pub fn Watcher.has_news(self) -> Bool { version_of(live.latest()) != @sent }
+pub fn Watcher.has_news(self) -> Bool { version_of(live.latest()) != @queued }
 
-// Sends any news that's due. Returns how soon there will be more, if no command comes first.
-pub fn Watcher.send_news(edit self, edit outbox: Outbox, plan: Plan) -> Duration {
+// Puts any news that's due in the outbox. Returns how soon to look again, if no command comes
+// first.
+pub fn Watcher.queue_news(edit self, edit outbox: Outbox, plan: Plan) -> Duration {
   // The news is of the barrier as it is now.
-  claim before Watcher.send_news_if_due(_, _, barrier, _) { live.was_read_and_checked(barrier) }
-  claim (old outbox).has_news() or Watcher.send_news_if_due called
+  claim before Watcher.queue_news_if_due(_, _, barrier, _) { live.was_read_and_checked(barrier) }
+  claim (old outbox).has_news() or Watcher.queue_news_if_due called
 
+  // No more is made until the last has gone, by when a heartbeat or the end of a lease may be
+  // overdue. This doesn't spin, since the link only uses the time once it has sent everything.
   if outbox.has_news() { return 0s }
-  @send_news_if_due(edit outbox, live.current(), plan) - Clock.monotonic()
+  @queue_news_if_due(edit outbox, live.current(), plan) - Clock.monotonic()
 }
 
 // Returns when news will next be due, if no command comes first.
-fn Watcher.send_news_if_due(
+fn Watcher.queue_news_if_due(
   edit self,
   edit outbox: Outbox,
   barrier: Frozen<Barrier>,
   plan: Plan,
 ) -> MonotonicTime {
-  // The watcher is sent the news, unless it already has that version.
-  claim @sent == version_of(barrier)
-  claim old @sent == @sent
+  // The news is queued, unless that version already has been.
+  claim @queued == version_of(barrier)
+  claim old @queued == @queued
     or any Outbox.add(_, line) returned _ { line == commands.news_of(barrier, plan) + "\n" }
 
   // It looks again by the time that any lease ends.
   claim every declaration in barrier.standing { result <= declaration.expires }
 
-  if version_of(barrier) != @sent or Clock.monotonic() >= @next_heartbeat {
-    @sent = version_of(barrier)
+  if version_of(barrier) != @queued or Clock.monotonic() >= @next_heartbeat {
+    @queued = version_of(barrier)
     @next_heartbeat = Clock.monotonic() + heartbeat
     outbox.add_news("{commands.news(barrier, plan)}\n")
   }
