@@ -13,6 +13,7 @@ import server/listener
 import server/mailbox
 import server/saved_state
 import ./barrier { Barrier }
+import ./closing
 import ./commands
 import ./live { Live, LiveBarrier }
 import ./log
@@ -72,7 +73,7 @@ fn serve(address: net.Address, plan: Plan, tokens: config.Tokens) -> Bool {
     talk.options,
     port => Console.line("listening on {address.line_with_port(port)}"),
     connection => talk.handle_connection(edit connection, plan, tokens),
-    talk.send_goodbye,
+    closing.send_goodbye,
     background: () => turns.serve(plan),
   )
 }
