@@ -1,4 +1,4 @@
-// What's still done for a connection that's closing.
+// What a connection that's closing is told, and which of its requests are still carried out.
 import net
 import server/listener
 import ./commands
@@ -10,13 +10,20 @@ import ./requests
 import ./values { Name }
 import ./watching { Watcher }
 
+// The last message that a connection may get. Each case's name is the word that follows "ERR".
+pub type Goodbye = sign_in_first | bad_token | try_later | unknown_command | too_long | full | down
+
+pub fn Goodbye.line(self) -> Text { "ERR {@name}\n" }
+
+pub table goodbye_for(reason: listener.EndReason) -> Goodbye? {
+  :full     => :full
+  :too_long => :too_long
+  :draining or :idle or :stopped(_) or :closed or :aborted => none
+}
+
 // The listener calls this whenever a connection ends, unless handle_connection returned normally.
 pub fn send_goodbye(socket: net.Conn, reason: listener.EndReason) {
-  match reason {
-    :full => _ = Net.write(socket, "ERR full\n")
-    :too_long => _ = Net.write(socket, "ERR too_long\n")
-    :draining | :idle | :stopped(_) | :closed | :aborted => {}
-  }
+  if goodbye_for(reason) is some(goodbye) { _ = Net.write(socket, goodbye.line()) }
 }
 
 // A connection's end mustn't cost a WITHDRAW or ABORT that was waiting on it. So those are carried

@@ -2,6 +2,7 @@
 import server/auth_throttle
 import server/config
 import server/listener
+import ./closing { Goodbye }
 import ./protocol { max_line_size }
 import ./values { Name }
 
@@ -10,7 +11,7 @@ pub fn identify_caller(edit connection: listener.Connection, tokens: config.Toke
   connection.mark_idle()
   line = connection.read_line(max_line_size)
   token = protocol.parse_sign_in(line) else {
-    connection.send("ERR sign_in_first\n")
+    connection.send(Goodbye.sign_in_first.line())
     return none
   }
 
@@ -21,8 +22,8 @@ pub fn identify_caller(edit connection: listener.Connection, tokens: config.Toke
 
   match outcome {
     :valid(name) => return Name.of(name) else panic("main checked the names in TOKENS")
-    :invalid => connection.send("ERR bad_token\n")
-    :try_later => connection.send("ERR try_later\n")
+    :invalid => connection.send(Goodbye.bad_token.line())
+    :try_later => connection.send(Goodbye.try_later.line())
   }
 
   none

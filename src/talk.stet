@@ -3,7 +3,7 @@ import error
 import server/auth_throttle
 import server/config
 import server/listener
-import ./closing
+import ./closing { Goodbye }
 import ./commands
 import ./inbox { Arrival }
 import ./link { Link }
@@ -46,19 +46,19 @@ pub fn handle_connection(edit connection: listener.Connection, plan: Plan, token
   connection.idle_timeout = forever
   var link = Link(edit connection, Outbox(plan))
   answer_requests(edit connection, edit link, plan, caller) catch failure {
-    match failure {
-      Refusal(reason) => link.say_goodbye("ERR {reason.words()}\n")
+    goodbye: Goodbye = match failure {
+      Goodbye(given) => given
       error.Error(cause) => {
         Log.line("can't save a change: {cause}")
-        link.say_goodbye("ERR down\n")
+        :down
       }
-      listener.EndReason(:too_long) => link.say_goodbye("ERR too_long\n")
-      listener.EndReason(:full) => link.say_goodbye("ERR full\n")
-      listener.EndReason(reason) => {
+      listener.EndReason(reason) => closing.goodbye_for(reason) else {
         closing.carry_out_waiting_stops(edit link, plan, caller)
         fail reason
       }
     }
+
+    link.say_goodbye(goodbye.line())
   }
 
   closing.carry_out_waiting_stops(edit link, plan, caller)
@@ -110,7 +110,7 @@ fn answer_request(
   claim after requests.respond(_, _, _, _, _) returned reply { Outbox.add(_, "{reply}\n") called }
 
   reply = requests.respond(edit link, plan, caller, arrival, edit watcher) catch Refusal(reason) {
-    if reason is :unknown_command { fail reason }
+    if reason is :unknown_command { fail Goodbye.unknown_command }
     "ERR {reason.words()}"
   }
 
