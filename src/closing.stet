@@ -2,13 +2,13 @@
 import net
 import server/listener
 import ./commands
-import ./inbox { Arrival }
 import ./link { Link }
 import ./plan { Plan }
 import ./protocol
+import ./refusal { Refusal }
 import ./requests
 import ./values { Name }
-import ./watching { Watcher }
+import ./arrivals { Arrival }
 
 // The last message that a connection may get. Each case's name is the word that follows "ERR".
 pub type Goodbye = sign_in_first | bad_token | try_later | unknown_command | too_long | full | down
@@ -31,24 +31,18 @@ pub fn send_goodbye(socket: net.Conn, reason: listener.EndReason) {
 pub fn carry_out_waiting_stops(edit link: Link, plan: Plan, caller: Name) {
   claim before commands.run(_, _, _, command) { command is :withdraw(_) | :abort(_) }
   claim after Link.next_unanswered(_) returned some(arrival) {
-    any carry_out_if_stop(_, _, _, given) returned _ { given.line == arrival.line }
+    any carry_out_if_stop(_, _, given) returned _ { given.line == arrival.line }
   }
 
-  while link.next_unanswered() is some(arrival) {
-    carry_out_if_stop(edit link, plan, caller, arrival)
-  }
+  while link.next_unanswered() is some(arrival) { carry_out_if_stop(plan, caller, arrival) }
 }
 
-fn carry_out_if_stop(edit link: Link, plan: Plan, caller: Name, arrival: Arrival) {
+fn carry_out_if_stop(plan: Plan, caller: Name, arrival: Arrival) {
   claim if protocol.parse(arrival.line) returns :command(:withdraw(_) | :abort(_)) {
     commands.run called
   }
 
-  request = protocol.parse(arrival.line) catch _ { return }
-  if request is :command(command) and command.is_stop() {
-    var watcher: Watcher? = none
-
-    // It gets no reply.
-    _ = requests.respond(edit link, plan, caller, arrival, edit watcher) catch _ {}
+  if arrival.work is :stop(command, _) {
+    _ = requests.run_at_once(plan, caller, command) catch Refusal(_) {}  // It gets no reply.
   }
 }

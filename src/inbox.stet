@@ -4,38 +4,45 @@
 // long, even if the rest of it came while the connection was waiting for something else.
 import net
 import server/listener { EndReason }
-import ./places { Entrance, Place }
+import ./arrivals { Arrival }
+import ./places { Entrance }
 import ./protocol { max_line_size }
 
 // A connection isn't read while it has this much waiting. 1,000 of the longest lines fit.
 const max_requests = 10_000
 const max_bytes = 8 << 20
 
-pub data Arrival { line: List<u8>, order: Order }
+// A line is parsed as it arrives, since it may need a place. But a READY never does, and its basis
+// can take over ten times the memory once it's parsed, so that's left until it's taken out.
+type Waiting = parsed(arrival: Arrival, line_size: Size) | unparsed(line: List<u8>)
 
-pub type Order =
-  | any_time
-  | placed(Place)  // It takes a turn, or is a stop, which no later turn may pass.
-  | overtaken      // It takes a turn, but one that came later may have been given a place first.
+// Why a connection is no longer read.
+type Ending = ended(EndReason) | unknown_command
 
 pub type Inbox {
-  arrivals: Deque<Arrival> = Deque(),
+  waiting: Deque<Waiting> = Deque(),
   bytes: Int = 0,   // the size of their lines
   placed: Int = 0,  // how many have a place
   entrance: Entrance = Entrance(),
   unfinished: List<u8> = [],
   unfinished_due: MonotonicTime? = none,
-  pub readonly ending: EndReason? = none,  // why there will be no more lines
+  ending: Ending? = none,
 }
 
 pub fn Inbox.new() -> Inbox { Inbox {} }
 
-pub fn Inbox.is_empty(self) -> Bool { @arrivals.is_empty() }
+pub fn Inbox.is_empty(self) -> Bool { @waiting.is_empty() }
 
 pub fn Inbox.has_place(self) -> Bool { @placed > 0 }
 
+// Why the connection ends once its waiting requests have been answered. An unknown command has no
+// reason here, since it's one of those requests, and its answer is the goodbye.
+pub fn Inbox.end_reason(self) -> EndReason? {
+  if @ending is some(:ended(reason)) { reason } else { none }
+}
+
 pub fn Inbox.wants_input(self) -> Bool {
-  @ending is none and @arrivals.size < max_requests and @bytes < max_bytes
+  @ending is none and @waiting.size < max_requests and @bytes < max_bytes
 }
 
 // Takes in whatever has arrived, without waiting.
@@ -48,8 +55,8 @@ pub fn Inbox.receive(edit self, socket: net.ConnId) {
         return
       }
       :ok(_) => @add(input)
-      :closed => @ending = :closed
-      :broken => @ending = :aborted
+      :closed => @ending = :ended(:closed)
+      :broken => @ending = :ended(:aborted)
     }
   }
 
@@ -63,7 +70,7 @@ pub fn Inbox.add(edit self, input: [u8]) {
     @unfinished.extend(piece)
     line = @unfinished.strip_suffix("\r") else @unfinished[..]
     if line.size > max_line_size {
-      @ending = :too_long
+      @ending = :ended(:too_long)
       return
     }
 
@@ -75,30 +82,29 @@ pub fn Inbox.add(edit self, input: [u8]) {
 }
 
 fn Inbox.add_line(edit self, take line: List<u8>) {
-  order = @order_of(line)
-  if order is :placed(_) { @placed += 1 }
   @bytes += line.size
-  @arrivals.push_back(Arrival { line, order })
-}
+  if protocol.is_ready(line) { return @waiting.push_back(:unparsed(line)) }
 
-fn Inbox.order_of(edit self, line: [u8]) -> Order {
-  request = protocol.parse(line) catch reason {
-    // The client may be speaking another protocol, so its later lines mustn't run as commands.
-    if reason is :unknown_command { @ending = :closed }
-    return :any_time
-  }
+  arrival = arrivals.admit(line, edit @entrance)
+  if arrival.has_place() { @placed += 1 }
 
-  :command(command) = request else return :any_time
-  if command.is_stop() { return :placed(Place()) }
-  if not command.takes_turn() { return :any_time }
-  :placed(@entrance.admit_turn() else return :overtaken)
+  // The client may be speaking another protocol, so its later lines mustn't run as commands.
+  if arrival.work is :refused(:unknown_command) { @ending = :unknown_command }
+  @waiting.push_back(:parsed(arrival, line.size))
 }
 
 pub fn Inbox.next(edit self) -> Arrival? {
-  arrival = try @arrivals.pop_front()
-  if arrival.order is :placed(_) { @placed -= 1 }
-  @bytes -= arrival.line.size
-  arrival
+  match try @waiting.pop_front() {
+    :parsed(arrival, line_size) => {
+      @bytes -= line_size
+      if arrival.has_place() { @placed -= 1 }
+      arrival
+    }
+    :unparsed(line) => {
+      @bytes -= line.size
+      arrivals.admit(line, edit @entrance)
+    }
+  }
 }
 
 // Returns how much longer the server will wait for a line that has begun. That's counted from when

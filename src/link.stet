@@ -3,7 +3,8 @@
 import net
 import tasks
 import server/listener { EndReason }
-import ./inbox { Arrival, Inbox }
+import ./arrivals { Arrival }
+import ./inbox { Inbox }
 import ./live
 import ./outbox { Outbox }
 
@@ -50,11 +51,7 @@ fn Link.wait_for_socket(self) {
 
 // Returns the next request, if it has arrived and there's room for its reply.
 pub fn Link.next_request(edit self) -> Arrival? {
-  if @outbox.is_full() { return none }
-
-  arrival = try @inbox.next()
-  if arrival.order is :overtaken { fail EndReason.full }
-  arrival
+  if @outbox.is_full() { none } else { @inbox.next() }
 }
 
 // Waits until there may be a request to answer, or news to send. Fails if the connection has ended.
@@ -88,7 +85,7 @@ fn Link.wait_for_request_or_news(
   has_news: concurrent nonblocking fn() -> Bool,
 ) {
   if @outbox.is_broken { fail EndReason.aborted }
-  if @inbox.ending is some(reason) { fail reason }
+  if @inbox.end_reason() is some(reason) { fail reason }
   if @is_sending() { return @wait_for_socket() }
 
   patience = @inbox.patience()

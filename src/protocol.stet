@@ -24,13 +24,11 @@ pub type Command =
   | renew(Id)
   | withdraw(Id)
 
-pub fn Command.takes_turn(self) -> Bool { self is :set(_, _) | :start | :finish(_) }
-
-// A stop has to be carried out, whatever becomes of its connection.
-pub fn Command.is_stop(self) -> Bool { self is :withdraw(_) | :abort(_) }
-
 // Returns the token in a connection's first line.
 pub fn parse_sign_in(line: [u8]) -> [u8]? { line.strip_prefix("AUTH ") }
+
+// Whether the line is a READY, with good arguments or bad.
+pub fn is_ready(line: [u8]) -> Bool { line.words().first() is some(verb) and verb == "READY" }
 
 pub fn parse(line: [u8]) -> Request fails Refusal {
   text = line.utf8_lossy()  // Only ASCII is valid, so a word that this changes is still refused.

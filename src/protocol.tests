@@ -12,6 +12,15 @@ test "a command with any arguments is parsed, or refused for its arguments" (
   }
 }
 
+test "a READY is told from other lines just as the parser tells it" (before: u8, after: u8) {
+  gap = each("", " ", "\t", "\r", "\u{b}", "\u{c}", "\u{a0}")
+  verb = each(verbs)
+  for line in [concat([gap, verb, gap, "1 cool 1"]), concat([[before], verb, [after]])] {
+    is_known = (parse(line) is :command(_)) catch reason { reason is :bad_arguments }
+    expect is_ready(line) == (is_known and verb == "READY")
+  }
+}
+
 expect parse("") fails :unknown_command
 expect parse("status") fails :unknown_command
 expect parse("ABORT 9223372036854775808") fails :bad_arguments

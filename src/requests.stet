@@ -1,9 +1,9 @@
 // Carries out one request on the shared barrier, at once or in its turn.
 import tasks
 import server/listener
+import ./arrivals { Arrival }
 import ./barrier { Barrier }
 import ./commands
-import ./inbox { Arrival }
 import ./link { Link }
 import ./live
 import ./places { Place }
@@ -65,7 +65,7 @@ pub fn respond(
     }
   }
 
-  claim if succeeds and protocol.parse(arrival.line) returns :query(query) {
+  claim if succeeds and arrival.work is :query(query) {
     any live.current() returned barrier {
       is_fresh(barrier)
         and commands.answer(barrier, plan, query) returns answer
@@ -73,24 +73,27 @@ pub fn respond(
     }
   }
 
-  match protocol.parse(arrival.line) {
+  match arrival.work {
     :query(query) => answer_query(live.current(), plan, query)
-    :command(command) => {
-      outcome = if command.takes_turn() {
-        :placed(place) =
-          arrival.order else panic("the inbox gives a place to each request that takes a turn")
-        take_turn(edit link, place, caller, command)
-      } else {
-        live.change(barrier => commands.run(edit barrier, plan, caller, command))
-      }
-
-      commands.with_status(outcome, live.current(), plan)
-    }
     :watch => {
       watcher = Watcher()
       "OK"
     }
+    :at_once(command) | :stop(command, _) => {
+      outcome = run_at_once(plan, caller, command)
+      commands.with_status(outcome, live.current(), plan)
+    }
+    :turn(command, place) => {
+      outcome = take_turn(edit link, place, caller, command)
+      commands.with_status(outcome, live.current(), plan)
+    }
+    :overtaken => fail listener.EndReason.full
+    :refused(reason) => fail reason
   }
+}
+
+pub fn run_at_once(plan: Plan, caller: Name, command: Command) -> Text {
+  live.change(barrier => commands.run(edit barrier, plan, caller, command))
 }
 
 fn answer_query(barrier: Frozen<Barrier>, plan: Plan, query: Query) -> Text {

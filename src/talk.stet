@@ -3,9 +3,9 @@ import error
 import server/auth_throttle
 import server/config
 import server/listener
+import ./arrivals { Arrival }
 import ./closing { Goodbye }
 import ./commands
-import ./inbox { Arrival }
 import ./link { Link }
 import ./outbox { Outbox }
 import ./plan { Plan }
