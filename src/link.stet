@@ -6,7 +6,7 @@ import server/listener { EndReason }
 import ./arrivals { Arrival }
 import ./inbox { Inbox }
 import ./live
-import ./outbox { Outbox }
+import ./outbox { Outbox, was_emptied }
 
 // A client may have sent more before it heard a goodbye, so it's read for this long afterward.
 const linger_time = 2s
@@ -61,6 +61,11 @@ pub fn Link.wait_for_work(
   news_due_in: Duration,
   has_news: concurrent nonblocking fn() -> Bool,
 ) {
+  // What's in the outbox is sent first, as far as the network has room.
+  claim Outbox.send called
+  claim before Net.wait_for_any { Outbox.send returned _ }
+  claim before listener.Connection.wait_for_input_or { was_emptied() }
+
   @exchange()
   if not tasks.yield_now() { fail EndReason.draining }
   if @inbox.is_empty() {
@@ -113,6 +118,8 @@ pub fn Link.say_goodbye(edit self, message: Text) {
 // For a connection that's closing. Returns its next request, or none once it has nothing left to
 // send or to wait for.
 pub fn Link.next_unanswered(edit self) -> Arrival? {
+  claim before Net.shutdown { was_emptied() }
+
   while tasks.yield_now() {
     // The last message goes once all that has arrived has been dealt with.
     @inbox.receive(@socket)

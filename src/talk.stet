@@ -7,7 +7,7 @@ import ./arrivals { Arrival }
 import ./closing { Goodbye }
 import ./commands
 import ./link { Link }
-import ./outbox { Outbox }
+import ./outbox { Outbox, was_emptied }
 import ./plan { Plan }
 import ./protocol
 import ./refusal { Refusal }
@@ -77,6 +77,13 @@ fn answer_requests(
   // Nothing here waits for the client to read.
   claim never uses Net.write except [Net.write_some, listener.Connection.wait_for_input_or]
 
+  // There's one outbox, and whatever is put in it has been written before the connection goes idle.
+  claim never uses Outbox.new
+  claim never uses Net.write except [Outbox.send, listener.Connection.wait_for_input_or]
+  claim before listener.Connection.wait_for_input_or {
+    after Outbox.add returned _ { was_emptied() }
+  }
+
   link.outbox.add("OK name={caller}\n")
   var watcher: Watcher? = none
   loop {
@@ -105,8 +112,7 @@ fn answer_request(
   arrival: Arrival,
   edit watcher: Watcher?,
 ) {
-  // A reply goes in the outbox just as it was made, with no further wait for the disk.
-  claim never uses turns.ask except [requests.respond]
+  // A reply goes in the outbox just as it was made.
   claim after requests.respond(_, _, _, _, _) returned reply { Outbox.add(_, "{reply}\n") called }
 
   reply = requests.respond(edit link, plan, caller, arrival, edit watcher) catch Refusal(reason) {
