@@ -1,6 +1,7 @@
 // What a connection that's closing is told, and which of its requests are still carried out.
 import net
 import server/listener
+import ./arrivals { Arrival }
 import ./commands
 import ./link { Link }
 import ./plan { Plan }
@@ -8,7 +9,6 @@ import ./protocol
 import ./refusal { Refusal }
 import ./requests
 import ./values { Name }
-import ./arrivals { Arrival }
 
 // The last message that a connection may get. Each case's name is the word that follows "ERR".
 pub type Goodbye = sign_in_first | bad_token | try_later | unknown_command | too_long | full | down

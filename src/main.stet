@@ -22,8 +22,8 @@ import ./plan { Plan }
 import ./plan_file { PlanFile }
 import ./state { Saves, database }
 import ./talk
-import ./values { Name }
 import ./turns { Turns }
+import ./values { Name }
 
 // Only a command from a connection can change the barrier, apart from the passing of time.
 claim never uses Barrier.start except [commands.run]

@@ -14,8 +14,8 @@ import ./refusal { Refusal }
 import ./requests
 import ./sign_in
 import ./state
-import ./values { Name }
 import ./turns
+import ./values { Name }
 import ./watching { Watcher }
 
 pub const options: listener.Options = listener.Options {
