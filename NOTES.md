@@ -23,7 +23,6 @@ None.
 **Phases and declarations**
 - An open phase closes again if it loses someone, until the run is finished. That includes the last.
 - Declarations for later phases survive a step back, unless they relied on what was lost, and may be renewed meanwhile. So once the gap is filled, the group may pass several phases at once.
-- A declaration relies only on what it names, directly or through others. Any other setting can change without withdrawing it.
 - A declaration may rely on any standing declaration, even one for a later phase, or an optional one. Only the plan's needs are limited.
 - A lease runs on the steady clock, so changing the date doesn't affect it. Nor does closing the connection.
 - The cause on the board is what brought a declaration down first, however long it was before anyone looked. If its own lease ended, or a setting that it named changed, just as a support fell, the support isn't blamed.

@@ -1,44 +1,26 @@
 #!/bin/bash
-# Runs README.md's rehearsal on the built server. Then it checks that a lease ends on the real
-# clock, and that a kill ends the run but keeps the settings, even a cleared one.
+# Runs README.md's examples on the built server, as they're written there.
 source "$(dirname "$0")/common/server.sh"
 
-kill_and_restart() {
-  kill -9 "$pid"
-  wait "$pid" 2> /dev/null || true
-  start_server
+# Prints the code in the language $2 from the section whose title is $1.
+code_in() {
+  sed -n "/^## $1\$/,/^## /p" "$project/README.md" | sed -n '/^```'"$2"'$/,/^```$/p' | grep -v '^```'
+}
+
+# The commands in the section $1 have to print what its comments show.
+run_section() {
+  code_in "$1" bash > section
+  source <(sed "s|/7400|/$PORT|" section) > printed
+  sed -n 's/^# //p' section | diff - printed
 }
 
 start_server
-sign_in_and_ask director 'SET energy 5J' 'OK revision=1 withdrawn=- back=0 run=0 state=idle'
-sign_in_and_ask director 'START' 'OK run=1 state=running phase=cool holding=cooling open=-'
-sign_in_and_ask cooling 'READY 1 cool 60000' \
-  'OK id=1.1 run=1 state=running phase=align holding=timing,alignment open=cool'
-sign_in_and_ask timing 'READY 1 align 60000 energy@1' \
-  'OK id=1.2 run=1 state=running phase=align holding=alignment open=cool'
-sign_in_and_ask alignment 'READY 1 align 60000 1.1' \
-  'OK id=1.3 run=1 state=running phase=arm holding=timing,instruments open=cool,align'
-sign_in_and_ask instruments 'READY 1 arm 60000 1.2' \
-  'OK id=1.4 run=1 state=running phase=arm holding=timing open=cool,align'
-sign_in_and_ask director 'SET energy 7J' \
-  'OK revision=2 withdrawn=1.2,1.4 back=1 run=1 state=running phase=align holding=timing open=cool'
-sign_in_and_ask timing 'READY 1 align 60000 energy@1' 'ERR stale energy'
+run_section 'A rehearsal'
+run_section 'Clearing a setting'
+stop_server
 
-sign_in_and_ask timing 'READY 1 align 200 energy@2' \
-  'OK id=1.5 run=1 state=running phase=arm holding=timing,instruments open=cool,align'
-sleep 0.3
-sign_in_and_ask cooling 'WATCH' 'OK'
-expect_line 3 'NEWS run=1 state=running phase=align holding=timing open=cool withdrawals=3'
-
-kill_and_restart
-sign_in_and_ask timing 'GET energy' 'OK revision=2 value=7J'
-sign_in_and_ask director 'START' 'OK run=2 state=running phase=cool holding=cooling open=-'
-sign_in_and_ask cooling 'READY 1 cool 60000' 'ERR wrong_run'
-
-sign_in_and_ask director 'UNSET energy' \
-  'OK withdrawn=- back=0 run=2 state=running phase=cool holding=cooling open=-'
-kill_and_restart
-sign_in_and_ask timing 'GET energy' 'ERR unset energy'
-sign_in_and_ask director 'SET energy 7J' 'OK revision=4 withdrawn=- back=0 run=2 state=idle'
-
+rm -r data
+code_in 'Terms' json > terms-plan.json
+start_server terms-plan.json
+run_section 'Terms'
 stop_server

@@ -1,17 +1,18 @@
-# A script sources this to run the built server on the example plan, and to talk to it. The test
-# runner sets PROGRAM, PORT and SKIP_FILE.
+# A script sources this to run the built server, and to talk to it. The test runner sets PROGRAM,
+# PORT and SKIP_FILE.
 set -e
 trap 'kill -9 $tracer $pid 2> /dev/null || true' EXIT
 
 project=$(dirname "${BASH_SOURCE[0]}")/../..
 
+# Starts it on the plan in the file $1, or else the example plan.
 start_server() {
   local name tokens
   for name in director cooling timing alignment instruments; do
     tokens+="${tokens:+,}$name:$name-0123456789abcdef"
   done
 
-  cp "$project/example-plan.json" plan.json
+  cp "${1:-$project/example-plan.json}" plan.json
   TOKENS=$tokens "$PROGRAM" --listen "127.0.0.1:$PORT" --plan plan.json --data data &
   pid=$!
   for _ in $(seq 300); do
